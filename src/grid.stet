@@ -1,0 +1,7 @@
+// The grid of cubic cells that the part is meshed on. The z axis points up.
+
+// Cells are counted from 0 along each axis.
+pub data Cell { x: Int, y: Int, z: Int }
+
+// The number of cells along x, y and z.
+pub data Grid { width: Size, depth: Size, height: Size }

@@ -1,0 +1,94 @@
+// The job file: the part to cast, and the risers that it may have.
+import json { Json }
+import ./grid { Grid }
+
+// These limits are far beyond any casting, and beyond what the model can simulate in a day. They
+// turn a slip in the units into a message, where it would otherwise exhaust the memory.
+const max_millimeters = 100_000
+const max_grid_cells = 10_000_000
+
+pub type Length = Int where 1 <= it <= max_millimeters
+pub type Position = Int where 0 <= it <= max_millimeters
+pub type Margin = F64 where it.is_finite() and it >= 0.0, "must be 0 or more seconds"
+
+pub type Alloy = steel | aluminum | bronze
+
+// A cylinder's name gives its axis.
+pub type Form = box | cylinder_x | cylinder_y | cylinder_z | sphere
+
+// A form that fills the box between two corners. It adds metal to the shapes that come before it,
+// or cuts metal out of them.
+pub data Shape { form: Form, from_mm: [Position; 3], to_mm: [Position; 3], cut: Bool = false }
+  where every axis in 0..3 { from_mm[axis] < to_mm[axis] },
+    "to_mm must be above from_mm on each axis"
+
+// A rectangle of the grid's columns, as [x, y], that includes both corners.
+pub data Patch { from: [Position; 2], to: [Position; 2] }
+  where from[0] <= to[0] and from[1] <= to[1], "to must not be below from"
+
+// A riser is an upright cylinder.
+pub data RiserSize { diameter_mm: Length, height_mm: Length }
+
+pub data Job {
+  alloy: Alloy,
+  cell_mm: Length,
+  shapes: List<Shape>,
+  allowed: List<Patch>,
+  riser_sizes: List<RiserSize>,
+  max_risers: Size,
+  margin_seconds: Margin,
+}
+
+pub Job is Json
+
+// Says why a job can't be planned, in words for the person who wrote it.
+pub data BadJob { message: Text }
+
+pub fn parse(source: [u8]) -> Job {
+  job = json.decode_strict<Job>(source) catch e { fail BadJob { message: "{e}" } }
+  if job.shapes.all(shape => shape.cut) { fail BadJob { message: "no shape adds any metal" } }
+
+  grid = job.grid()
+  cell_count = grid.width * grid.depth * grid.height
+  if cell_count > max_grid_cells {
+    fail BadJob {
+      message: "the grid would have over {max_grid_cells.with_commas()} cells, so raise cell_mm",
+    }
+  }
+
+  for index, patch in job.allowed {
+    if patch.to[0] >= grid.width or patch.to[1] >= grid.depth {
+      last = "[{grid.width - 1}, {grid.depth - 1}]"
+      fail BadJob { message: "allowed[{index}] goes past the grid's last column, {last}" }
+    }
+  }
+
+  for index, size in job.riser_sizes {
+    if min(size.diameter_mm, size.height_mm) < job.cell_mm {
+      fail BadJob { message: "riser_sizes[{index}] is smaller than a cell, so lower cell_mm" }
+    }
+  }
+
+  job
+}
+
+// Returns the smallest grid that starts at the origin and covers all of the metal.
+pub fn Job.grid(self) -> Grid {
+  Grid { width: @cells_along(0), depth: @cells_along(1), height: @cells_along(2) }
+}
+
+fn Job.cells_along(self, axis: Size) -> Size {
+  var end_mm = 0
+  for shape in @shapes {
+    if not shape.cut { end_mm = max(end_mm, shape.to_mm[axis]) }
+  }
+
+  end_mm.ceil_div(@cell_mm)
+}
+
+// Says whether the top cell of this column may hold a riser.
+pub fn Job.allows(self, x: Int, y: Int) -> Bool { @allowed.any(patch => patch.covers(x, y)) }
+
+pub fn Patch.covers(self, x: Int, y: Int) -> Bool {
+  @from[0] <= x <= @to[0] and @from[1] <= y <= @to[1]
+}

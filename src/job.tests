@@ -1,0 +1,48 @@
+const sample = """
+  \{
+    "alloy": "steel",
+    "cell_mm": 10,
+    "shapes": [
+      \{"form": "box", "from_mm": [0, 0, 0], "to_mm": [45, 30, 20]},
+      \{"form": "cylinder_z", "from_mm": [0, 0, 0], "to_mm": [20, 20, 90], "cut": true}
+    ],
+    "allowed": [\{"from": [2, 1], "to": [4, 2]}],
+    "riser_sizes": [\{"diameter_mm": 40, "height_mm": 60}],
+    "max_risers": 2,
+    "margin_seconds": 7.5
+  }
+  """
+
+// Returns the message for the sample with one thing changed.
+fn complaint(before: Str, after: Str) -> Text {
+  _ = parse(sample.replace(before, after)) catch e { return e.message }
+  "accepted"
+}
+
+test "the grid covers the metal, and not the cuts" {
+  expect parse(sample).grid() == Grid { width: 5, depth: 3, height: 2 }
+}
+
+test "a patch includes both of its corners, and nothing beyond them" {
+  job = parse(sample)
+  expect job.allows(2, 1) and job.allows(4, 2)
+  expect not job.allows(1, 1) and not job.allows(2, 0)
+  expect not job.allows(5, 2) and not job.allows(4, 3)
+}
+
+test complaint {
+  "7.5", "0"                                  => "accepted"
+  "7.5", "-1"                                 => `"margin_seconds": must be 0 or more seconds`
+  "7.5", `"NaN"`                              => `"margin_seconds": must be 0 or more seconds`
+  `"max_risers": 2`, `"max_risers": -1`       => `"max_risers": must be at least 0, and not too large`
+  `"cell_mm": 10`, `"cell_mm": 0`             => `"cell_mm": must be 1 to 100000`
+  `"cut"`, `"cutt"`                           => `"shapes[1]": line 6: cutt isn't allowed here. Did you mean cut?`
+  "steel", "cheese"                           => `"alloy": must be steel, aluminum or bronze`
+  "[45, 30, 20]", "[45, 0, 20]"               => `"shapes[0]": to_mm must be above from_mm on each axis`
+  "[45, 30, 20]", `[45, 30, 20], "cut": true` => "no shape adds any metal"
+  "[45, 30, 20]", "[100000, 100000, 100000]"  => "the grid would have over 10,000,000 cells, so raise cell_mm"
+  "[4, 2]", "[1, 2]"                          => `"allowed[0]": to must not be below from`
+  "[4, 2]", "[5, 2]"                          => "allowed[0] goes past the grid's last column, [4, 2]"
+  "[4, 2]", "[4, 3]"                          => "allowed[0] goes past the grid's last column, [4, 2]"
+  "60", "9"                                   => "riser_sizes[0] is smaller than a cell, so lower cell_mm"
+}
