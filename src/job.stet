@@ -44,7 +44,7 @@ pub Job is Json
 // Says why a job can't be planned, in words for the person who wrote it.
 pub data BadJob { message: Text }
 
-pub fn parse(source: [u8]) -> Job {
+pub fn Job.parse(source: [u8]) -> Job {
   job = json.decode_strict<Job>(source) catch e { fail BadJob { message: "{e}" } }
   if job.shapes.all(shape => shape.cut) { fail BadJob { message: "no shape adds any metal" } }
 

@@ -15,16 +15,16 @@ const sample = """
 
 // Returns the message for the sample with one thing changed.
 fn complaint(before: Str, after: Str) -> Text {
-  _ = parse(sample.replace(before, after)) catch e { return e.message }
+  _ = Job.parse(sample.replace(before, after)) catch e { return e.message }
   "accepted"
 }
 
 test "the grid covers the metal, and not the cuts" {
-  expect parse(sample).grid() == Grid { width: 5, depth: 3, height: 2 }
+  expect Job.parse(sample).grid() == Grid { width: 5, depth: 3, height: 2 }
 }
 
 test "a patch includes both of its corners, and nothing beyond them" {
-  job = parse(sample)
+  job = Job.parse(sample)
   expect job.allows(2, 1) and job.allows(4, 2)
   expect not job.allows(1, 1) and not job.allows(2, 0)
   expect not job.allows(5, 2) and not job.allows(4, 3)

@@ -2,7 +2,9 @@
 import cli
 import io
 import system
-import ./job { BadJob }
+import ./casting { Casting }
+import ./job { BadJob, Job }
+import ./thermal { Thermal }
 
 // Places risers on a casting, so that every region freezes toward one.
 data Options {
@@ -12,8 +14,13 @@ data Options {
 Options is cli.Cli { file as "JOB" }
 
 fn run(options: Options) -> u8 {
-  grid = job.parse(io.read(options.file.path())).grid()
-  Console.print("The grid has {grid.width} x {grid.depth} x {grid.height} cells.")
+  job = Job.parse(io.read(options.file.path()))
+  mesh = Thermal.mesh(job.shapes, job.grid(), job.cell_mm) catch e {
+    fail BadJob { message: "the part can't be meshed: {e.message}" }
+  }
+
+  casting = Casting.of(job, mesh.metal(job.grid()))
+  Console.print("The casting has {casting.cells.size} cells.")
   0
 }
 

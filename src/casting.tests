@@ -1,0 +1,59 @@
+import glue
+import ./job { Form, Patch, Shape }
+import ./samples { box, casting_of, job_of }
+
+fn cell_count(form: Form) -> Int {
+  casting_of(job_of([Shape { form, from_mm: [0, 0, 0], to_mm: [40, 40, 20] }])).cells.size
+}
+
+// A circle four cells wide lacks its corners, and so does an ellipse of four by two.
+test cell_count {
+  :box        => 32
+  :cylinder_x => 32
+  :cylinder_z => 24
+  :sphere     => 24
+}
+
+test "a cylinder lies along its own axis" {
+  corner = Cell { x: 0, y: 0, z: 0 }
+  for (form, on_axis) in [
+    (Form.cylinder_x, Cell { x: 0, y: 3, z: 1 }),
+    (Form.cylinder_y, Cell { x: 3, y: 0, z: 1 }),
+    (Form.cylinder_z, Cell { x: 3, y: 1, z: 0 }),
+  ] {
+    cells = casting_of(job_of([Shape { form, from_mm: [0, 0, 0], to_mm: [40, 40, 40] }])).cells
+    expect cells.size == 48 and cells.has(on_axis) and not cells.has(corner)
+  }
+}
+
+test "only the highest metal of an allowed column may hold a riser" {
+  // This is a C from the side, with its lower arm longer than the upper.
+  var job = job_of([
+    box([0, 0, 0], [20, 10, 30]),
+    box([0, 0, 0], [40, 10, 10]),
+    Shape { ..box([10, 0, 10], [40, 10, 20]), cut: true },
+  ])
+
+  job.allowed = [Patch { from: [1, 0], to: [2, 0] }]
+  casting = casting_of(job)
+  expect casting.cells.size == 7
+  expect casting.allowed == [Cell { x: 2, y: 0, z: 0 }, Cell { x: 1, y: 0, z: 2 }]
+}
+
+test "a shape that falls between the cells' centers is refused" {
+  job = job_of([box([0, 0, 0], [20, 20, 20]), box([20, 0, 0], [60, 20, 4])])
+  expect casting_of(job) fails glue.LibraryError { .. }
+}
+
+test "a part that's all cut away is refused" {
+  block = box([0, 0, 0], [20, 20, 20])
+  expect casting_of(job_of([block, Shape { ..block, cut: true }])) fails BadJob {
+    message: "the cuts leave no metal",
+  }
+}
+
+test "a patch that misses the part is refused" {
+  var job = job_of([box([20, 0, 0], [40, 20, 20])])
+  job.allowed.push(Patch { from: [0, 0], to: [1, 1] })
+  expect casting_of(job) fails BadJob { message: "allowed[1] has no metal under it" }
+}

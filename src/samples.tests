@@ -1,0 +1,28 @@
+// Jobs for the tests of several modules.
+import ./casting { Casting }
+import ./job { Job, Patch, Position, RiserSize, Shape }
+import ./thermal { Thermal }
+
+pub fn box(from_mm: [Position; 3], to_mm: [Position; 3]) -> Shape {
+  Shape { form: :box, from_mm, to_mm }
+}
+
+// A steel part on a 10 mm grid, which may have one riser, anywhere on its top.
+pub fn job_of(shapes: List<Shape>) -> Job {
+  var job = Job {
+    alloy: :steel,
+    cell_mm: 10,
+    shapes,
+    allowed: [],
+    riser_sizes: [RiserSize { diameter_mm: 50, height_mm: 75 }],
+    max_risers: 1,
+    margin_seconds: 5.0,
+  }
+
+  job.allowed.push(Patch { from: [0, 0], to: [job.grid().width - 1, job.grid().depth - 1] })
+  job
+}
+
+pub fn casting_of(job: Job) -> Casting {
+  Casting.of(job, Thermal.mesh(job.shapes, job.grid(), job.cell_mm).metal(job.grid()))
+}
