@@ -15,7 +15,7 @@ Options is cli.Cli { file as "JOB" }
 
 fn run(options: Options) -> u8 {
   job = Job.parse(io.read(options.file.path()))
-  mesh = Thermal.mesh(job.shapes, job.grid(), job.cell_mm) catch e {
+  mesh = Thermal.mesh(job.shapes, job.grid(), job.cell_mm, job.alloy) catch e {
     fail BadJob { message: "the part can't be meshed: {e.message}" }
   }
 

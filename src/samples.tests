@@ -1,7 +1,7 @@
 // Jobs for the tests of several modules.
 import ./casting { Casting }
 import ./job { Job, Patch, Position, RiserSize, Shape }
-import ./thermal { Thermal }
+import ./thermal { Mesh, Thermal }
 
 pub fn box(from_mm: [Position; 3], to_mm: [Position; 3]) -> Shape {
   Shape { form: :box, from_mm, to_mm }
@@ -23,6 +23,6 @@ pub fn job_of(shapes: List<Shape>) -> Job {
   job
 }
 
-pub fn casting_of(job: Job) -> Casting {
-  Casting.of(job, Thermal.mesh(job.shapes, job.grid(), job.cell_mm).metal(job.grid()))
-}
+pub fn mesh_of(job: Job) -> Mesh { Thermal.mesh(job.shapes, job.grid(), job.cell_mm, job.alloy) }
+
+pub fn casting_of(job: Job) -> Casting { Casting.of(job, mesh_of(job).metal(job.grid())) }

@@ -1,9 +1,43 @@
-"""The thermal model. It meshes the part once, and then simulates it with each layout of risers."""
+"""The thermal model. It meshes the part once, and then simulates it with each layout of risers.
+
+Heat is conducted between the cells of metal in explicit time steps, and the latent heat is released
+evenly between the liquidus and the solidus. The sand isn't meshed. Each face that touches it loses
+heat as it would to an endless flat wall, which is the assumption behind Chvorinov's rule. A riser
+is a single lump, which conducts to the cells of its neck. Units are SI, and degrees Celsius.
+"""
 from __future__ import annotations
 
 from itertools import product
+from math import pi, sqrt
+from typing import NamedTuple
 
-from stet import Form, Grid, Shape
+from stet import Alloy, Form, Grid, Riser, Shape, Times
+
+
+class Metal(NamedTuple):
+    density: float
+    specific_heat: float
+    latent_heat: float
+    conductivity: float
+    solidus: float
+    liquidus: float
+    pouring: float
+
+
+# These are typical of a plain carbon steel, A356 and a tin bronze.
+METALS = {
+    Alloy.steel: Metal(7400, 750, 270e3, 30, 1460, 1510, 1570),
+    Alloy.aluminum: Metal(2600, 1050, 390e3, 120, 555, 615, 700),
+    Alloy.bronze: Metal(8500, 420, 200e3, 70, 850, 1000, 1100),
+}
+
+SAND_TEMPERATURE = 25
+SAND_EFFUSIVITY = 1170  # The root of conductivity times density times specific heat.
+
+# The share of a temperature difference that crosses a face in a step. Above 1/6, steps are unstable.
+FOURIER_NUMBER = 1 / 7
+
+FACES = [(-1, 0, 0), (1, 0, 0), (0, -1, 0), (0, 1, 0), (0, 0, -1), (0, 0, 1)]
 
 # The axes that a form's outline is round in.
 ROUND_AXES = {
@@ -42,16 +76,94 @@ def layers(grid: Grid, value_at):
     ]
 
 
+class Lump(NamedTuple):
+    """A riser, measured in cells."""
+
+    volume: float
+    sand_faces: float
+    neck: list[int]
+
+
+def freezing_times(metal: Metal, cell_meters: float, links: list[list[int]], lumps: list[Lump]) -> list[float]:
+    """Returns the time at which each cell, and then each lump, cools to the solidus.
+
+    A cell's links are the six nodes that it conducts to, with its own number for a face on sand.
+    """
+    # A node's heat is counted from the solidus, in the degrees that it would make without freezing.
+    latent = metal.latent_heat / metal.specific_heat
+    mushy_heat = metal.liquidus - metal.solidus + latent
+    mushy_slope = (metal.liquidus - metal.solidus) / mushy_heat
+    sand = SAND_TEMPERATURE - metal.solidus
+    capacity = metal.density * metal.specific_heat * cell_meters
+    step_seconds = FOURIER_NUMBER * capacity * cell_meters / metal.conductivity
+    sand_faces = [cell_links.count(cell) for cell, cell_links in enumerate(links)]
+
+    heats = [metal.pouring - metal.solidus + latent] * (len(links) + len(lumps))
+    times = [0.0] * len(heats)
+    molten = range(len(heats))
+    step = 0
+    while molten:
+        # The share of its temperature above the sand's that a cell loses by one face in this step.
+        root_seconds = sqrt(step_seconds / pi) * (sqrt(step + 1) - sqrt(step))
+        loss = 2 * SAND_EFFUSIVITY * root_seconds / capacity
+        temps = [h if h <= 0 else h * mushy_slope if h < mushy_heat else h - latent for h in heats]
+        cooled = [
+            heat
+            + FOURIER_NUMBER * (temps[a] + temps[b] + temps[c] + temps[d] + temps[e] + temps[f] - 6 * temp)
+            - loss * faces * (temp - sand)
+            for heat, temp, faces, (a, b, c, d, e, f) in zip(heats, temps, sand_faces, links)
+        ]
+        for node, lump in enumerate(lumps, len(links)):
+            gained = FOURIER_NUMBER * sum(temps[cell] - temps[node] for cell in lump.neck)
+            lost = loss * lump.sand_faces * (temps[node] - sand)
+            cooled.append(heats[node] + (gained - lost) / lump.volume)
+
+        for node in molten:
+            if cooled[node] <= 0:
+                times[node] = (step + heats[node] / (heats[node] - cooled[node])) * step_seconds
+        molten = [node for node in molten if cooled[node] > 0]
+        heats = cooled
+        step += 1
+
+    # Without this, rounding errors would split cells that freeze together into false hot spots.
+    return [float(f"{time:.7g}") for time in times]
+
+
 class Mesh:
-    def __init__(self, cells: set[tuple[int, int, int]], cell_mm: int):
-        self.cell_meters = cell_mm / 1000
+    def __init__(self, cells: set[tuple[int, int, int]], cell_mm: int, alloy: Alloy):
+        self.cell_mm = cell_mm
+        self.alloy = METALS[alloy]
         self.numbers = {cell: number for number, cell in enumerate(sorted(cells))}
+        self.links = [
+            [self.numbers.get((x + dx, y + dy, z + dz), number) for dx, dy, dz in FACES]
+            for (x, y, z), number in self.numbers.items()
+        ]
 
     def metal(self, grid: Grid) -> list[list[list[bool]]]:
         return layers(grid, lambda cell: cell in self.numbers)
 
+    def lump(self, riser: Riser) -> Lump:
+        diameter = riser.size.diameter_mm / self.cell_mm
+        height = riser.size.height_mm / self.cell_mm
+        end = pi * diameter**2 / 4
+        sand_faces = pi * diameter * height + end + max(end - len(riser.neck), 0)
+        return Lump(end * height, sand_faces, [self.numbers[tuple(cell)] for cell in riser.neck])
 
-def mesh(shapes: list[Shape], grid: Grid, cell_mm: int) -> Mesh:
+    def simulate(self, grid: Grid, risers: list[Riser]) -> Times:
+        lumps = [self.lump(riser) for riser in risers]
+        links = list(self.links)
+        for node, lump in enumerate(lumps, len(links)):
+            for cell in lump.neck:
+                links[cell] = [*links[cell][:-1], node]  # The last face is the top.
+
+        times = freezing_times(self.alloy, self.cell_mm / 1000, links, lumps)
+        # Sand is solid all along, so it's given the earliest time there is.
+        earliest = min(times)
+        cells = layers(grid, lambda cell: times[self.numbers[cell]] if cell in self.numbers else earliest)
+        return Times(cells, times[len(links) :])
+
+
+def mesh(shapes: list[Shape], grid: Grid, cell_mm: int, alloy: Alloy) -> Mesh:
     cells = set()
     for index, shape in enumerate(shapes):
         inside = cells_inside(shape, grid, cell_mm)
@@ -62,4 +174,4 @@ def mesh(shapes: list[Shape], grid: Grid, cell_mm: int) -> Mesh:
             cells -= inside
         else:
             cells |= inside
-    return Mesh(cells, cell_mm)
+    return Mesh(cells, cell_mm, alloy)

@@ -1,17 +1,34 @@
 // The thermal model, which thermal.py implements. Nothing is proved about it, so each of its
 // answers is checked as it arrives.
 import glue
-import ./grid { Grid }
-import ./job { Shape }
+import ./grid { Cell, Grid }
+import ./job { Alloy, Shape }
+import ./riser { Riser }
 
 // The meshed casting, which the model keeps between simulations.
 pub foreign type Mesh
 
+// The seconds from the end of the pour until each cell and each riser has frozen.
+pub data Times {
+  cells: List<List<List<F64>>>,  // This is by z, y and x. The times of sand's cells aren't used.
+  risers: List<F64>,
+}
+
+pub fn Times.at(self, cell: Cell) -> F64 { @cells[cell.z][cell.y][cell.x] }
+
+fn is_time(seconds: F64) -> Bool { seconds.is_finite() and seconds > 0.0 }
+
 pub port Thermal {
   // Fails if a shape is too thin to show on the grid.
-  mesh(shapes: [Shape], grid: Grid, cell_mm: Int) -> Mesh fails glue.LibraryError
+  mesh(shapes: [Shape], grid: Grid, cell_mm: Int, alloy: Alloy) -> Mesh fails glue.LibraryError
 
   // Says which cells are metal, by z, y and x.
   Mesh.metal(self, grid: Grid) readonly -> List<List<List<Bool>>>
     guarded claim grid.is_size_of(result)
+
+  // Pours the casting with just these risers on it.
+  Mesh.simulate(self, grid: Grid, risers: [Riser]) readonly -> Times
+    guarded claim grid.is_size_of(result.cells), result.risers.size == risers.size
+    guarded claim result.cells.all(rows => rows.all(row => row.all(is_time)))
+    guarded claim result.risers.all(is_time)
 }

@@ -1,0 +1,92 @@
+import math { pi }
+import sim
+import tasks
+import ./job { Job, RiserSize }
+import ./riser
+import ./samples { box, casting_of, job_of, mesh_of }
+
+const center = Cell { x: 2, y: 2, z: 2 }
+
+fn cube() -> Job { job_of([box([0, 0, 0], [50, 50, 50])]) }
+
+fn middle_riser(job: Job) -> Riser {
+  riser.candidates(job, casting_of(job)).first_where(each => each.seat.x == 2 and each.seat.y == 2)
+    else panic("the cube has a middle")
+}
+
+test "a cube freezes from its corners to its center, the same on every side" {
+  job = Job { ..cube(), alloy: each(Alloy.all) }
+  times = mesh_of(job).simulate(job.grid(), [])
+  for cell in casting_of(job).cells {
+    expect cell == center or times.at(cell) < times.at(center)
+    expect times.at(cell) >= times.at(Cell { x: 0, y: 0, z: 0 })
+    expect times.at(cell) == times.at(Cell { x: 4 - cell.y, y: cell.z, z: cell.x })
+  }
+}
+
+test "the middle of a steel plate freezes when Chvorinov's rule says" {
+  job = job_of([box([0, 0, 0], [300, 300, 20])])
+  seconds = mesh_of(job).simulate(job.grid(), []).at(Cell { x: 15, y: 15, z: 0 })
+
+  // The modulus is half the thickness, and the metal is at about 1,495 degrees as it freezes.
+  heat = 7400.0 * (270e3 + 750.0 * (1570.0 - 1460.0))
+  expected = pi / 4.0 * (heat * 0.01 / (1170.0 * (1495.0 - 25.0))).powi(2)
+  expect (seconds / expected - 1.0).abs() < 0.02
+}
+
+test "a large riser draws the last metal to freeze up to itself, and leaves no trace on the mesh" {
+  job = Job { ..cube(), riser_sizes: [RiserSize { diameter_mm: 70, height_mm: 100 }] }
+  mesh = mesh_of(job)
+  bare = mesh.simulate(job.grid(), [])
+  times = mesh.simulate(job.grid(), [middle_riser(job)])
+  top = Cell { ..center, z: 4 }
+  expect bare.at(center) < times.at(center) < times.at(top) < times.risers[0]
+  expect mesh.simulate(job.grid(), []) == bare
+}
+
+test "the smallest riser freezes before the casting does" {
+  job = Job { ..cube(), riser_sizes: [RiserSize { diameter_mm: 10, height_mm: 10 }] }
+  times = mesh_of(job).simulate(job.grid(), [middle_riser(job)])
+  expect times.risers[0] < times.at(center)
+}
+
+// Gives the same answer to every simulation.
+type FixedModel { times: Times }
+
+FixedModel is Thermal {
+  forward mesh, metal
+  fn simulate(self, _mesh: Mesh, _grid: Grid, _risers: [Riser]) -> Times { @times }
+}
+
+// Says whether this answer gets through, for a grid of 2 x 1 x 1 with one riser.
+fn is_let_through(cells: List<List<List<F64>>>, risers: List<F64>) -> Bool {
+  sim.allow_panics(1)
+  tasks.isolated(() => {
+    job = job_of([box([0, 0, 0], [20, 10, 10])])
+    placed = riser.candidates(job, casting_of(job))
+    with Thermal = FixedModel { times: Times { cells, risers } } {
+      _ = mesh_of(job).simulate(job.grid(), placed[..1])
+    }
+  }) catch tasks.StopReport(_) {
+    return false
+  }
+
+  true
+}
+
+test "an answer of the wrong size is stopped" {
+  expect is_let_through([[[1.0, 2.0]]], [3.0])
+  expect not is_let_through([], [3.0])
+  expect not is_let_through([[[1.0]]], [3.0])
+  expect not is_let_through([[[1.0], [2.0]]], [3.0])
+  expect not is_let_through([[[1.0, 2.0], [1.0, 2.0]]], [3.0])
+  expect not is_let_through([[[1.0, 2.0]], [[1.0, 2.0]]], [3.0])
+  expect not is_let_through([[[1.0, 2.0]]], [])
+  expect not is_let_through([[[1.0, 2.0]]], [3.0, 3.0])
+}
+
+test "a time that isn't finite and positive is stopped" {
+  bad = each(0.0, -1.0, F64.infinity(), F64.infinity() * 0.0)
+  expect not is_let_through([[[1.0, bad]]], [3.0])
+  expect not is_let_through([[[1.0, 2.0]]], [bad])
+}
