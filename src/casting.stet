@@ -4,19 +4,19 @@ import ./job { BadJob, Job }
 
 pub type Casting {
   pub readonly grid: Grid,
-  pub readonly cells: List<Cell>,
+  pub readonly cells: Set<Cell>,
   pub readonly allowed: List<Cell>,
 }
 
 // `metal` says which of the grid's cells are metal, by z, y and x.
 pub fn Casting.of(job: Job, metal: [List<List<Bool>>]) -> Casting {
   grid = job.grid()
-  var cells = List<Cell>(), allowed = List<Cell>()
+  var cells = Set<Cell>(), allowed = List<Cell>()
   for z, rows in metal {
     for y, row in rows {
       for x, is_metal in row {
         if not is_metal { continue }
-        cells.push(Cell { x, y, z })
+        cells.add(Cell { x, y, z })
         is_top = not metal[z + 1..].any(above => above[y][x])
         if is_top and job.allows(x, y) { allowed.push(Cell { x, y, z }) }
       }

@@ -11,3 +11,21 @@ pub fn Grid.is_size_of<T>(self, layers: [List<List<T>>]) -> Bool {
   layers.size == @height
     and layers.all(rows => rows.size == @depth and rows.all(row => row.size == @width))
 }
+
+// Cells are neighbors if they share a face.
+pub spec fn are_neighbors(a: Cell, b: Cell) -> Bool {
+  (a.x - b.x).abs() + (a.y - b.y).abs() + (a.z - b.z).abs() == 1
+}
+
+pub fn Cell.neighbors(self) -> [Cell; 6] {
+  claim every other: Cell { result.has(other) == are_neighbors(self, other) }
+
+  [
+    Cell { ..self, x: @x - 1 },
+    Cell { ..self, x: @x + 1 },
+    Cell { ..self, y: @y - 1 },
+    Cell { ..self, y: @y + 1 },
+    Cell { ..self, z: @z - 1 },
+    Cell { ..self, z: @z + 1 },
+  ]
+}

@@ -1,7 +1,8 @@
 // Jobs for the tests of several modules.
 import ./casting { Casting }
+import ./grid { Cell }
 import ./job { Job, Patch, Position, RiserSize, Shape }
-import ./thermal { Mesh, Thermal }
+import ./thermal { Mesh, Thermal, Times }
 
 pub fn box(from_mm: [Position; 3], to_mm: [Position; 3]) -> Shape {
   Shape { form: :box, from_mm, to_mm }
@@ -26,3 +27,20 @@ pub fn job_of(shapes: List<Shape>) -> Job {
 pub fn mesh_of(job: Job) -> Mesh { Thermal.mesh(job.shapes, job.grid(), job.cell_mm, job.alloy) }
 
 pub fn casting_of(job: Job) -> Casting { Casting.of(job, mesh_of(job).metal(job.grid())) }
+
+// Reads a casting in which a digit is a cell's time and a dot is sand. A space starts the next row,
+// and a bar the next layer up.
+pub fn drawn(picture: Str) -> (Set<Cell>, Times) {
+  var metal = Set<Cell>(), times = Times { cells: [], risers: [] }
+  for z, layer in picture.split('|').list() {
+    times.cells.push([])
+    for y, row in layer.words().list() {
+      times.cells[z].push(row.bytes.map(mark => F64(mark.to_digit(10) else 1)))
+      for x, mark in row.bytes {
+        if mark != '.' { metal.add(Cell { x, y, z }) }
+      }
+    }
+  }
+
+  (metal, times)
+}

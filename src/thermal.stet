@@ -14,7 +14,17 @@ pub data Times {
   risers: List<F64>,
 }
 
-pub fn Times.at(self, cell: Cell) -> F64 { @cells[cell.z][cell.y][cell.x] }
+pub spec fn time_of(times: Times, cell: Cell) -> F64 {
+  rows = times.cells.get(cell.z) else return 0.0
+  row = rows.get(cell.y) else return 0.0
+  row.get(cell.x) else 0.0
+}
+
+pub fn Times.at(self, cell: Cell) -> F64 {
+  claim identical(result, time_of(self, cell))
+
+  @cells[cell.z][cell.y][cell.x]
+}
 
 fn is_time(seconds: F64) -> Bool { seconds.is_finite() and seconds > 0.0 }
 

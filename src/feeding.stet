@@ -1,0 +1,149 @@
+// Which cells can draw molten metal from which.
+import ./grid { Cell, are_neighbors }
+import ./thermal { Times, time_of }
+
+// A cell can draw from a neighbor that doesn't freeze before it does.
+pub spec fn draws_from(times: Times, cell: Cell, feeder: Cell) -> Bool {
+  are_neighbors(cell, feeder) and time_of(times, cell) <= time_of(times, feeder)
+}
+
+// A claim about `any` plain list would only cover those short enough to fit in memory.
+pub spec data Route { cells: List<Cell> }
+
+pub spec fn is_feed_path(metal: Set<Cell>, times: Times, path: [Cell]) -> Bool {
+  path.size > 0
+    and (every cell in path { metal.has(cell) })
+    and every i in 1..path.size { draws_from(times, path[i - 1], path[i]) }
+}
+
+pub spec fn has_path(metal: Set<Cell>, times: Times, cell: Cell, ends: [Cell]) -> Bool {
+  any route: Route {
+    path = route.cells
+    is_feed_path(metal, times, path) and path[0] == cell and ends.has(path[path.size - 1])
+  }
+}
+
+// Returns the cells that have a feed path to one of the sources.
+pub fn fed_from(metal: Set<Cell>, times: Times, sources: [Cell]) -> Set<Cell> {
+  claim every cell: Cell { result.has(cell) == has_path(metal, times, cell, sources) }
+
+  var waiting = sources.filter(cell => metal.has(cell))
+  var fed = Set.of(waiting)
+  prove every cell in fed { has_path(metal, times, cell, sources) } by {
+    path_of_one(metal, times, cell, sources)
+  }
+
+  while waiting.pop() is some(feeder) {
+    invariant every cell in fed { has_path(metal, times, cell, sources) }
+    invariant every cell in waiting { fed.has(cell) }
+    invariant every cell in sources {
+      if metal.has(cell) { fed.has(cell) }
+    }
+
+    invariant every cell in fed { waiting.has(cell) or is_followed(metal, times, fed, cell) }
+
+    neighbors = feeder.neighbors()
+    for done, cell in neighbors {
+      invariant fed.has(feeder)
+      invariant every other in fed { has_path(metal, times, other, sources) }
+      invariant every other in waiting { fed.has(other) }
+      invariant every other in sources {
+        if metal.has(other) { fed.has(other) }
+      }
+
+      invariant every other in fed {
+        other == feeder or waiting.has(other) or is_followed(metal, times, fed, other)
+      }
+
+      invariant every other in neighbors[..done] {
+        if metal.has(other) and draws_from(times, other, feeder) { fed.has(other) }
+      }
+
+      if metal.has(cell) and not fed.has(cell) and times.at(cell) <= times.at(feeder) {
+        proof longer_path(metal, times, cell, feeder, sources)
+        fed.add(cell)
+        waiting.push(cell)
+      }
+    }
+  }
+
+  prove every cell: Cell {
+    if has_path(metal, times, cell, sources) { fed.has(cell) }
+  } by {
+    none_is_missed(metal, times, fed, cell, sources)
+  }
+
+  fed
+}
+
+// Says whether every cell that draws from this feeder has been found.
+spec fn is_followed(metal: Set<Cell>, times: Times, fed: Set<Cell>, feeder: Cell) -> Bool {
+  every cell: Cell {
+    if metal.has(cell) and draws_from(times, cell, feeder) { fed.has(cell) }
+  }
+}
+
+proof fn path_of_one(metal: Set<Cell>, times: Times, cell: Cell, ends: [Cell]) {
+  require metal.has(cell), ends.has(cell)
+  claim has_path(metal, times, cell, ends)
+
+  prove is_feed_path(metal, times, Route { cells: [cell] }.cells)
+}
+
+proof fn longer_path(metal: Set<Cell>, times: Times, cell: Cell, feeder: Cell, ends: [Cell]) {
+  require metal.has(cell), draws_from(times, cell, feeder), has_path(metal, times, feeder, ends)
+  claim has_path(metal, times, cell, ends)
+
+  prove every route: Route {
+    path = route.cells
+    if is_feed_path(metal, times, path) and path[0] == feeder {
+      is_feed_path(metal, times, Route { cells: [cell] + path }.cells)
+    }
+  }
+}
+
+proof fn none_is_missed(metal: Set<Cell>, times: Times, fed: Set<Cell>, cell: Cell, ends: [Cell]) {
+  require every end in ends {
+    if metal.has(end) { fed.has(end) }
+  }
+
+  require every feeder in fed { is_followed(metal, times, fed, feeder) }
+  claim if has_path(metal, times, cell, ends) { fed.has(cell) }
+
+  prove every route: Route {
+    path = route.cells
+    if is_feed_path(metal, times, path) and fed.has(path[path.size - 1]) { fed.has(path[0]) }
+  } by {
+    path_is_found(metal, times, fed, route.cells, 0)
+  }
+}
+
+proof fn path_is_found(metal: Set<Cell>, times: Times, fed: Set<Cell>, path: [Cell], start: Int) {
+  require every feeder in fed { is_followed(metal, times, fed, feeder) }
+  claim if is_feed_path(metal, times, path)
+      and fed.has(path[path.size - 1])
+      and 0 <= start < path.size {
+    fed.has(path[start])
+  }
+
+  decreases path.size - start
+
+  if 0 <= start < path.size - 1 { path_is_found(metal, times, fed, path, start + 1) }
+}
+
+// The cells that freeze toward one peak, and not toward a riser.
+pub data HotSpot { peak: Cell, cells: Set<Cell> }
+
+// Divides the cells that are cut off among their peaks, with the last to freeze first. A cell that
+// has a path to several goes with the first of them.
+pub fn hot_spots(cut_off: [Cell], times: Times) -> List<HotSpot> {
+  var left = Set.of(cut_off), spots = List<HotSpot>()
+  for peak in cut_off.sorted_by(cell => -times.at(cell)) {
+    if not left.has(peak) { continue }
+    cells = fed_from(left, times, [peak])
+    for cell in cells { left.swap_remove(cell) }
+    spots.push(HotSpot { peak, cells })
+  }
+
+  spots
+}
