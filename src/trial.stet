@@ -1,0 +1,53 @@
+// Judges one layout of risers by the times that the model gave for it.
+import ./feeding { fed_from, has_path }
+import ./grid { Cell }
+import ./riser { Riser }
+import ./thermal { Times, time_of }
+
+pub spec fn feeds(metal: Set<Cell>, times: Times, riser: Riser, cell: Cell) -> Bool {
+  has_path(metal, times, cell, riser.neck)
+}
+
+// Says whether each riser freezes later than every cell that it feeds, by at least the margin.
+pub spec fn keeps_margin(metal: Set<Cell>, times: Times, risers: [Riser], margin: F64) -> Bool {
+  times.risers.size == risers.size and every index, riser in risers {
+    every cell in metal {
+      if feeds(metal, times, riser, cell) {
+        times.risers[index] > time_of(times, cell)
+          and times.risers[index] - time_of(times, cell) >= margin
+      }
+    }
+  }
+}
+
+pub data Trial { risers: List<Riser>, times: Times, cut_off: List<Cell> }
+
+// Returns none if a riser freezes too early. Such a riser would draw metal from the casting, so
+// nothing that its layout seems to feed can be relied on.
+pub fn Trial.judge(metal: Set<Cell>, margin: F64, risers: [Riser], times: Times) -> Trial? {
+  require times.risers.size == risers.size
+
+  claim (result is not none) == keeps_margin(metal, times, risers, margin)
+  claim if result is some(trial) { trial.risers == risers and identical(trial.times, times) }
+  claim if result is some(trial) {
+    every cell: Cell {
+      trial.cut_off.has(cell)
+        == (metal.has(cell) and not any riser in risers { feeds(metal, times, riser, cell) })
+    }
+  }
+
+  var cut_off = metal.keys()
+  for index, riser in risers {
+    fed = fed_from(metal, times, riser.neck)
+    seconds = times.risers[index]
+    if not fed.all(cell => outlasts(seconds, times.at(cell), margin)) { return none }
+    cut_off.retain(cell => not fed.has(cell))
+  }
+
+  Trial { risers, times, cut_off }
+}
+
+// Even with a margin of 0, a tie isn't later.
+fn outlasts(riser_seconds: F64, cell_seconds: F64, margin: F64) -> Bool {
+  riser_seconds > cell_seconds and riser_seconds - cell_seconds >= margin
+}
