@@ -1,6 +1,6 @@
-import glue
 import ./job { Form, Patch, Shape }
 import ./samples { box, casting_of, job_of }
+import ./thermal { UnseenShape }
 
 fn cell_count(form: Form) -> Int {
   casting_of(job_of([Shape { form, from_mm: [0, 0, 0], to_mm: [40, 40, 20] }])).cells.size
@@ -42,7 +42,7 @@ test "only the highest metal of an allowed column may hold a riser" {
 
 test "a shape that falls between the cells' centers is refused" {
   job = job_of([box([0, 0, 0], [20, 20, 20]), box([20, 0, 0], [60, 20, 4])])
-  expect casting_of(job) fails glue.LibraryError { .. }
+  expect casting_of(job) fails UnseenShape { index: 1 }
 }
 
 test "a part that's all cut away is refused" {

@@ -1,9 +1,13 @@
 // risers JOB
+//
+// Exits with 0 for a plan, 1 if none was found, and 2 for a bad job or a failed read or write.
 import cli
 import io
 import system
 import ./casting { Casting }
 import ./job { BadJob, Job }
+import ./planner
+import ./report
 import ./thermal { Thermal }
 
 // Places risers on a casting, so that every region freezes toward one.
@@ -16,12 +20,13 @@ Options is cli.Cli { file as "JOB" }
 fn run(options: Options) -> u8 {
   job = Job.parse(io.read(options.file.path()))
   mesh = Thermal.mesh(job.shapes, job.grid(), job.cell_mm, job.alloy) catch e {
-    fail BadJob { message: "the part can't be meshed: {e.message}" }
+    fail BadJob { message: "shapes[{e.index}] covers the center of no cell" }
   }
 
   casting = Casting.of(job, mesh.metal(job.grid()))
-  Console.print("The casting has {casting.cells.size} cells.")
-  0
+  outcome = planner.plan(job, casting, mesh)
+  io.write_stdout(report.text(outcome))
+  if outcome is :planned(_) { 0 } else { 1 }
 }
 
 fn report_error(exit_code: u8, message: Str) -> u8 {

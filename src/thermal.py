@@ -11,7 +11,7 @@ from itertools import product
 from math import pi, sqrt
 from typing import NamedTuple
 
-from stet import Alloy, Form, Grid, Riser, Shape, Times
+from stet import Alloy, Form, Grid, Riser, Shape, Times, UnseenShape
 
 
 class Metal(NamedTuple):
@@ -169,7 +169,7 @@ def mesh(shapes: list[Shape], grid: Grid, cell_mm: int, alloy: Alloy) -> Mesh:
         inside = cells_inside(shape, grid, cell_mm)
         # Going on without the shape would give a plan for a different part.
         if not inside:
-            raise ValueError(f"shapes[{index}] covers the center of no cell")
+            raise UnseenShape(index)
         if shape.cut:
             cells -= inside
         else:

@@ -1,6 +1,5 @@
 // The thermal model, which thermal.py implements. Nothing is proved about it, so each of its
 // answers is checked as it arrives.
-import glue
 import ./grid { Cell, Grid }
 import ./job { Alloy, Shape }
 import ./riser { Riser }
@@ -28,9 +27,11 @@ pub fn Times.at(self, cell: Cell) -> F64 {
 
 fn is_time(seconds: F64) -> Bool { seconds.is_finite() and seconds > 0.0 }
 
+// The shape at this position covers the center of no cell, so the grid can't show it.
+pub data UnseenShape { index: Size }
+
 pub port Thermal {
-  // Fails if a shape is too thin to show on the grid.
-  mesh(shapes: [Shape], grid: Grid, cell_mm: Int, alloy: Alloy) -> Mesh fails glue.LibraryError
+  mesh(shapes: [Shape], grid: Grid, cell_mm: Int, alloy: Alloy) -> Mesh fails UnseenShape
 
   // Says which cells are metal, by z, y and x.
   Mesh.metal(self, grid: Grid) readonly -> List<List<List<Bool>>>

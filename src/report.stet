@@ -1,0 +1,64 @@
+// Writes the outcome for the engineer.
+import ./feeding { hot_spots }
+import ./grid { Cell }
+import ./planner { Outcome }
+import ./riser { Riser }
+import ./search { Search }
+import ./trial { Trial }
+
+pub fn text(outcome: Outcome) -> Text {
+  match outcome {
+    :planned(trial) => "Plan: every cell is fed, by {count_risers(trial)}.\n{list_risers(trial)}"
+    :stuck(search) => no_plan(search)
+  }
+}
+
+fn no_plan(search: Search) -> Text {
+  best = search.best
+  var lines = "No plan found in {search.tried_count().with_noun("simulation", "simulations")}.\n"
+  if search.candidates.is_empty() { lines.add("No riser fits on an allowed cell.\n") }
+  lines.add("The best layout has {count_risers(best)}.\n{list_risers(best)}")
+  lines.add("It leaves these hot spots:\n")
+  for spot in hot_spots(best.cut_off, best.times) {
+    lines.add("  {position(spot.peak)} freezes at {seconds(best.times.at(spot.peak))}, ")
+    lines.add("with {spot.cells.size.with_noun("cell", "cells")} cut off\n")
+  }
+
+  lines
+}
+
+fn count_risers(trial: Trial) -> Text { trial.risers.size.with_noun("riser", "risers") }
+
+fn list_risers(trial: Trial) -> Text {
+  var lines = ""
+  for index, riser in trial.risers {
+    // A path's times never decrease, so nothing that a riser feeds freezes after its neck.
+    neck_time = riser.neck.map(cell => trial.times.at(cell)).max() else panic("a neck has its seat")
+    time = trial.times.risers[index]
+    lines.add("  on {position(riser.seat)}: {riser.size.diameter_mm} mm wide and ")
+    lines.add("{riser.size.height_mm} mm high, freezes at {seconds(time)}, ")
+    lines.add("{seconds(time - neck_time)} after the last cell it feeds\n")
+    lines.add("    neck: {neck_rows(riser)}\n")
+  }
+
+  lines
+}
+
+// Lists the neck as runs of cells along x, as in "[2-4, 1] [3, 2]".
+fn neck_rows(riser: Riser) -> Text {
+  var runs = List<Text>()
+  for first in riser.neck {
+    if riser.neck.has(Cell { ..first, x: first.x - 1 }) { continue }
+    var last_x = first.x
+    while riser.neck.has(Cell { ..first, x: last_x + 1 }) { last_x += 1 }
+    runs.push(
+      if last_x == first.x { "[{first.x}, {first.y}]" } else { "[{first.x}-{last_x}, {first.y}]" }
+    )
+  }
+
+  runs.join(" ")
+}
+
+fn position(cell: Cell) -> Text { "cell [{cell.x}, {cell.y}, {cell.z}]" }
+
+fn seconds(time: F64) -> Text { "{time.to_fixed(1)} s" }

@@ -1,0 +1,52 @@
+import ./job { RiserSize }
+import ./samples { box, casting_of, drawn, job_of }
+
+// A bar of seven cells, on which risers clash if they're on neighboring cells.
+fn bar_search(max_risers: Size) -> Search {
+  job = Job {
+    ..job_of([box([0, 0, 0], [70, 10, 10])]),
+    riser_sizes: [RiserSize { diameter_mm: 10, height_mm: 10 }],
+    max_risers,
+  }
+
+  Search.new(job, casting_of(job), trial_of([], cut_off: 7))
+}
+
+// The bar's last cell is its hot spot.
+fn trial_of(risers: List<Riser>, cut_off: Size) -> Trial {
+  (metal, times) = drawn("1234567")
+  Trial { risers, times, cut_off: metal.keys().last_items(cut_off) }
+}
+
+// Returns the x of each riser, for all that the search proposes from here on.
+fn proposals(edit search: Search) -> List<List<Int>> {
+  var layouts = List<List<Int>>()
+  while search.propose() is some(risers) { layouts.push(risers.map(riser => riser.seat.x)) }
+  layouts
+}
+
+test "each candidate is proposed once, nearest to the hot spot first" {
+  var search = bar_search(2)
+  expect proposals(edit search) == [[6], [5], [4], [3], [2], [1], [0]]
+  expect search.tried_count() == 8
+}
+
+test "nothing is proposed if no riser is allowed" {
+  var search = bar_search(0)
+  expect proposals(edit search) == []
+}
+
+test "a candidate joins the best layout, in place of any riser that it clashes with" {
+  var search = bar_search(2)
+  first = search.propose() else panic("there are candidates")
+  expect search.learn(trial_of(first, cut_off: 3))
+  expect not search.learn(trial_of([], cut_off: 3))
+  expect proposals(edit search) == [[5], [4, 6], [3, 6], [2, 6], [1, 6], [0, 6]]
+}
+
+test "at the limit, a candidate takes the place of each riser in turn" {
+  var search = bar_search(2)
+  expect search.learn(trial_of([search.candidates[0], search.candidates[6]], cut_off: 3))
+  expect proposals(edit search)
+    == [[0, 6], [0, 5], [4, 6], [0, 4], [3, 6], [0, 3], [2, 6], [0, 2], [1, 6]]
+}
