@@ -1,4 +1,4 @@
-// risers JOB
+// risers JOB [--sweep N]
 //
 // Exits with 0 for a plan, 1 if none was found, and 2 for a bad job or a failed read or write.
 import cli
@@ -12,10 +12,11 @@ import ./thermal { Thermal }
 
 // Places risers on a casting, so that every region freezes toward one.
 data Options {
-  file: cli.File,  // the part and the risers that it may have, in JSON
+  file: cli.File,      // the part and the risers that it may have, in JSON
+  sweep: Size = 1000,  // before giving up, try every layout if there are only N
 }
 
-Options is cli.Cli { file as "JOB" }
+Options is cli.Cli { file as "JOB", sweep as "--sweep N" }
 
 fn run(options: Options) -> u8 {
   job = Job.parse(io.read(options.file.path()))
@@ -24,7 +25,7 @@ fn run(options: Options) -> u8 {
   }
 
   casting = Casting.of(job, mesh.metal(job.grid()))
-  outcome = planner.plan(job, casting, mesh)
+  outcome = planner.plan(job, casting, mesh, options.sweep)
   io.write_stdout(report.text(outcome))
   if outcome is :planned(_) { 0 } else { 1 }
 }

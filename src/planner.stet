@@ -8,9 +8,9 @@ import ./trial { Trial }
 
 pub type Outcome = planned(Trial) | stuck(Search)
 
-pub fn plan(job: Job, casting: Casting, mesh: Mesh) -> Outcome {
+pub fn plan(job: Job, casting: Casting, mesh: Mesh, sweep_limit: Size) -> Outcome {
   bare = simulate(job, casting, mesh, []) else panic("with no risers, none can freeze too early")
-  var search = Search.new(job, casting, bare)
+  var search = Search.new(job, casting, sweep_limit, bare)
   while search.propose() is some(risers) {
     trial = simulate(job, casting, mesh, risers) else continue
     if trial.cut_off.is_empty() { return :planned(trial) }

@@ -15,7 +15,13 @@ pub fn text(outcome: Outcome) -> Text {
 
 fn no_plan(search: Search) -> Text {
   best = search.best
-  var lines = "No plan found in {search.tried_count().with_noun("simulation", "simulations")}.\n"
+  runs = search.tried_count().with_noun("simulation", "simulations")
+  var lines = if search.has_swept {
+    "No plan: every allowed layout was tried, in {runs}.\n"
+  } else {
+    "No plan found in {runs}. There are more layouts, which a higher --sweep would try.\n"
+  }
+
   if search.candidates.is_empty() { lines.add("No riser fits on an allowed cell.\n") }
   lines.add("The best layout has {count_risers(best)}.\n{list_risers(best)}")
   lines.add("It leaves these hot spots:\n")

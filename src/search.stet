@@ -1,5 +1,6 @@
 // Proposes layouts of risers. It keeps the layout that has left the fewest cells cut off, and tries
-// each change of one riser to that, starting nearest to the hot spots.
+// each change of one riser to that, starting nearest to the hot spots. When those run out, it
+// sweeps through all the other layouts, if there aren't too many.
 import ./casting { Casting }
 import ./feeding { hot_spots }
 import ./grid { Cell }
@@ -15,17 +16,21 @@ pub type Search {
   pub readonly best: Trial,
   max_risers: Size,
   cell_mm: Int,
+  sweep_limit: Size,
   tried: Set<Layout>,
-  changes: List<Layout> = [],  // The next to try is last.
+  changes: List<Layout> = [],  // In both lists, the next to try is last.
+  sweep: List<Layout> = [],
+  pub readonly has_swept: Bool = false,
 }
 
 // `bare` is the trial with no risers.
-pub fn Search.new(job: Job, casting: Casting, take bare: Trial) -> Search {
+pub fn Search.new(job: Job, casting: Casting, sweep_limit: Size, take bare: Trial) -> Search {
   var search = Search {
     candidates: candidates(job, casting),
     best: bare,
     max_risers: job.max_risers,
     cell_mm: job.cell_mm,
+    sweep_limit,
     tried: Set(),
   }
 
@@ -38,11 +43,41 @@ pub fn Search.tried_count(self) -> Size { @tried.size }
 
 // Returns a layout that hasn't been tried, or none if no candidate is left.
 pub fn Search.propose(edit self) -> List<Riser>? {
-  while @changes.pop() is some(layout) {
+  while @next_layout() is some(layout) {
     if @tried.add(layout) { return layout.map(index => @candidates[index]) }
   }
 
   none
+}
+
+fn Search.next_layout(edit self) -> Layout? {
+  if @changes.pop() is some(layout) { return layout }
+  if not @has_swept {
+    @sweep = (try @all_layouts()).reversed()
+    @has_swept = true
+  }
+
+  @sweep.pop()
+}
+
+// Returns every layout of one riser or more, with the fewest risers first. Returns none if there
+// are too many to sweep.
+fn Search.all_layouts(self) -> List<Layout>? {
+  var layouts: List<Layout> = [[]]
+  var next = 0
+  while next < layouts.size and layouts[next].size < @max_risers {
+    start = copy layouts[next]
+    first = if start.last() is some(last) { last + 1 } else { 0 }
+    for added in first..@candidates.size {
+      if start.any(index => @clash(index, added)) { continue }
+      if layouts.size > @sweep_limit { return none }
+      layouts.push(start + [added])
+    }
+
+    next += 1
+  }
+
+  layouts.split_off(1)
 }
 
 // Returns true if this trial is the new best.

@@ -2,14 +2,14 @@ import ./job { RiserSize }
 import ./samples { box, casting_of, drawn, job_of }
 
 // A bar of seven cells, on which risers clash if they're on neighboring cells.
-fn bar_search(max_risers: Size) -> Search {
+fn bar_search(max_risers: Size, sweep_limit: Size = 0) -> Search {
   job = Job {
     ..job_of([box([0, 0, 0], [70, 10, 10])]),
     riser_sizes: [RiserSize { diameter_mm: 10, height_mm: 10 }],
     max_risers,
   }
 
-  Search.new(job, casting_of(job), trial_of([], cut_off: 7))
+  Search.new(job, casting_of(job), sweep_limit, trial_of([], cut_off: 7))
 }
 
 // The bar's last cell is its hot spot.
@@ -49,4 +49,21 @@ test "at the limit, a candidate takes the place of each riser in turn" {
   expect search.learn(trial_of([search.candidates[0], search.candidates[6]], cut_off: 3))
   expect proposals(edit search)
     == [[0, 6], [0, 5], [4, 6], [0, 4], [3, 6], [0, 3], [2, 6], [0, 2], [1, 6]]
+}
+
+test "a sweep proposes each layout that fits exactly once" {
+  max_risers = each(0..=5)
+  var expected = List<List<Int>>()
+  for bits in 1..128 {
+    xs = [0, 1, 2, 3, 4, 5, 6].filter(x => ((bits >> x) & 1) == 1)
+    if xs.size <= max_risers and (bits & (bits >> 1)) == 0 { expected.push(xs) }
+  }
+
+  var search = bar_search(max_risers, sweep_limit: expected.size)
+  expect proposals(edit search).sorted() == expected.sorted() and search.has_swept
+}
+
+test "there's no sweep if it would take one layout too many" {
+  var search = bar_search(2, sweep_limit: 21)
+  expect proposals(edit search).size == 7 and not search.has_swept
 }
