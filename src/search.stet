@@ -88,23 +88,48 @@ pub fn Search.learn(edit self, take trial: Trial) -> Bool {
   true
 }
 
-// Each candidate goes in place of the risers that it clashes with. If that would make one too many,
-// it takes the place of each of the others in turn.
+// Each candidate goes in place of the risers that it clashes with, and then with those moved aside.
+// Where that would make one riser too many, each of the others gives way in turn.
 fn Search.changes_to_best(self) -> List<Layout> {
   placed = @indexes().filter(index => @best.risers.has(@candidates[index]))
   var changes = List<Layout>()
   for added in @nearest_first() {
-    kept = placed.filter(index => not @clash(index, added))
-    if kept.size < @max_risers {
+    if placed.has(added) { continue }
+    for kept in @with_room(placed.filter(index => not @clash(index, added))) {
       changes.push((kept + [added]).sorted())
-    } else {
-      for gone in 0..kept.size {
-        changes.push((kept[..gone] + kept[gone + 1..] + [added]).sorted())
-      }
+    }
+
+    for kept in @with_room(placed) {
+      if @squeeze_in(added, kept) is some(layout) { changes.push(layout) }
     }
   }
 
   changes.reversed()
+}
+
+// Returns the ways to make room in a layout for one more riser.
+fn Search.with_room(self, layout: Layout) -> List<Layout> {
+  if layout.size < @max_risers { return [layout] }
+  List.filled_by(layout.size, gone => layout[..gone] + layout[gone + 1..])
+}
+
+// Adds a riser, and moves each one that's in its way to the nearest free seat at the same height.
+// Returns none if there's no such seat.
+fn Search.squeeze_in(self, added: Size, others: Layout) -> Layout? {
+  var layout = others.filter(index => not @clash(index, added)) + [added]
+  for index in others.filter(index => @clash(index, added)) {
+    moved = @candidates[index]
+    free = @indexes().filter(place => {
+      riser = @candidates[place]
+      riser.size == moved.size
+        and riser.seat.z == moved.seat.z
+        and not layout.any(other => @clash(other, place))
+    })
+
+    layout.push(try free.min_by(place => squared_distance(@candidates[place].seat, moved.seat)))
+  }
+
+  layout.sorted()
 }
 
 fn Search.clash(self, a: Size, b: Size) -> Bool {

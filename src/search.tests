@@ -36,19 +36,19 @@ test "nothing is proposed if no riser is allowed" {
   expect proposals(edit search) == []
 }
 
-test "a candidate joins the best layout, in place of any riser that it clashes with" {
+test "a candidate joins the best layout, and a riser in its way is dropped or moved aside" {
   var search = bar_search(2)
   first = search.propose() else panic("there are candidates")
   expect search.learn(trial_of(first, cut_off: 3))
   expect not search.learn(trial_of([], cut_off: 3))
-  expect proposals(edit search) == [[5], [4, 6], [3, 6], [2, 6], [1, 6], [0, 6]]
+  expect proposals(edit search) == [[5], [3, 5], [4, 6], [3, 6], [2, 6], [1, 6], [0, 6]]
 }
 
 test "at the limit, a candidate takes the place of each riser in turn" {
   var search = bar_search(2)
   expect search.learn(trial_of([search.candidates[0], search.candidates[6]], cut_off: 3))
   expect proposals(edit search)
-    == [[0, 6], [0, 5], [4, 6], [0, 4], [3, 6], [0, 3], [2, 6], [0, 2], [1, 6]]
+    == [[0, 5], [3, 5], [4, 6], [0, 4], [3, 6], [0, 3], [2, 6], [0, 2], [1, 6], [1, 3]]
 }
 
 test "a sweep proposes each layout that fits exactly once" {
