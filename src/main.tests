@@ -13,7 +13,7 @@ fn run_link(edits: List<(Text, Text)>) -> u8 {
   var source = copy link
   for (before, after) in edits { source = source.replace(before, after) }
   Fs.files["job.json"] = source
-  Env.arguments = ["job.json"]
+  Env.arguments.push("job.json")
   main()
 }
 
@@ -34,6 +34,37 @@ test "a wider margin takes a larger riser" {
   expect Stdout.out.utf8_lossy().count("70 mm wide") == 2
 }
 
+const one_riser = """
+  The best layout has 1 riser.
+    on cell [3, 3, 4]: 70 mm wide and 100 mm high, freezes at 360.8 s, 39.7 s after the last cell it feeds
+      neck: [2-4, 0] [1-5, 1] [0-6, 2] [0-6, 3] [0-6, 4] [1-5, 5] [2-4, 6]
+  """
+
+test "a boss with no allowed cell is out of reach" {
+  set_time_limit(120s)
+  expect run_link([(`, {"from": [15, 1], "to": [19, 5]}`, "")]) == 1
+  expect Stdout.out == """
+    No plan: every allowed layout was tried, in 302 simulations.
+    {one_riser}
+    Hot spots that no allowed riser reached:
+      cell [17, 3, 1] freezes at 111.1 s, with 81 cells cut off
+
+    """
+}
+
+test "a boss that only lacks a riser of its own isn't called out of reach" {
+  set_time_limit(120s)
+  Env.arguments = ["--sweep", "0"]
+  expect run_link([(`"max_risers": 2`, `"max_risers": 1`)]) == 1
+  expect Stdout.out == """
+    No plan found in 175 simulations. A higher --sweep would try every layout.
+    {one_riser}
+    Hot spots that were fed only by giving up other cells:
+      cell [17, 3, 1] freezes at 111.1 s, with 81 cells cut off
+
+    """
+}
+
 test "with no risers allowed, each boss is a hot spot" {
   expect run_link([(`"max_risers": 2`, `"max_risers": 0`)]) == 1
   expect Stdout.out.contains("cell [3, 3, 2] freezes")
@@ -42,6 +73,7 @@ test "with no risers allowed, each boss is a hot spot" {
 
 test "a bad job gets a message and no report" {
   expect run_link([(`"cell_mm": 10`, `"cell_mm": 0`)]) == 2
+  Env.arguments = []
   expect run_link([("[160, 50, 20]", "[160, 50, 4]")]) == 2
   Env.arguments = ["missing.json"]
   expect main() == 2 and Stdout.out == ""

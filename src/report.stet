@@ -1,5 +1,5 @@
 // Writes the outcome for the engineer.
-import ./feeding { hot_spots }
+import ./feeding { HotSpot, hot_spots }
 import ./grid { Cell }
 import ./planner { Outcome }
 import ./riser { Riser }
@@ -19,14 +19,25 @@ fn no_plan(search: Search) -> Text {
   var lines = if search.has_swept {
     "No plan: every allowed layout was tried, in {runs}.\n"
   } else {
-    "No plan found in {runs}. There are more layouts, which a higher --sweep would try.\n"
+    "No plan found in {runs}. A higher --sweep would try every layout.\n"
   }
 
   if search.candidates.is_empty() { lines.add("No riser fits on an allowed cell.\n") }
   lines.add("The best layout has {count_risers(best)}.\n{list_risers(best)}")
-  lines.add("It leaves these hot spots:\n")
-  for spot in hot_spots(best.cut_off, best.times) {
-    lines.add("  {position(spot.peak)} freezes at {seconds(best.times.at(spot.peak))}, ")
+
+  spots = hot_spots(best.cut_off, best.times)
+  unreached = spots.filter(spot => not search.has_reached(spot))
+  reached = spots.filter(spot => search.has_reached(spot))
+  lines.add(list_spots("Hot spots that no allowed riser reached:", unreached, best))
+  lines.add(list_spots("Hot spots that were fed only by giving up other cells:", reached, best))
+  lines
+}
+
+fn list_spots(heading: Str, spots: [HotSpot], trial: Trial) -> Text {
+  if spots.is_empty() { return "" }
+  var lines = "{heading}\n"
+  for spot in spots {
+    lines.add("  {position(spot.peak)} freezes at {seconds(trial.times.at(spot.peak))}, ")
     lines.add("with {spot.cells.size.with_noun("cell", "cells")} cut off\n")
   }
 

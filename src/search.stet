@@ -2,7 +2,7 @@
 // each change of one riser to that, starting nearest to the hot spots. When those run out, it
 // sweeps through all the other layouts, if there aren't too many.
 import ./casting { Casting }
-import ./feeding { hot_spots }
+import ./feeding { HotSpot, hot_spots }
 import ./grid { Cell }
 import ./job { Job }
 import ./riser { Riser, candidates }
@@ -17,6 +17,8 @@ pub type Search {
   max_risers: Size,
   cell_mm: Int,
   sweep_limit: Size,
+  cells: Set<Cell>,
+  fed_masks: Set<List<Bool>> = Set(),  // Each says which of `cells` some trial fed.
   tried: Set<Layout>,
   changes: List<Layout> = [],  // In both lists, the next to try is last.
   sweep: List<Layout> = [],
@@ -31,6 +33,7 @@ pub fn Search.new(job: Job, casting: Casting, sweep_limit: Size, take bare: Tria
     max_risers: job.max_risers,
     cell_mm: job.cell_mm,
     sweep_limit,
+    cells: casting.cells,
     tried: Set(),
   }
 
@@ -82,17 +85,31 @@ fn Search.all_layouts(self) -> List<Layout>? {
 
 // Returns true if this trial is the new best.
 pub fn Search.learn(edit self, take trial: Trial) -> Bool {
-  if trial.cut_off.size >= @best.cut_off.size { return false }
+  cut_off = Set.of(trial.cut_off)
+  @fed_masks.add(@cells.map(cell => not cut_off.has(cell)))
+
+  if (trial.cut_off.size, trial.risers.size) >= (@best.cut_off.size, @best.risers.size) {
+    return false
+  }
+
   @best = trial
   @changes = @changes_to_best()
   true
 }
 
-// Each candidate goes in place of the risers that it clashes with, and then with those moved aside.
-// Where that would make one riser too many, each of the others gives way in turn.
+// Says whether any one trial fed the whole hot spot. Its peak alone wouldn't do, since a riser
+// nearby can shift a peak by a cell and leave it cut off.
+pub fn Search.has_reached(self, spot: HotSpot) -> Bool {
+  is_in_spot = @cells.map(cell => spot.cells.has(cell))
+  @fed_masks.any(is_fed => every index, is_in in is_in_spot { is_fed[index] or not is_in })
+}
+
+// First each riser is dropped, in case a later one has made it needless. Then each candidate goes
+// in place of the risers that it clashes with, and again with those moved aside. Where that would
+// make one riser too many, each of the others gives way in turn.
 fn Search.changes_to_best(self) -> List<Layout> {
   placed = @indexes().filter(index => @best.risers.has(@candidates[index]))
-  var changes = List<Layout>()
+  var changes = without_each(placed)
   for added in @nearest_first() {
     if placed.has(added) { continue }
     for kept in @with_room(placed.filter(index => not @clash(index, added))) {
@@ -109,7 +126,10 @@ fn Search.changes_to_best(self) -> List<Layout> {
 
 // Returns the ways to make room in a layout for one more riser.
 fn Search.with_room(self, layout: Layout) -> List<Layout> {
-  if layout.size < @max_risers { return [layout] }
+  if layout.size < @max_risers { [layout] } else { without_each(layout) }
+}
+
+fn without_each(layout: Layout) -> List<Layout> {
   List.filled_by(layout.size, gone => layout[..gone] + layout[gone + 1..])
 }
 

@@ -40,15 +40,15 @@ test "a candidate joins the best layout, and a riser in its way is dropped or mo
   var search = bar_search(2)
   first = search.propose() else panic("there are candidates")
   expect search.learn(trial_of(first, cut_off: 3))
-  expect not search.learn(trial_of([], cut_off: 3))
+  expect not search.learn(trial_of([search.candidates[0]], cut_off: 3))
   expect proposals(edit search) == [[5], [3, 5], [4, 6], [3, 6], [2, 6], [1, 6], [0, 6]]
 }
 
-test "at the limit, a candidate takes the place of each riser in turn" {
+test "at the limit, each riser is dropped, and then gives way to each candidate" {
   var search = bar_search(2)
   expect search.learn(trial_of([search.candidates[0], search.candidates[6]], cut_off: 3))
   expect proposals(edit search)
-    == [[0, 5], [3, 5], [4, 6], [0, 4], [3, 6], [0, 3], [2, 6], [0, 2], [1, 6], [1, 3]]
+    == [[6], [0], [0, 5], [3, 5], [4, 6], [0, 4], [3, 6], [0, 3], [2, 6], [0, 2], [1, 6], [1, 3]]
 }
 
 test "a sweep proposes each layout that fits exactly once" {
@@ -66,4 +66,12 @@ test "a sweep proposes each layout that fits exactly once" {
 test "there's no sweep if it would take one layout too many" {
   var search = bar_search(2, sweep_limit: 21)
   expect proposals(edit search).size == 7 and not search.has_swept
+}
+
+test "of two layouts that feed as much, the one with fewer risers is better" {
+  var search = bar_search(2)
+  pair = [search.candidates[0], search.candidates[6]]
+  expect search.learn(trial_of(pair, cut_off: 3))
+  expect search.learn(trial_of(pair[..1], cut_off: 3))
+  expect not search.learn(trial_of(pair, cut_off: 3))
 }
