@@ -8,21 +8,31 @@ pub type Casting {
   pub readonly allowed: List<Cell>,
 }
 
+spec fn is_metal_at(metal: [List<List<Bool>>], cell: Cell) -> Bool {
+  rows = metal.get(cell.z) else return false
+  row = rows.get(cell.y) else return false
+  row.get(cell.x) else false
+}
+
 // `metal` says which of the grid's cells are metal, by z, y and x.
 pub fn Casting.of(job: Job, metal: [List<List<Bool>>]) -> Casting {
-  grid = job.grid()
-  var cells = Set<Cell>(), allowed = List<Cell>()
-  for z, rows in metal {
-    for y, row in rows {
-      for x, is_metal in row {
-        if not is_metal { continue }
-        cells.add(Cell { x, y, z })
-        is_top = not metal[z + 1..].any(above => above[y][x])
-        if is_top and job.allows(x, y) { allowed.push(Cell { x, y, z }) }
-      }
+  claim if succeeds {
+    every cell: Cell { result.cells.has(cell) == is_metal_at(metal, cell) }
+  }
+
+  // An allowed cell is the highest metal in a column that the job lists.
+  claim if succeeds {
+    every cell in result.allowed {
+      is_metal_at(metal, cell)
+        and (every z in cell.z + 1..metal.size { not is_metal_at(metal, Cell { ..cell, z }) })
+        and any patch in job.allowed {
+          patch.from[0] <= cell.x <= patch.to[0] and patch.from[1] <= cell.y <= patch.to[1]
+        }
     }
   }
 
+  cells = metal_cells(metal)
+  allowed = cells.keys().filter(cell => job.allows(cell.x, cell.y) and is_top(metal, cell))
   if cells.is_empty() { fail BadJob { message: "the cuts leave no metal" } }
   for index, patch in job.allowed {
     if not allowed.any(cell => patch.covers(cell.x, cell.y)) {
@@ -30,5 +40,38 @@ pub fn Casting.of(job: Job, metal: [List<List<Bool>>]) -> Casting {
     }
   }
 
-  Casting { grid, cells, allowed }
+  Casting { grid: job.grid(), cells, allowed }
+}
+
+fn is_top(metal: [List<List<Bool>>], cell: Cell) -> Bool {
+  every z in cell.z + 1..metal.size { not metal[z][cell.y][cell.x] }
+}
+
+fn metal_cells(metal: [List<List<Bool>>]) -> Set<Cell> {
+  claim every cell: Cell { result.has(cell) == is_metal_at(metal, cell) }
+
+  var cells = Set<Cell>()
+  for z, rows in metal {
+    invariant holds_up_to(metal, cells, z, 0, 0)
+
+    for y, row in rows {
+      invariant holds_up_to(metal, cells, z, y, 0)
+
+      for x, is_metal in row {
+        invariant holds_up_to(metal, cells, z, y, x)
+
+        if is_metal { cells.add(Cell { x, y, z }) }
+      }
+    }
+  }
+
+  cells
+}
+
+// Says whether `cells` is just the metal that comes before this position.
+spec fn holds_up_to(metal: [List<List<Bool>>], cells: Set<Cell>, z: Int, y: Int, x: Int) -> Bool {
+  every cell: Cell {
+    is_before = cell.z < z or (cell.z == z and (cell.y < y or (cell.y == y and cell.x < x)))
+    cells.has(cell) == (is_before and is_metal_at(metal, cell))
+  }
 }

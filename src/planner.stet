@@ -1,17 +1,54 @@
 // Simulates each layout that the search proposes, until one feeds the whole casting.
 import ./casting { Casting }
 import ./job { Job }
-import ./riser { Riser }
+import ./riser { Riser, sits_on }
 import ./search { Search }
-import ./thermal { Mesh }
-import ./trial { Trial }
+import ./thermal { Mesh, Thermal, time_of }
+import ./trial { Trial, feeds, is_accurate, keeps_margin }
 
 pub type Outcome = planned(Trial) | stuck(Search)
 
 pub fn plan(job: Job, casting: Casting, mesh: Mesh, sweep_limit: Size) -> Outcome {
+  // No cell is cut off, and each riser outlasts all that it feeds by the margin.
+  claim if result is :planned(trial) {
+    every cell in casting.cells {
+      any riser in trial.risers { feeds(casting.cells, trial.times, riser, cell) }
+    }
+  }
+
+  claim if result is :planned(trial) {
+    keeps_margin(casting.cells, trial.times, trial.risers, job.margin_seconds)
+  }
+
+  // The last metal to freeze is never in the casting, where it would leave a cavity.
+  claim if result is :planned(trial) {
+    every cell in casting.cells {
+      any seconds in trial.times.risers { seconds > time_of(trial.times, cell) }
+    }
+  }
+
+  // The risers are within the limit, and touch only allowed cells.
+  claim if result is :planned(trial) { trial.risers.size <= job.max_risers }
+  claim if result is :planned(trial) {
+    every riser in trial.risers { sits_on(casting.allowed, riser) }
+  }
+
+  // The times are those of the latest simulation, which had just these risers.
+  claim if result is :planned(trial) {
+    last Thermal.simulate(_, _, risers) returned times
+      and risers == trial.risers
+      and identical(times, trial.times)
+  }
+
+  claim if result is :stuck(search) { is_accurate(casting.cells, search.best) }
+
   bare = simulate(job, casting, mesh, []) else panic("with no risers, none can freeze too early")
   var search = Search.new(job, casting, sweep_limit, bare)
   while search.propose() is some(risers) {
+    invariant is_accurate(casting.cells, search.best)
+    invariant search.max_risers == job.max_risers
+    invariant every riser in search.candidates { sits_on(casting.allowed, riser) }
+
     trial = simulate(job, casting, mesh, risers) else continue
     if trial.cut_off.is_empty() { return :planned(trial) }
     if search.learn(trial) {

@@ -7,6 +7,10 @@ import ./job { Job, RiserSize }
 // others by sand.
 pub data Riser { seat: Cell, size: RiserSize, neck: List<Cell> }
 
+pub spec fn sits_on(allowed: [Cell], riser: Riser) -> Bool {
+  allowed.has(riser.seat) and every cell in riser.neck { allowed.has(cell) }
+}
+
 // Says whether two cells' centers are less than half of `diameter_mm` apart, seen from above.
 fn is_within(a: Cell, b: Cell, diameter_mm: Int, cell_mm: Int) -> Bool {
   (dx, dy) = ((a.x - b.x) * cell_mm, (a.y - b.y) * cell_mm)
@@ -21,6 +25,8 @@ fn is_blocked(job: Job, casting: Casting, seat: Cell, size: RiserSize) -> Bool {
 
 // Returns every riser that could be placed alone, with those that use less metal first.
 pub fn candidates(job: Job, casting: Casting) -> List<Riser> {
+  claim every riser in result { sits_on(casting.allowed, riser) }
+
   sizes = Set.of(job.riser_sizes).keys().sorted_by(size => size.diameter_mm.pow(2) * size.height_mm)
   var risers = List<Riser>()
   for size in sizes {

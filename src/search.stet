@@ -14,15 +14,23 @@ type Layout = List<Size>
 pub type Search {
   pub readonly candidates: List<Riser>,
   pub readonly best: Trial,
-  max_risers: Size,
+  pub readonly max_risers: Size,
   cell_mm: Int,
   sweep_limit: Size,
   cells: Set<Cell>,
   fed_masks: Set<List<Bool>> = Set(),  // Each says which of `cells` some trial fed.
+  best_layout: Layout = [],
+  proposed: Layout = [],
   tried: Set<Layout>,
   changes: List<Layout> = [],  // In both lists, the next to try is last.
   sweep: List<Layout> = [],
   pub readonly has_swept: Bool = false,
+}
+  claim are_within(@changes, @max_risers), are_within(@sweep, @max_risers)
+  claim @best_layout.size <= @max_risers, @proposed.size <= @max_risers
+
+spec fn are_within(layouts: [Layout], max_risers: Int) -> Bool {
+  every layout in layouts { layout.size <= max_risers }
 }
 
 // `bare` is the trial with no risers.
@@ -46,14 +54,22 @@ pub fn Search.tried_count(self) -> Size { @tried.size }
 
 // Returns a layout that hasn't been tried, or none if no candidate is left.
 pub fn Search.propose(edit self) -> List<Riser>? {
+  claim if result is some(risers) {
+    risers.size <= @max_risers and every riser in risers { @candidates.has(riser) }
+  }
+
   while @next_layout() is some(layout) {
-    if @tried.add(layout) { return layout.map(index => @candidates[index]) }
+    if not @tried.add(layout) { continue }
+    @proposed = layout
+    return @proposed.map(index => @candidates[index])
   }
 
   none
 }
 
 fn Search.next_layout(edit self) -> Layout? {
+  claim if result is some(layout) { layout.size <= @max_risers }
+
   if @changes.pop() is some(layout) { return layout }
   if not @has_swept {
     @sweep = (try @all_layouts()).reversed()
@@ -66,6 +82,8 @@ fn Search.next_layout(edit self) -> Layout? {
 // Returns every layout of one riser or more, with the fewest risers first. Returns none if there
 // are too many to sweep.
 fn Search.all_layouts(self) -> List<Layout>? {
+  claim if result is some(layouts) { are_within(layouts, @max_risers) }
+
   var layouts: List<Layout> = [[]]
   var next = 0
   while next < layouts.size and layouts[next].size < @max_risers {
@@ -83,7 +101,7 @@ fn Search.all_layouts(self) -> List<Layout>? {
   layouts.split_off(1)
 }
 
-// Returns true if this trial is the new best.
+// Takes the trial of the latest proposal, and returns true if it's the new best.
 pub fn Search.learn(edit self, take trial: Trial) -> Bool {
   cut_off = Set.of(trial.cut_off)
   @fed_masks.add(@cells.map(cell => not cut_off.has(cell)))
@@ -93,6 +111,7 @@ pub fn Search.learn(edit self, take trial: Trial) -> Bool {
   }
 
   @best = trial
+  @best_layout = @proposed
   @changes = @changes_to_best()
   true
 }
@@ -108,7 +127,9 @@ pub fn Search.has_reached(self, spot: HotSpot) -> Bool {
 // in place of the risers that it clashes with, and again with those moved aside. Where that would
 // make one riser too many, each of the others gives way in turn.
 fn Search.changes_to_best(self) -> List<Layout> {
-  placed = @indexes().filter(index => @best.risers.has(@candidates[index]))
+  claim are_within(result, @max_risers)
+
+  placed = @best_layout
   var changes = without_each(placed)
   for added in @nearest_first() {
     if placed.has(added) { continue }
@@ -126,6 +147,8 @@ fn Search.changes_to_best(self) -> List<Layout> {
 
 // Returns the ways to make room in a layout for one more riser.
 fn Search.with_room(self, layout: Layout) -> List<Layout> {
+  claim if layout.size <= @max_risers { are_within(result, @max_risers - 1) }
+
   if layout.size < @max_risers { [layout] } else { without_each(layout) }
 }
 
@@ -136,8 +159,18 @@ fn without_each(layout: Layout) -> List<Layout> {
 // Adds a riser, and moves each one that's in its way to the nearest free seat at the same height.
 // Returns none if there's no such seat.
 fn Search.squeeze_in(self, added: Size, others: Layout) -> Layout? {
-  var layout = others.filter(index => not @clash(index, added)) + [added]
-  for index in others.filter(index => @clash(index, added)) {
+  claim if result is some(layout) { layout.size <= others.size + 1 }
+
+  var layout: Layout = [added], in_the_way = List<Size>()
+  for done, index in others {
+    invariant layout.size + in_the_way.size == done + 1
+
+    if @clash(index, added) { in_the_way.push(index) } else { layout.push(index) }
+  }
+
+  for done, index in in_the_way {
+    invariant layout.size + in_the_way.size - done == others.size + 1
+
     moved = @candidates[index]
     free = @indexes().filter(place => {
       riser = @candidates[place]

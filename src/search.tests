@@ -18,6 +18,12 @@ fn trial_of(risers: List<Riser>, cut_off: Size) -> Trial {
   Trial { risers, times, cut_off: metal.keys().last_items(cut_off) }
 }
 
+// Has the search learn that risers at these cells leave so many cut off.
+fn Search.learn_of(edit self, take layout: Layout, cut_off: Size) -> Bool {
+  @proposed = layout
+  @learn(trial_of(@proposed.map(index => @candidates[index]), cut_off))
+}
+
 // Returns the x of each riser, for all that the search proposes from here on.
 fn proposals(edit search: Search) -> List<List<Int>> {
   var layouts = List<List<Int>>()
@@ -40,13 +46,13 @@ test "a candidate joins the best layout, and a riser in its way is dropped or mo
   var search = bar_search(2)
   first = search.propose() else panic("there are candidates")
   expect search.learn(trial_of(first, cut_off: 3))
-  expect not search.learn(trial_of([search.candidates[0]], cut_off: 3))
+  expect not search.learn_of([0], cut_off: 3)
   expect proposals(edit search) == [[5], [3, 5], [4, 6], [3, 6], [2, 6], [1, 6], [0, 6]]
 }
 
 test "at the limit, each riser is dropped, and then gives way to each candidate" {
   var search = bar_search(2)
-  expect search.learn(trial_of([search.candidates[0], search.candidates[6]], cut_off: 3))
+  expect search.learn_of([0, 6], cut_off: 3)
   expect proposals(edit search)
     == [[6], [0], [0, 5], [3, 5], [4, 6], [0, 4], [3, 6], [0, 3], [2, 6], [0, 2], [1, 6], [1, 3]]
 }
@@ -70,8 +76,7 @@ test "there's no sweep if it would take one layout too many" {
 
 test "of two layouts that feed as much, the one with fewer risers is better" {
   var search = bar_search(2)
-  pair = [search.candidates[0], search.candidates[6]]
-  expect search.learn(trial_of(pair, cut_off: 3))
-  expect search.learn(trial_of(pair[..1], cut_off: 3))
-  expect not search.learn(trial_of(pair, cut_off: 3))
+  expect search.learn_of([0, 6], cut_off: 3)
+  expect search.learn_of([0], cut_off: 3)
+  expect not search.learn_of([0, 6], cut_off: 3)
 }

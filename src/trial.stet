@@ -22,6 +22,15 @@ pub spec fn keeps_margin(metal: Set<Cell>, times: Times, risers: [Riser], margin
 
 pub data Trial { risers: List<Riser>, times: Times, cut_off: List<Cell> }
 
+// Says whether the cells that the trial calls cut off are exactly those that no riser feeds.
+pub spec fn is_accurate(metal: Set<Cell>, trial: Trial) -> Bool {
+  every cell: Cell {
+    trial.cut_off.has(cell)
+      == (metal.has(cell)
+        and not any riser in trial.risers { feeds(metal, trial.times, riser, cell) })
+  }
+}
+
 // Returns none if a riser freezes too early. Such a riser would draw metal from the casting, so
 // nothing that its layout seems to feed can be relied on.
 pub fn Trial.judge(metal: Set<Cell>, margin: F64, risers: [Riser], times: Times) -> Trial? {
@@ -29,12 +38,7 @@ pub fn Trial.judge(metal: Set<Cell>, margin: F64, risers: [Riser], times: Times)
 
   claim (result is not none) == keeps_margin(metal, times, risers, margin)
   claim if result is some(trial) { trial.risers == risers and identical(trial.times, times) }
-  claim if result is some(trial) {
-    every cell: Cell {
-      trial.cut_off.has(cell)
-        == (metal.has(cell) and not any riser in risers { feeds(metal, times, riser, cell) })
-    }
-  }
+  claim if result is some(trial) { is_accurate(metal, trial) }
 
   var cut_off = metal.keys()
   for index, riser in risers {
