@@ -1,0 +1,52 @@
+#!/bin/sh
+# Runs the built program, $PROGRAM, with the real model. It starts in an empty folder.
+set -eu
+link="$(dirname "$0")/../examples/link.json"
+
+# Runs the program, saves what it prints in the files out and err, and checks its exit code.
+expect_exit() {
+  expected_code=$1
+  shift
+  code=0
+  "$PROGRAM" "$@" > out 2> err || code=$?
+  if [ "$code" != "$expected_code" ]; then
+    echo "$*: expected exit code $expected_code, but got $code: $(cat err)"
+    exit 1
+  fi
+}
+
+expect_text() {
+  grep -qF -- "$2" "$1" || { echo "expected '$2' in $1, but got: $(cat "$1")"; exit 1; }
+}
+
+for alloy in steel aluminum bronze; do
+  sed "s/steel/$alloy/" "$link" > job.json
+  expect_exit 0 job.json
+  expect_text out 'Plan: every cell is fed'
+done
+
+sed 's/"max_risers": 2/"max_risers": 1/' "$link" > job.json
+expect_exit 1 job.json
+expect_text out 'No plan: every allowed layout was tried'
+expect_text out 'cell [17, 3, 1] freezes at'
+
+expect_exit 2 missing.json
+expect_text err 'no such file or folder'
+
+# The largest grid, with a block in two opposite corners.
+cat > job.json <<'END'
+{
+  "alloy": "steel",
+  "cell_mm": 10,
+  "shapes": [
+    {"form": "box", "from_mm": [0, 0, 0], "to_mm": [30, 30, 30]},
+    {"form": "box", "from_mm": [4970, 1970, 970], "to_mm": [5000, 2000, 1000]}
+  ],
+  "allowed": [{"from": [0, 0], "to": [2, 2]}, {"from": [497, 197], "to": [499, 199]}],
+  "riser_sizes": [{"diameter_mm": 50, "height_mm": 75}],
+  "max_risers": 2,
+  "margin_seconds": 10
+}
+END
+expect_exit 0 job.json
+expect_text out 'on cell [498, 198, 99]'
