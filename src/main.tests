@@ -50,6 +50,8 @@ test "a boss with no allowed cell is out of reach" {
       cell [17, 3, 1] freezes at 111.1 s, with 81 cells cut off
 
     """
+
+  expect Log.lines == [4, 100, 200, 300].map(run => "simulation {run}: 81 of 296 cells cut off")
 }
 
 test "a boss that only lacks a riser of its own isn't called out of reach" {

@@ -6,6 +6,8 @@ import ./search { Search }
 import ./thermal { Mesh, Thermal, time_of }
 import ./trial { Trial, feeds, is_accurate, keeps_margin }
 
+const progress_interval = 100
+
 pub type Outcome = planned(Trial) | stuck(Search)
 
 pub fn plan(job: Job, casting: Casting, mesh: Mesh, sweep_limit: Size) -> Outcome {
@@ -49,9 +51,13 @@ pub fn plan(job: Job, casting: Casting, mesh: Mesh, sweep_limit: Size) -> Outcom
     invariant search.max_risers == job.max_risers
     invariant every riser in search.candidates { sits_on(casting.allowed, riser) }
 
-    trial = simulate(job, casting, mesh, risers) else continue
-    if trial.cut_off.is_empty() { return :planned(trial) }
-    if search.learn(trial) {
+    var is_better = false
+    if simulate(job, casting, mesh, risers) is some(trial) {
+      if trial.cut_off.is_empty() { return :planned(trial) }
+      is_better = search.learn(trial)
+    }
+
+    if is_better or search.tried_count() % progress_interval == 0 {
       left = search.best.cut_off.size
       Log.line("simulation {search.tried_count()}: {left} of {casting.cells.size} cells cut off")
     }
