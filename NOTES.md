@@ -1,7 +1,7 @@
 # Notes
 
 ## Open questions about the spec
-- **When is "no candidate left"?** The layouts of several risers are usually too many to simulate. So the search ends when no single change improves its best layout, unless the layouts are few enough to try them all. The report says which, since only the second shows that there's no plan.
+- **When is "no candidate left"?** The layouts of several risers are usually too many to simulate. So the search ends when no single change improves its best layout, unless the layouts are few enough to try them all. The report says which, since only the second shows that there's no plan. After the first, "no allowed riser reached" means that each riser was tried in some layout, but not in every one.
 - **Which cells does a riser "feed"?** Taken strictly: every cell that has a path to it, even if another riser feeds that cell too.
 - **What does a riser wider than a cell "sit on"?** It's centered on an allowed cell, and its neck touches just the allowed cells under it at that height. Its body may overhang other cells, or the part's edge, with sand between.
 - **Which cells are "neighbouring"?** Those that share a face. An edge or a corner passes no metal.

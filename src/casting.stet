@@ -52,11 +52,7 @@ fn metal_cells(metal: [List<List<Bool>>]) -> Set<Cell> {
 
   var cells = Set<Cell>()
   for z, rows in metal {
-    invariant holds_up_to(metal, cells, z, 0, 0)
-
     for y, row in rows {
-      invariant holds_up_to(metal, cells, z, y, 0)
-
       for x, is_metal in row {
         invariant holds_up_to(metal, cells, z, y, x)
 

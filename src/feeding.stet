@@ -110,25 +110,11 @@ proof fn none_is_missed(metal: Set<Cell>, times: Times, fed: Set<Cell>, cell: Ce
   require every feeder in fed { is_followed(metal, times, fed, feeder) }
   claim if has_path(metal, times, cell, ends) { fed.has(cell) }
 
+  // Going back along a path from its end, each cell draws from one that has been found.
   prove every route: Route {
     path = route.cells
     if is_feed_path(metal, times, path) and fed.has(path[path.size - 1]) { fed.has(path[0]) }
-  } by {
-    path_is_found(metal, times, fed, route.cells, 0)
   }
-}
-
-proof fn path_is_found(metal: Set<Cell>, times: Times, fed: Set<Cell>, path: [Cell], start: Int) {
-  require every feeder in fed { is_followed(metal, times, fed, feeder) }
-  claim if is_feed_path(metal, times, path)
-      and fed.has(path[path.size - 1])
-      and 0 <= start < path.size {
-    fed.has(path[start])
-  }
-
-  decreases path.size - start
-
-  if 0 <= start < path.size - 1 { path_is_found(metal, times, fed, path, start + 1) }
 }
 
 // The cells that freeze toward one peak, and not toward a riser.

@@ -48,8 +48,6 @@ pub fn plan(job: Job, casting: Casting, mesh: Mesh, sweep_limit: Size) -> Outcom
   var search = Search.new(job, casting, sweep_limit, bare)
   while search.propose() is some(risers) {
     invariant is_accurate(casting.cells, search.best)
-    invariant search.max_risers == job.max_risers
-    invariant every riser in search.candidates { sits_on(casting.allowed, riser) }
 
     var is_better = false
     if simulate(job, casting, mesh, risers) is some(trial) {

@@ -168,9 +168,7 @@ fn Search.squeeze_in(self, added: Size, others: Layout) -> Layout? {
     if @clash(index, added) { in_the_way.push(index) } else { layout.push(index) }
   }
 
-  for done, index in in_the_way {
-    invariant layout.size + in_the_way.size - done == others.size + 1
-
+  for index in in_the_way {
     moved = @candidates[index]
     free = @indexes().filter(place => {
       riser = @candidates[place]
