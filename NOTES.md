@@ -14,3 +14,14 @@
 5. A plan is accepted only on the model's latest simulation, with just those risers in place.
 6. An answer from the model is never used if its grid has the wrong size, or a time that isn't finite and positive.
 7. A cell is reported as cut off only if it is.
+
+## Other rules
+- Exactly the margin is enough. With a margin of 0, a riser still has to freeze strictly later.
+- A layout in which any riser misses its margin counts as feeding nothing, and is never shown as the best.
+- The best layout is the one with the fewest cells cut off, and then the fewest risers.
+- A riser is open to the top of the mold, so it doesn't fit where a higher cell's center is less than a cell from its side. Two risers need a cell's width between them, even at different heights.
+- A hot spot is named by its last cell to freeze, and the latest is listed first. A cell that freezes toward several is counted in the first. A hot spot was "reached" if one layout fed all of its cells.
+- The model rounds its times to seven digits, so that cells that freeze together tie.
+- A job is refused if it has an unknown field, a shape or a cut that covers no cell's center, no metal, a patch that's off the grid or has no metal, or a riser that's narrower or lower than a cell.
+- A job with no allowed cells, no sizes or a limit of 0 isn't an error. It gets a report of the bare casting's hot spots.
+- Lengths go up to 100,000 mm, and the grid up to 10,000,000 cells. The spec gives no limits, and these only catch slips in the units.
