@@ -90,3 +90,41 @@ test "a time that isn't finite and positive is stopped" {
   expect not is_let_through([[[1.0, bad]]], [3.0])
   expect not is_let_through([[[1.0, 2.0]]], [bad])
 }
+
+// Gives the same answer for which cells are metal.
+type FixedMetal { layers: List<List<List<Bool>>> }
+
+FixedMetal is Thermal {
+  forward mesh, simulate
+  fn metal(self, _mesh: Mesh, _grid: Grid) -> List<List<List<Bool>>> { @layers }
+}
+
+// Says whether this answer gets through, for a grid of 3 x 2 x 2.
+fn is_metal_let_through(layers: List<List<List<Bool>>>) -> Bool {
+  sim.allow_panics(1)
+  tasks.isolated(() => {
+    job = job_of([box([0, 0, 0], [30, 20, 20])])
+    with Thermal = FixedMetal { layers } { _ = mesh_of(job).metal(job.grid()) }
+  }) catch tasks.StopReport(_) {
+    return false
+  }
+
+  true
+}
+
+fn solid(width: Size, depth: Size, height: Size) -> List<List<List<Bool>>> {
+  List.filled(height, List.filled(depth, List.filled(width, true)))
+}
+
+test "an answer for which cells are metal is stopped unless it has the grid's size" {
+  (width, depth, height) = (each(0, 2, 3, 4), each(0..=3), each(0..=3))
+  expect is_metal_let_through(solid(width, depth, height)) == ((width, depth, height) == (3, 2, 2))
+}
+
+test "a single layer or row of metal that has the wrong size is stopped" {
+  (z, y, change) = (each(0, 1), each(0, 1), each(-1, 1))
+  var bad_layer = solid(3, 2, 2), bad_row = solid(3, 2, 2)
+  bad_layer[z] = List.filled(2 + change, List.filled(3, true))
+  bad_row[z][y] = List.filled(3 + change, true)
+  expect not is_metal_let_through(bad_layer) and not is_metal_let_through(bad_row)
+}
