@@ -7,6 +7,8 @@ pub type Casting {
   pub readonly cells: Set<Cell>,
   pub readonly allowed: List<Cell>,
 }
+  claim not @cells.is_empty()
+  claim every cell in @allowed { @cells.has(cell) }
 
 spec fn is_metal_at(metal: [List<List<Bool>>], cell: Cell) -> Bool {
   rows = metal.get(cell.z) else return false
@@ -14,21 +16,27 @@ spec fn is_metal_at(metal: [List<List<Bool>>], cell: Cell) -> Bool {
   row.get(cell.x) else false
 }
 
+spec fn is_uncovered(metal: [List<List<Bool>>], cell: Cell) -> Bool {
+  every z in cell.z + 1..metal.size { not is_metal_at(metal, Cell { ..cell, z }) }
+}
+
+// An allowed cell is the highest metal in a column that the job lists.
+spec fn is_allowed(job: Job, metal: [List<List<Bool>>], cell: Cell) -> Bool {
+  is_metal_at(metal, cell) and is_uncovered(metal, cell) and any patch in job.allowed {
+    patch.from[0] <= cell.x <= patch.to[0] and patch.from[1] <= cell.y <= patch.to[1]
+  }
+}
+
+// Says whether the casting has just this metal, and just the cells that the job allows on it.
+pub spec fn is_casting_of(job: Job, metal: [List<List<Bool>>], casting: Casting) -> Bool {
+  (every cell: Cell { casting.cells.has(cell) == is_metal_at(metal, cell) })
+    and every cell: Cell { casting.allowed.has(cell) == is_allowed(job, metal, cell) }
+}
+
 // `metal` says which of the grid's cells are metal, by z, y and x.
 pub fn Casting.of(job: Job, metal: [List<List<Bool>>]) -> Casting {
   claim if succeeds {
-    every cell: Cell { result.cells.has(cell) == is_metal_at(metal, cell) }
-  }
-
-  // An allowed cell is the highest metal in a column that the job lists.
-  claim if succeeds {
-    every cell in result.allowed {
-      is_metal_at(metal, cell)
-        and (every z in cell.z + 1..metal.size { not is_metal_at(metal, Cell { ..cell, z }) })
-        and any patch in job.allowed {
-          patch.from[0] <= cell.x <= patch.to[0] and patch.from[1] <= cell.y <= patch.to[1]
-        }
-    }
+    is_casting_of(job, metal, result) and result.grid == job.grid()
   }
 
   cells = metal_cells(metal)
@@ -44,6 +52,8 @@ pub fn Casting.of(job: Job, metal: [List<List<Bool>>]) -> Casting {
 }
 
 fn is_top(metal: [List<List<Bool>>], cell: Cell) -> Bool {
+  claim result == is_uncovered(metal, cell)
+
   every z in cell.z + 1..metal.size { not metal[z][cell.y][cell.x] }
 }
 
