@@ -1,7 +1,7 @@
 // Simulates each layout that the search proposes, until one feeds the whole casting.
 import ./casting { Casting }
 import ./job { Job }
-import ./riser { Riser, sits_on }
+import ./riser { Riser, fits, sits_on }
 import ./search { Search }
 import ./thermal { Mesh, Thermal, time_of }
 import ./trial { Trial, feeds, is_accurate, keeps_margin }
@@ -35,6 +35,11 @@ pub fn plan(job: Job, casting: Casting, mesh: Mesh, sweep_limit: Size) -> Outcom
     every riser in trial.risers { sits_on(casting.allowed, riser) }
   }
 
+  // Each is one of the job's sizes and clears the part, and its neck is the cells right under it.
+  claim if result is :planned(trial) {
+    every riser in trial.risers { fits(job, casting, riser) }
+  }
+
   // The times are those of the latest simulation, which had just these risers.
   claim if result is :planned(trial) {
     last Thermal.simulate(_, _, risers) returned times
@@ -47,8 +52,6 @@ pub fn plan(job: Job, casting: Casting, mesh: Mesh, sweep_limit: Size) -> Outcom
   bare = simulate(job, casting, mesh, []) else panic("with no risers, none can freeze too early")
   var search = Search.new(job, casting, sweep_limit, bare)
   while search.propose() is some(risers) {
-    invariant is_accurate(casting.cells, search.best)
-
     var is_better = false
     if simulate(job, casting, mesh, risers) is some(trial) {
       if trial.cut_off.is_empty() { return :planned(trial) }

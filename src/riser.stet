@@ -1,4 +1,6 @@
 // Where a riser of each size fits, and which risers fit together.
+part proofs/riser
+
 import ./casting { Casting }
 import ./grid { Cell }
 import ./job { Job, RiserSize }
@@ -11,14 +13,77 @@ pub spec fn sits_on(allowed: [Cell], riser: Riser) -> Bool {
   allowed.has(riser.seat) and every cell in riser.neck { allowed.has(cell) }
 }
 
+// Says whether two cells' centers are at least half of `width_mm` apart, seen from above.
+spec fn are_apart(a: Cell, b: Cell, width_mm: Int, cell_mm: Int) -> Bool {
+  opaque
+  across = 2 * (a.x - b.x) * cell_mm
+  along = 2 * (a.y - b.y) * cell_mm
+  across * across + along * along >= width_mm * width_mm
+}
+
+// Says whether the neck is just the allowed cells that are under the riser, at its seat's height.
+spec fn has_true_neck(job: Job, casting: Casting, riser: Riser) -> Bool {
+  every cell: Cell {
+    riser.neck.has(cell)
+      == (casting.allowed.has(cell)
+        and cell.z == riser.seat.z
+        and not are_apart(cell, riser.seat, riser.size.diameter_mm, job.cell_mm))
+  }
+}
+
+// Says whether all higher metal is at least a cell away from the side of such a riser.
+spec fn clears_part(job: Job, casting: Casting, seat: Cell, size: RiserSize) -> Bool {
+  every cell in casting.cells {
+    if cell.z > seat.z {
+      are_apart(cell, seat, size.diameter_mm + 2 * job.cell_mm, job.cell_mm)
+    }
+  }
+}
+
+// Says whether the job allows this riser by itself.
+pub spec fn fits(job: Job, casting: Casting, riser: Riser) -> Bool {
+  casting.allowed.has(riser.seat)
+    and job.riser_sizes.has(riser.size)
+    and clears_part(job, casting, riser.seat, riser.size)
+    and has_true_neck(job, casting, riser)
+}
+
+// Says whether the list has a riser of each size on each allowed cell where that clears the part.
+pub spec fn has_all_that_fit(job: Job, casting: Casting, risers: [Riser]) -> Bool {
+  every size in job.riser_sizes { offers(job, casting, risers, size, casting.allowed) }
+}
+
+spec fn offers(
+  job: Job,
+  casting: Casting,
+  risers: [Riser],
+  size: RiserSize,
+  seats: [Cell],
+) -> Bool {
+  every seat in seats {
+    if clears_part(job, casting, seat, size) {
+      any riser in risers { riser.seat == seat and riser.size == size }
+    }
+  }
+}
+
+// Says whether there's at least a cell's width of sand between two risers.
+pub spec fn are_clear(a: Riser, b: Riser, cell_mm: Int) -> Bool {
+  are_apart(a.seat, b.seat, a.size.diameter_mm + b.size.diameter_mm + 2 * cell_mm, cell_mm)
+}
+
 // Says whether two cells' centers are less than half of `diameter_mm` apart, seen from above.
 fn is_within(a: Cell, b: Cell, diameter_mm: Int, cell_mm: Int) -> Bool {
+  claim result == not are_apart(a, b, diameter_mm, cell_mm)
+
   (dx, dy) = ((a.x - b.x) * cell_mm, (a.y - b.y) * cell_mm)
   4 * (dx * dx + dy * dy) < diameter_mm * diameter_mm
 }
 
 // A riser is open to the top of the mold, so higher metal has to be a cell away from its side.
 fn is_blocked(job: Job, casting: Casting, seat: Cell, size: RiserSize) -> Bool {
+  claim result == not clears_part(job, casting, seat, size)
+
   reach_mm = size.diameter_mm + 2 * job.cell_mm
   casting.cells.any(cell => cell.z > seat.z and is_within(cell, seat, reach_mm, job.cell_mm))
 }
@@ -26,24 +91,56 @@ fn is_blocked(job: Job, casting: Casting, seat: Cell, size: RiserSize) -> Bool {
 // Returns every riser that could be placed alone, with those that use less metal first.
 pub fn candidates(job: Job, casting: Casting) -> List<Riser> {
   claim every riser in result { sits_on(casting.allowed, riser) }
+  claim every riser in result { fits(job, casting, riser) }
+  claim has_all_that_fit(job, casting, result)
 
   sizes = Set.of(job.riser_sizes).keys().sorted_by(size => size.diameter_mm.pow(2) * size.height_mm)
   var risers = List<Riser>()
-  for size in sizes {
-    for seat in casting.allowed {
-      if is_blocked(job, casting, seat, size) { continue }
-      neck = casting.allowed.filter(cell => {
-        cell.z == seat.z and is_within(cell, seat, size.diameter_mm, job.cell_mm)
-      })
+  for sizes_done, size in sizes {
+    for seats_done, seat in casting.allowed {
+      invariant every riser in risers { fits(job, casting, riser) }
+      invariant every done in sizes[..sizes_done] {
+        offers(job, casting, risers, done, casting.allowed)
+      }
 
-      risers.push(Riser { seat, size, neck })
+      invariant offers(job, casting, risers, size, casting.allowed[..seats_done])
+
+      if not is_blocked(job, casting, seat, size) {
+        risers.push(riser_on(job, casting, seat, size))
+      }
     }
   }
 
   risers
 }
 
+fn riser_on(job: Job, casting: Casting, seat: Cell, size: RiserSize) -> Riser {
+  claim result.seat == seat, result.size == size, has_true_neck(job, casting, result)
+
+  neck = casting.allowed.filter(cell => {
+    cell.z == seat.z and is_within(cell, seat, size.diameter_mm, job.cell_mm)
+  })
+
+  Riser { seat, size, neck }
+}
+
 // Two risers need a cell's width of sand between them.
 pub fn Riser.clashes_with(self, other: Riser, cell_mm: Int) -> Bool {
+  claim result == not are_clear(self, other, cell_mm)
+
   is_within(@seat, other.seat, @size.diameter_mm + other.size.diameter_mm + 2 * cell_mm, cell_mm)
+}
+
+// A riser that fits touches its own seat, so it can't be cut off from the part.
+pub proof fn touches_its_seat(job: Job, casting: Casting, riser: Riser) {
+  require fits(job, casting, riser)
+  claim riser.neck.has(riser.seat)
+}
+
+// Two risers that clear each other never claim the same cell.
+pub proof fn necks_never_meet(job: Job, casting: Casting, a: Riser, b: Riser, cell: Cell) {
+  require fits(job, casting, a), fits(job, casting, b), are_clear(a, b, job.cell_mm)
+  claim not (a.neck.has(cell) and b.neck.has(cell))
+
+  if a.neck.has(cell) and b.neck.has(cell) { overlap_at(cell, a, b, job.cell_mm) }
 }
