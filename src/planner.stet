@@ -1,7 +1,7 @@
 // Simulates each layout that the search proposes, until one feeds the whole casting.
 import ./casting { Casting }
 import ./job { Job }
-import ./riser { Riser, fits, sits_on }
+import ./riser { Riser, clear_each_other, fits, is_allowed_layout, sits_on }
 import ./search { Search }
 import ./thermal { Mesh, Thermal, time_of }
 import ./trial { Trial, feeds, is_accurate, keeps_margin }
@@ -39,6 +39,11 @@ pub fn plan(job: Job, casting: Casting, mesh: Mesh, sweep_limit: Size) -> Outcom
   claim if result is :planned(trial) {
     every riser in trial.risers { fits(job, casting, riser) }
   }
+
+  claim if result is :planned(trial) { clear_each_other(trial.risers, job.cell_mm) }
+
+  // The model is never even asked about a layout that the job doesn't allow.
+  claim before Thermal.simulate(_, _, risers) { is_allowed_layout(job, casting, risers) }
 
   // The times are those of the latest simulation, which had just these risers.
   claim if result is :planned(trial) {

@@ -72,6 +72,19 @@ pub spec fn are_clear(a: Riser, b: Riser, cell_mm: Int) -> Bool {
   are_apart(a.seat, b.seat, a.size.diameter_mm + b.size.diameter_mm + 2 * cell_mm, cell_mm)
 }
 
+pub spec fn clear_each_other(risers: [Riser], cell_mm: Int) -> Bool {
+  every i, a in risers {
+    every j, b in risers { i == j or are_clear(a, b, cell_mm) }
+  }
+}
+
+// Says whether the job allows these risers together.
+pub spec fn is_allowed_layout(job: Job, casting: Casting, risers: [Riser]) -> Bool {
+  risers.size <= job.max_risers
+    and (every riser in risers { fits(job, casting, riser) })
+    and clear_each_other(risers, job.cell_mm)
+}
+
 // Says whether two cells' centers are less than half of `diameter_mm` apart, seen from above.
 fn is_within(a: Cell, b: Cell, diameter_mm: Int, cell_mm: Int) -> Bool {
   claim result == not are_apart(a, b, diameter_mm, cell_mm)
@@ -126,7 +139,7 @@ fn riser_on(job: Job, casting: Casting, seat: Cell, size: RiserSize) -> Riser {
 
 // Two risers need a cell's width of sand between them.
 pub fn Riser.clashes_with(self, other: Riser, cell_mm: Int) -> Bool {
-  claim result == not are_clear(self, other, cell_mm)
+  claim result == not are_clear(self, other, cell_mm), result == not are_clear(other, self, cell_mm)
 
   is_within(@seat, other.seat, @size.diameter_mm + other.size.diameter_mm + 2 * cell_mm, cell_mm)
 }

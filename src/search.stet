@@ -5,7 +5,7 @@ import ./casting { Casting }
 import ./feeding { HotSpot, hot_spots }
 import ./grid { Cell }
 import ./job { Job }
-import ./riser { Riser, candidates }
+import ./riser { Riser, are_clear, candidates, clear_each_other }
 import ./trial { Trial }
 
 // Positions in the list of candidates, in rising order.
@@ -15,7 +15,7 @@ pub type Search {
   pub readonly candidates: List<Riser>,
   pub readonly best: Trial,
   pub readonly max_risers: Size,
-  cell_mm: Int,
+  pub readonly cell_mm: Int,
   sweep_limit: Size,
   cells: Set<Cell>,
   fed_masks: Set<List<Bool>> = Set(),  // Each says which of `cells` some trial fed.
@@ -28,9 +28,31 @@ pub type Search {
 }
   claim are_within(@changes, @max_risers), are_within(@sweep, @max_risers)
   claim @best_layout.size <= @max_risers, @proposed.size <= @max_risers
+  claim are_all_clear(@candidates, @cell_mm, @changes), are_all_clear(@candidates, @cell_mm, @sweep)
+  claim is_clear(@candidates, @cell_mm, @best_layout), is_clear(@candidates, @cell_mm, @proposed)
 
 spec fn are_within(layouts: [Layout], max_risers: Int) -> Bool {
   every layout in layouts { layout.size <= max_risers }
+}
+
+// Says whether the layout's risers exist, and clear each other.
+spec fn is_clear(risers: [Riser], cell_mm: Int, layout: [Size]) -> Bool {
+  (every index in layout { index < risers.size }) and every i, a in layout {
+    every j, b in layout { i == j or are_clear(risers[a], risers[b], cell_mm) }
+  }
+}
+
+spec fn are_all_clear(risers: [Riser], cell_mm: Int, layouts: [Layout]) -> Bool {
+  every layout in layouts { is_clear(risers, cell_mm, layout) }
+}
+
+// Says whether the added riser clears each one in the layout.
+spec fn can_join(risers: [Riser], cell_mm: Int, layout: [Size], added: Size) -> Bool {
+  added < risers.size and every index in layout {
+    index < risers.size
+      and are_clear(risers[index], risers[added], cell_mm)
+      and are_clear(risers[added], risers[index], cell_mm)
+  }
 }
 
 // `bare` is the trial with no risers.
@@ -58,6 +80,8 @@ pub fn Search.propose(edit self) -> List<Riser>? {
     risers.size <= @max_risers and every riser in risers { @candidates.has(riser) }
   }
 
+  claim if result is some(risers) { clear_each_other(risers, @cell_mm) }
+
   while @next_layout() is some(layout) {
     if not @tried.add(layout) { continue }
     @proposed = layout
@@ -69,6 +93,7 @@ pub fn Search.propose(edit self) -> List<Riser>? {
 
 fn Search.next_layout(edit self) -> Layout? {
   claim if result is some(layout) { layout.size <= @max_risers }
+  claim if result is some(layout) { is_clear(@candidates, @cell_mm, layout) }
 
   if @changes.pop() is some(layout) { return layout }
   if not @has_swept {
@@ -83,6 +108,7 @@ fn Search.next_layout(edit self) -> Layout? {
 // are too many to sweep.
 fn Search.all_layouts(self) -> List<Layout>? {
   claim if result is some(layouts) { are_within(layouts, @max_risers) }
+  claim if result is some(layouts) { are_all_clear(@candidates, @cell_mm, layouts) }
 
   var layouts: List<Layout> = [[]]
   var next = 0
@@ -128,14 +154,15 @@ pub fn Search.has_reached(self, spot: HotSpot) -> Bool {
 // make one riser too many, each of the others gives way in turn.
 fn Search.changes_to_best(self) -> List<Layout> {
   claim are_within(result, @max_risers)
+  claim are_all_clear(@candidates, @cell_mm, result)
 
   placed = @best_layout
   var changes = without_each(placed)
   for added in @nearest_first() {
+    invariant are_all_clear(@candidates, @cell_mm, changes)
+
     if placed.has(added) { continue }
-    for kept in @with_room(placed.filter(index => not @clash(index, added))) {
-      changes.push((kept + [added]).sorted())
-    }
+    for kept in @with_room(@clear_of(added, placed)) { changes.push((kept + [added]).sorted()) }
 
     for kept in @with_room(placed) {
       if @squeeze_in(added, kept) is some(layout) { changes.push(layout) }
@@ -145,9 +172,23 @@ fn Search.changes_to_best(self) -> List<Layout> {
   changes.reversed()
 }
 
+// Returns the layout without the risers that are in the added one's way.
+fn Search.clear_of(self, added: Size, layout: Layout) -> Layout {
+  proved require added < @candidates.size, is_clear(@candidates, @cell_mm, layout)
+  claim is_clear(@candidates, @cell_mm, result), can_join(@candidates, @cell_mm, result, added)
+  claim result.size <= layout.size
+
+  layout.filter(index => not @clash(index, added))
+}
+
 // Returns the ways to make room in a layout for one more riser.
 fn Search.with_room(self, layout: Layout) -> List<Layout> {
   claim if layout.size <= @max_risers { are_within(result, @max_risers - 1) }
+  claim every kept in result {
+    every index in kept { layout.has(index) }
+  }
+
+  claim if is_clear(@candidates, @cell_mm, layout) { are_all_clear(@candidates, @cell_mm, result) }
 
   if layout.size < @max_risers { [layout] } else { without_each(layout) }
 }
@@ -159,16 +200,21 @@ fn without_each(layout: Layout) -> List<Layout> {
 // Adds a riser, and moves each one that's in its way to the nearest free seat at the same height.
 // Returns none if there's no such seat.
 fn Search.squeeze_in(self, added: Size, others: Layout) -> Layout? {
+  proved require added < @candidates.size, is_clear(@candidates, @cell_mm, others)
   claim if result is some(layout) { layout.size <= others.size + 1 }
+  claim if result is some(layout) { is_clear(@candidates, @cell_mm, layout) }
 
   var layout: Layout = [added], in_the_way = List<Size>()
   for done, index in others {
     invariant layout.size + in_the_way.size == done + 1
+    invariant every placed in layout { placed == added or others[..done].has(placed) }
 
     if @clash(index, added) { in_the_way.push(index) } else { layout.push(index) }
   }
 
   for index in in_the_way {
+    invariant is_clear(@candidates, @cell_mm, layout)
+
     moved = @candidates[index]
     free = @indexes().filter(place => {
       riser = @candidates[place]
@@ -189,6 +235,8 @@ fn Search.clash(self, a: Size, b: Size) -> Bool {
 
 // Orders the candidates by their distance from a hot spot. Those on one seat stay smallest first.
 fn Search.nearest_first(self) -> List<Size> {
+  claim every index: Size { result.has(index) == (index < @candidates.size) }
+
   peaks = hot_spots(@best.cut_off, @best.times).map(spot => spot.peak)
   distances = @candidates.map(riser => {
     peaks.map(peak => squared_distance(riser.seat, peak)).min()
