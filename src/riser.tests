@@ -1,5 +1,6 @@
+import ./by_hand
 import ./job { Patch }
-import ./samples { box, casting_of, job_of }
+import ./samples { Terrain, box, casting_of, job_of }
 
 const small = RiserSize { diameter_mm: 20, height_mm: 30 }
 const large = RiserSize { diameter_mm: 40, height_mm: 60 }
@@ -33,4 +34,13 @@ test "risers clash unless there's a cell of sand between them" {
   expect first.clashes_with(Riser { seat: Cell { x: 3, y: 2, z: 5 }, size: small, neck: [] }, 10)
   apart = Riser { seat: Cell { x: 0, y: 4, z: 0 }, size: small, neck: [] }
   expect not first.clashes_with(apart, 10) and not apart.clashes_with(first, 10)
+}
+
+type Diameter = Int where 10 <= it <= 60
+
+test "the candidates are just the risers that fit" (terrain: Terrain, diameters: [Diameter; 2]) {
+  riser_sizes = diameters.map(diameter_mm => RiserSize { diameter_mm, height_mm: 30 })
+  job = Job { ..terrain.job(), riser_sizes }
+  expected = by_hand.all_risers(job, casting_of(job).cells.keys())
+  expect by_hand.are_same_risers(candidates_for(job), expected)
 }

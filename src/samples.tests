@@ -24,6 +24,22 @@ pub fn job_of(shapes: List<Shape>) -> Job {
   job
 }
 
+type Height = Int where 0 <= it <= 3
+
+// The heights of the columns of a part, as two rows of five. 0 leaves a column out.
+pub data Terrain { heights: [Height; 10] }
+
+// The first column always has a cell, so that there's some metal.
+pub fn Terrain.job(self) -> Job {
+  var shapes: List<Shape> = [box([0, 0, 0], [10, 10, 10])]
+  for index, height in @heights {
+    (x, y) = (index % 5 * 10, index / 5 * 10)
+    if height > 0 { shapes.push(box([x, y, 0], [x + 10, y + 10, height * 10])) }
+  }
+
+  job_of(shapes)
+}
+
 pub fn mesh_of(job: Job) -> Mesh { Thermal.mesh(job.shapes, job.grid(), job.cell_mm, job.alloy) }
 
 pub fn casting_of(job: Job) -> Casting { Casting.of(job, mesh_of(job).metal(job.grid())) }

@@ -1,0 +1,91 @@
+// The rules of SPEC.md and NOTES.md, worked out slowly and with none of the planner's code.
+import ./grid { Cell }
+import ./job { Job, RiserSize }
+import ./riser { Riser }
+import ./thermal { Times }
+
+// The distance between two cells' centers, seen from above. It's exact if it's a whole number, and
+// otherwise too far from any half of one for rounding to matter.
+fn distance_mm(job: Job, a: Cell, b: Cell) -> F64 {
+  F64((a.x - b.x).pow(2) + (a.y - b.y).pow(2)).sqrt() * F64(job.cell_mm)
+}
+
+fn radius_mm(size: RiserSize) -> F64 { F64(size.diameter_mm) / 2.0 }
+
+// Returns each riser that the job allows by itself.
+pub fn all_risers(job: Job, cells: [Cell]) -> List<Riser> {
+  allowed = cells.filter(cell => {
+    not cells.any(other => other.x == cell.x and other.y == cell.y and other.z > cell.z)
+      and job.allowed.any(patch => {
+        patch.from[0] <= cell.x <= patch.to[0] and patch.from[1] <= cell.y <= patch.to[1]
+      })
+  })
+
+  var risers = List<Riser>()
+  for seat in allowed {
+    for size in job.riser_sizes {
+      higher = cells.filter(cell => cell.z > seat.z)
+      if higher.any(cell => distance_mm(job, cell, seat) - radius_mm(size) < F64(job.cell_mm)) {
+        continue
+      }
+
+      level = allowed.filter(cell => cell.z == seat.z)
+      neck = level.filter(cell => distance_mm(job, cell, seat) < radius_mm(size))
+      risers.push_unique(Riser { seat, size, neck })
+    }
+  }
+
+  risers
+}
+
+fn has_sand_between(job: Job, a: Riser, b: Riser) -> Bool {
+  distance_mm(job, a.seat, b.seat) - radius_mm(a.size) - radius_mm(b.size) >= F64(job.cell_mm)
+}
+
+// Returns each layout that the job allows, including the one with no risers.
+pub fn all_layouts(job: Job, cells: [Cell]) -> List<List<Riser>> {
+  var layouts: List<List<Riser>> = [[]]
+  for riser in all_risers(job, cells) {
+    with_room = layouts.filter(layout => {
+      layout.size < job.max_risers and layout.all(other => has_sand_between(job, riser, other))
+    })
+
+    for layout in with_room { layouts.push(layout + [riser]) }
+  }
+
+  layouts
+}
+
+pub fn are_same_risers(a: [Riser], b: [Riser]) -> Bool {
+  a.size == b.size and a.all(riser => b.has(riser)) and b.all(riser => a.has(riser))
+}
+
+pub fn time_at(times: Times, cell: Cell) -> F64 { times.cells[cell.z][cell.y][cell.x] }
+
+// Returns the cells that have a path to one of the ends, along which the times never decrease.
+pub fn region_of(cells: [Cell], times: Times, ends: [Cell]) -> List<Cell> {
+  var region = copy ends
+  loop {
+    grown = cells.filter(a => region.any(b => {
+      (a.x - b.x).abs() + (a.y - b.y).abs() + (a.z - b.z).abs() <= 1
+        and time_at(times, a) <= time_at(times, b)
+    }))
+
+    if grown.size == region.size { return grown }
+    region = grown
+  }
+}
+
+// Returns the cells that no riser feeds, or none if a riser misses its margin.
+pub fn cut_off(job: Job, cells: [Cell], risers: [Riser], times: Times) -> List<Cell>? {
+  var left = copy cells
+  for index, riser in risers {
+    for cell in region_of(cells, times, riser.neck) {
+      lead = times.risers[index] - time_at(times, cell)
+      if lead <= 0.0 or lead < job.margin_seconds { return none }
+      left.retain(other => other != cell)
+    }
+  }
+
+  left
+}
