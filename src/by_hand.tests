@@ -89,3 +89,74 @@ pub fn cut_off(job: Job, cells: [Cell], risers: [Riser], times: Times) -> List<C
 
   left
 }
+
+// One simulation.
+pub data Run { risers: List<Riser>, times: Times }
+
+pub fn plan_report(cells: [Cell], plan: Run) -> Text {
+  "Plan: every cell is fed, by {plan.risers.size.with_noun("riser", "risers")}.\n"
+    + riser_lines(cells, plan)
+}
+
+pub fn no_plan_report(job: Job, cells: [Cell], runs: [Run], has_swept: Bool) -> Text {
+  count = runs.size.with_noun("simulation", "simulations")
+  var report = "No plan found in {count}. A higher --sweep would try every layout.\n"
+  if has_swept {
+    report = "No plan: every allowed layout was tried, in {count}.\n"
+  }
+
+  if all_risers(job, cells).is_empty() { report.add("No riser fits on an allowed cell.\n") }
+
+  judged = runs.filter_map(run => (run, try cut_off(job, cells, run.risers, run.times)))
+  (best, best_cut_off) = judged.sorted_by(((run, missed)) => (missed.size, run.risers.size))[0]
+  report.add("The best layout has {best.risers.size.with_noun("riser", "risers")}.\n")
+  report.add(riser_lines(cells, best))
+
+  var left = copy best_cut_off, unreached = "", reached = ""
+  while not left.is_empty() {
+    peak = left.sorted_by(cell => -time_at(best.times, cell))[0]
+    spot = region_of(left, best.times, [peak])
+    left.retain(cell => not spot.has(cell))
+    line =
+      "  cell [{peak.x}, {peak.y}, {peak.z}] freezes at {time_at(best.times, peak).to_fixed(1)} s, "
+        + "with {spot.size.with_noun("cell", "cells")} cut off\n"
+    was_fed = judged.any(((_, missed)) => not spot.any(cell => missed.has(cell)))
+    if was_fed { reached.add(line) } else { unreached.add(line) }
+  }
+
+  if unreached != "" {
+    report.add("Hot spots that no allowed riser reached:\n{unreached}")
+  }
+
+  if reached != "" {
+    report.add("Hot spots that were fed only by giving up other cells:\n{reached}")
+  }
+
+  report
+}
+
+fn riser_lines(cells: [Cell], run: Run) -> Text {
+  var lines = ""
+  for index, riser in run.risers {
+    (seat, size, seconds) = (riser.seat, riser.size, run.times.risers[index])
+    fed = region_of(cells, run.times, riser.neck)
+    lead = fed.map(cell => seconds - time_at(run.times, cell)).min() else panic("it feeds nothing")
+    lines.add("  on cell [{seat.x}, {seat.y}, {seat.z}]: ")
+    lines.add("{size.diameter_mm} mm wide and {size.height_mm} mm high, ")
+    lines.add(
+      "freezes at {seconds.to_fixed(1)} s, {lead.to_fixed(1)} s after the last cell it feeds\n"
+    )
+    lines.add("    neck:")
+
+    // Along a run of cells, x and the position in the neck rise together.
+    numbered = List.filled_by(riser.neck.size, at => (at, riser.neck[at]))
+    for row in numbered.chunks_by(((at, cell)) => (cell.y, cell.x - at)) {
+      (first, last) = (row[0].1, row[row.size - 1].1)
+      lines.add(" [{first.x}{if row.size > 1 { "-{last.x}" } else { "" }}, {first.y}]")
+    }
+
+    lines.add("\n")
+  }
+
+  lines
+}

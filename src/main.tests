@@ -1,5 +1,12 @@
-// These tests run main with the real thermal model.
+// These tests run main, and the first of them use the real thermal model.
+import json
 import system { FakeDisk, FakeEnv, FakeLog, FakeStdout }
+import ./by_hand
+import ./grid { Cell, Grid }
+import ./job { Patch, RiserSize }
+import ./riser { Riser }
+import ./samples { Terrain, casting_of }
+import ./thermal { Mesh, Times }
 
 const link: [u8] = embed "../examples/link.json"
 
@@ -84,4 +91,98 @@ test "a bad job gets a message and no report" {
     "risers: shapes[1] covers the center of no cell",
     `risers: "missing.json": no such file or folder`,
   ]
+}
+
+// The rest of these tests run main with a toy model, which is quick enough for many jobs. Its
+// times often tie, and its risers often just keep or miss their margins.
+type Level = Int where 1 <= it <= 3
+type ToyModel { levels: [Level; 7] }
+
+ToyModel is Thermal {
+  forward mesh, metal
+
+  fn simulate(self, _mesh: Mesh, grid: Grid, risers: [Riser]) -> Times { @times(grid, risers) }
+}
+
+fn ToyModel.times(self, grid: Grid, risers: [Riser]) -> Times {
+  Times {
+    cells: List.filled_by(grid.height, z => List.filled_by(grid.depth, y => {
+      List.filled_by(grid.width, x => @cell_time(Cell { x, y, z }, risers))
+    })),
+    risers: risers.map(riser => {
+      lead = @levels[(riser.seat.x + risers.size) % 7] - 1
+      @cell_time(riser.seat, risers) + F64(lead * riser.size.diameter_mm / 10)
+    }),
+  }
+}
+
+// A riser delays the cells near it.
+fn ToyModel.cell_time(self, cell: Cell, risers: [Riser]) -> F64 {
+  delay = risers.sum(riser => {
+    steps = (cell.x - riser.seat.x).abs() + (cell.y - riser.seat.y).abs() + riser.seat.z - cell.z
+    max(riser.size.diameter_mm / 10 - steps, 0)
+  })
+
+  F64(@levels[(cell.x + cell.y * 2) % 7] + cell.z + delay)
+}
+
+type Count = Int where 0 <= it <= 3
+type Column = Int where 0 <= it <= 4
+
+// Generated numbers lean toward 0, so these take away from a job that allows a lot.
+data ToyJob {
+  terrain: Terrain,
+  x_barred: Column,
+  risers_barred: Count,
+  margin: Count,
+  sizes_barred: Count,
+}
+
+fn ToyJob.job(self) -> Job {
+  var job = @terrain.job()
+  tops = job.shapes.map(shape => (shape.from_mm[0] / 10, shape.from_mm[1] / 10))
+  job.allowed =
+    tops.filter(((x, _)) => x != @x_barred).map(((x, y)) => Patch { from: [x, y], to: [x, y] })
+  sizes = [(30, 20), (10, 40), (10, 10)].map(((diameter_mm, height_mm)) => {
+    RiserSize { diameter_mm, height_mm }
+  })
+
+  job.riser_sizes = sizes.last_items(3 - @sizes_barred)
+  Job { ..job, max_risers: 3 - @risers_barred, margin_seconds: F64(@margin) }
+}
+
+test "the report and the exit code follow from the simulations that were run" (
+  toy: ToyJob,
+  levels: [Level; 7],
+  may_sweep: Bool,
+) {
+  (job, model) = (toy.job(), ToyModel { levels })
+  cells = casting_of(job).cells.keys()
+  layouts = by_hand.all_layouts(job, cells)
+  Fs.files["job.json"] = json.encode(job).into_bytes()
+  Env.arguments = ["job.json", "--sweep", if may_sweep { "{layouts.size - 1}" } else { "0" }]
+  exit_code = with Thermal = (ToyModel { levels }) { main() }
+
+  tried = Thermal.simulate.calls.map(call => call.args.risers)
+  for risers in tried {
+    expect layouts.any(layout => by_hand.are_same_risers(layout, risers))
+    expect tried.count(other => by_hand.are_same_risers(other, risers)) == 1
+  }
+
+  runs = tried.map(risers => by_hand.Run { risers, times: model.times(job.grid(), risers) })
+  plans = runs.filter(run => by_hand.cut_off(job, cells, run.risers, run.times) == some([]))
+  if exit_code == 0 {
+    expect plans == runs.last_items(1)
+    expect Stdout.out == by_hand.plan_report(cells, plans[0])
+    return
+  }
+
+  expect exit_code == 1 and plans == []
+  has_swept = may_sweep or layouts.size == 1
+  if has_swept { expect tried.size == layouts.size }
+  for layout in layouts {
+    expect layout.all(riser => tried.any(risers => risers.has(riser)))
+  }
+
+  expect Stdout.out == by_hand.no_plan_report(job, cells, runs, has_swept)
 }
