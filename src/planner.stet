@@ -10,6 +10,12 @@ const progress_interval = 100
 
 pub type Outcome = planned(Trial) | stuck(Search)
 
+spec fn was_simulated(trial: Trial) -> Bool {
+  any Thermal.simulate(_, _, risers) returned times {
+    risers == trial.risers and identical(times, trial.times)
+  }
+}
+
 pub fn plan(job: Job, casting: Casting, mesh: Mesh, sweep_limit: Size) -> Outcome {
   // No cell is cut off, and each riser outlasts all that it feeds by the margin.
   claim if result is :planned(trial) {
@@ -42,8 +48,10 @@ pub fn plan(job: Job, casting: Casting, mesh: Mesh, sweep_limit: Size) -> Outcom
 
   claim if result is :planned(trial) { clear_each_other(trial.risers, job.cell_mm) }
 
-  // The model is never even asked about a layout that the job doesn't allow.
-  claim before Thermal.simulate(_, _, risers) { is_allowed_layout(job, casting, risers) }
+  // Each simulation is of this mesh, with a layout that the job allows.
+  claim before Thermal.simulate(simulated, grid, risers) {
+    identical(simulated, mesh) and grid == casting.grid and is_allowed_layout(job, casting, risers)
+  }
 
   // The times are those of the latest simulation, which had just these risers.
   claim if result is :planned(trial) {
@@ -53,6 +61,15 @@ pub fn plan(job: Job, casting: Casting, mesh: Mesh, sweep_limit: Size) -> Outcom
   }
 
   claim if result is :stuck(search) { is_accurate(casting.cells, search.best) }
+
+  // With no plan, the best layout still keeps every rule but the first, on its own simulation.
+  claim if result is :stuck(search) {
+    is_allowed_layout(job, casting, search.best.risers)
+      and keeps_margin(casting.cells, search.best.times, search.best.risers, job.margin_seconds)
+      and was_simulated(search.best)
+  }
+
+  claim if result is :stuck(search) { not search.best.cut_off.is_empty() }
 
   bare = simulate(job, casting, mesh, []) else panic("with no risers, none can freeze too early")
   var search = Search.new(job, casting, sweep_limit, bare)
