@@ -4,7 +4,7 @@
 import cli
 import io
 import system
-import ./casting { Casting }
+import ./casting { Casting, is_casting_of }
 import ./job { BadJob, Job }
 import ./planner
 import ./report
@@ -17,6 +17,51 @@ data Options {
 }
 
 Options is cli.Cli { file as "JOB", sweep as "--sweep N" }
+
+// The job is the one in the file that the command line names.
+claim before Job.parse(source) {
+  last cli.read<Options>(_, _, _, _, _) returned options
+    and last io.read(path, _) returned contents
+    and path == options.file.path()
+    and source == contents
+}
+
+// The mesh is of that job's part.
+claim before Thermal.mesh(shapes, grid, cell_mm, alloy) {
+  last Job.parse returned job
+    and shapes == job.shapes
+    and grid == job.grid()
+    and cell_mm == job.cell_mm
+    and alloy == job.alloy
+}
+
+// The planner gets that job and that mesh, and a casting that's the mesh's own.
+claim before planner.plan(job, _, _, _) {
+  last Job.parse returned parsed and identical(job, parsed)
+}
+
+claim before planner.plan(_, _, mesh, _) {
+  any Thermal.mesh returned meshed { identical(mesh, meshed) }
+}
+
+claim before planner.plan(job, casting, mesh, _) {
+  casting.grid == job.grid()
+    and any Thermal.metal(asked, grid) returned metal {
+      identical(asked, mesh) and grid == job.grid() and is_casting_of(job, metal, casting)
+    }
+}
+
+// Only the planner simulates, so its latest simulation is the model's latest.
+claim never uses Thermal.simulate except [planner.plan]
+
+// All that's printed, apart from the help, is the report of the planner's outcome.
+claim before io.write_stdout(printed) {
+  not io.write_stdout called
+    and last planner.plan returned outcome
+    and printed == report.text(outcome).bytes
+}
+
+claim never uses Stdout except [io.write_stdout, cli.read, cli.report]
 
 fn run(options: Options) -> u8 {
   job = Job.parse(io.read(options.file.path()))
@@ -35,6 +80,15 @@ fn report_error(exit_code: u8, message: Str) -> u8 {
 }
 
 fn main() -> u8 {
+  claim Job.parse.calls.size <= 1
+
+  // Once the command line has been read, 0 and 1 each mean just that their report was written.
+  claim cli.read<Options> failed _
+    or (result == 0) == (last planner.plan returned :planned(_) and io.write_stdout returned _)
+
+  claim cli.read<Options> failed _
+    or (result == 1) == (last planner.plan returned :stuck(_) and io.write_stdout returned _)
+
   options = cli.read<Options>("risers") catch e { return cli.report(e) }
   run(options) catch e {
     match e {

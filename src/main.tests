@@ -93,6 +93,11 @@ test "a bad job gets a message and no report" {
   ]
 }
 
+test "a bad command line doesn't exit as a plan or a failed search does" {
+  Env.arguments = each(["--sweep", "-1"], ["--sweeps", "1"], ["another.json"])
+  expect run_link([]) == 2 and Stdout.out == ""
+}
+
 // The rest of these tests run main with a toy model, which is quick enough for many jobs. Its
 // times often tie, and its risers often just keep or miss their margins.
 type Level = Int where 1 <= it <= 3

@@ -33,6 +33,13 @@ expect_text out 'cell [17, 3, 1] freezes at'
 expect_exit 2 missing.json
 expect_text err 'no such file or folder'
 
+# A plan that couldn't be written doesn't count.
+if [ -e /dev/full ]; then
+  code=0
+  "$PROGRAM" "$link" > /dev/full 2> err || code=$?
+  [ "$code" = 2 ] || { echo "a full disk: expected exit code 2, but got $code"; exit 1; }
+fi
+
 # The largest grid, with a block in two opposite corners.
 cat > job.json <<'END'
 {
