@@ -6,7 +6,41 @@ import ./riser { Riser }
 import ./search { Search }
 import ./trial { Trial }
 
+// Says whether the text is an entry for each of the trial's risers, in order, and nothing else.
+spec fn lists_risers(lines: [u8], trial: Trial) -> Bool {
+  any listing: Listing {
+    has_entries(listing.entries, trial.risers) and lines == listing.entries.join("")
+  }
+}
+
+spec data Listing { entries: List<Text> }
+
+spec fn has_entries(entries: [Text], risers: [Riser]) -> Bool {
+  entries.size == risers.size
+    and every index, riser in risers { is_entry_for(entries[index], riser) }
+}
+
+// Says whether the entry begins with the riser's seat and size.
+spec fn is_entry_for(entry: [u8], riser: Riser) -> Bool {
+  opaque
+  (seat, size) = (riser.seat, riser.size)
+  entry.starts_with(
+    "  on cell [{seat.x}, {seat.y}, {seat.z}]: "
+      + "{size.diameter_mm} mm wide and {size.height_mm} mm high, "
+  )
+}
+
 pub fn text(outcome: Outcome) -> Text {
+  claim result.starts_with("Plan:") == (outcome is :planned(_))
+  claim if outcome is :planned(trial) {
+    heading = "Plan: every cell is fed, by {trial.risers.size.with_noun("riser")}.\n"
+    result.starts_with(heading) and lists_risers(result.bytes[heading.size..], trial)
+  }
+
+  claim if outcome is :stuck(search) {
+    result.starts_with("No plan: every allowed layout was tried") == search.has_swept
+  }
+
   match outcome {
     :planned(trial) => "Plan: every cell is fed, by {count_risers(trial)}.\n{list_risers(trial)}"
     :stuck(search) => no_plan(search)
@@ -14,6 +48,10 @@ pub fn text(outcome: Outcome) -> Text {
 }
 
 fn no_plan(search: Search) -> Text {
+  claim result.starts_with(
+    if search.has_swept { "No plan: every allowed layout was tried" } else { "No plan found" }
+  )
+
   best = search.best
   runs = search.tried_count().with_noun("simulation", "simulations")
   var lines = if search.has_swept {
@@ -47,17 +85,23 @@ fn list_spots(heading: Str, spots: [HotSpot], trial: Trial) -> Text {
 fn count_risers(trial: Trial) -> Text { trial.risers.size.with_noun("riser", "risers") }
 
 fn list_risers(trial: Trial) -> Text {
-  var lines = ""
-  for index, riser in trial.risers {
-    // A path's times never decrease, so nothing that a riser feeds freezes after its neck.
-    neck_time = riser.neck.map(cell => trial.times.at(cell)).max() else panic("a neck has its seat")
-    time = trial.times.risers[index]
-    lines.add("  on {position(riser.seat)}: {riser.size.diameter_mm} mm wide and ")
-    lines.add("{riser.size.height_mm} mm high, freezes at {seconds(time)}, ")
-    lines.add("{seconds(time - neck_time)} after the last cell it feeds\n")
-    lines.add("    neck: {neck_rows(riser)}\n")
-  }
+  claim lists_risers(result, trial)
 
+  entries = List.filled_by(trial.risers.size, index => riser_entry(trial, index))
+  entries.join("")
+}
+
+fn riser_entry(trial: Trial, index: Size) -> Text {
+  claim is_entry_for(result, trial.risers[index])
+
+  (riser, time) = (trial.risers[index], trial.times.risers[index])
+
+  // A path's times never decrease, so nothing that a riser feeds freezes after its neck.
+  neck_time = riser.neck.map(cell => trial.times.at(cell)).max() else panic("a neck has its seat")
+  var lines = "  on {position(riser.seat)}: {riser.size.diameter_mm} mm wide and "
+  lines.add("{riser.size.height_mm} mm high, freezes at {seconds(time)}, ")
+  lines.add("{seconds(time - neck_time)} after the last cell it feeds\n")
+  lines.add("    neck: {neck_rows(riser)}\n")
   lines
 }
 
