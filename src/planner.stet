@@ -1,10 +1,10 @@
 // Simulates each layout that the search proposes, until one feeds the whole casting.
 import ./casting { Casting }
 import ./job { Job }
-import ./riser { Riser, clear_each_other, fits, is_allowed_layout, sits_on }
-import ./search { Search }
-import ./thermal { Mesh, Thermal, time_of }
-import ./trial { Trial, feeds, is_accurate, keeps_margin }
+import ./riser { Riser, are_alike, clear_each_other, fits, is_allowed_layout, sits_on }
+import ./search { Search, names, sweep_has_it }
+import ./thermal { Mesh, Thermal, Times, time_of }
+import ./trial { Trial, feeds, feeds_all, is_accurate, keeps_margin }
 
 const progress_interval = 100
 
@@ -14,6 +14,15 @@ spec fn was_simulated(trial: Trial) -> Bool {
   any Thermal.simulate(_, _, risers) returned times {
     risers == trial.risers and identical(times, trial.times)
   }
+}
+
+spec fn was_tried(wanted: [Riser]) -> Bool {
+  any Thermal.simulate(_, _, risers) returned _ { are_alike(risers, wanted) }
+}
+
+spec fn is_plan(job: Job, casting: Casting, risers: [Riser], times: Times) -> Bool {
+  keeps_margin(casting.cells, times, risers, job.margin_seconds)
+    and feeds_all(casting.cells, times, risers, casting.cells)
 }
 
 pub fn plan(job: Job, casting: Casting, mesh: Mesh, sweep_limit: Size) -> Outcome {
@@ -71,9 +80,33 @@ pub fn plan(job: Job, casting: Casting, mesh: Mesh, sweep_limit: Size) -> Outcom
 
   claim if result is :stuck(search) { not search.best.cut_off.is_empty() }
 
+  // The search never passes over a plan, and after a sweep it has simulated every allowed layout.
+  claim if result is :stuck(_) {
+    every Thermal.simulate(_, _, risers) returned times { not is_plan(job, casting, risers, times) }
+  }
+
+  claim if result is :stuck(search) and search.has_swept {
+    every wanted: List<Riser> {
+      if is_allowed_layout(job, casting, wanted) { was_tried(wanted) }
+    }
+  }
+
+  claim if result is :stuck(search) { search.tried_count() == Thermal.simulate.calls.size }
+
   bare = simulate(job, casting, mesh, []) else panic("with no risers, none can freeze too early")
   var search = Search.new(job, casting, sweep_limit, bare)
   while search.propose() is some(risers) {
+    invariant every layout in search.tried {
+      any Thermal.simulate(_, _, simulated) returned _ {
+        names(layout, search.candidates, simulated)
+      }
+    }
+
+    invariant search.tried.size == Thermal.simulate.calls.size
+    invariant every Thermal.simulate(_, _, simulated) returned times {
+      not is_plan(job, casting, simulated, times)
+    }
+
     var is_better = false
     if simulate(job, casting, mesh, risers) is some(trial) {
       if trial.cut_off.is_empty() { return :planned(trial) }
@@ -84,6 +117,12 @@ pub fn plan(job: Job, casting: Casting, mesh: Mesh, sweep_limit: Size) -> Outcom
       left = search.best.cut_off.size
       Log.line("simulation {search.tried_count()}: {left} of {casting.cells.size} cells cut off")
     }
+  }
+
+  prove every wanted: List<Riser> {
+    if search.has_swept and is_allowed_layout(job, casting, wanted) { was_tried(wanted) }
+  } by {
+    sweep_has_it(job, casting, search, wanted)
   }
 
   :stuck(search)

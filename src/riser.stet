@@ -85,6 +85,13 @@ pub spec fn is_allowed_layout(job: Job, casting: Casting, risers: [Riser]) -> Bo
     and clear_each_other(risers, job.cell_mm)
 }
 
+// Says whether two layouts have the same sizes on the same seats, in any order.
+pub spec fn are_alike(layout: [Riser], other: [Riser]) -> Bool {
+  layout.size == other.size and every wanted in other {
+    any riser in layout { riser.seat == wanted.seat and riser.size == wanted.size }
+  }
+}
+
 // Says whether two cells' centers are less than half of `diameter_mm` apart, seen from above.
 fn is_within(a: Cell, b: Cell, diameter_mm: Int, cell_mm: Int) -> Bool {
   claim result == not are_apart(a, b, diameter_mm, cell_mm)

@@ -1,15 +1,19 @@
 // Proposes layouts of risers. It keeps the layout that has left the fewest cells cut off, and tries
 // each change of one riser to that, starting nearest to the hot spots. When those run out, it
 // sweeps through all the other layouts, if there aren't too many.
+part proofs/search
+
 import ./casting { Casting }
 import ./feeding { HotSpot, hot_spots }
 import ./grid { Cell }
 import ./job { Job }
-import ./riser { Riser, are_clear, candidates, clear_each_other }
+import ./riser {
+  Riser, are_clear, candidates, clear_each_other, has_all_that_fit, is_allowed_layout,
+}
 import ./trial { Trial }
 
 // Positions in the list of candidates, in rising order.
-type Layout = List<Size>
+pub type Layout = List<Size>
 
 pub type Search {
   pub readonly candidates: List<Riser>,
@@ -21,7 +25,7 @@ pub type Search {
   fed_masks: Set<List<Bool>> = Set(),  // Each says which of `cells` some trial fed.
   best_layout: Layout = [],
   proposed: Layout = [],
-  tried: Set<Layout>,
+  pub readonly tried: Set<Layout>,
   changes: List<Layout> = [],  // In both lists, the next to try is last.
   sweep: List<Layout> = [],
   pub readonly has_swept: Bool = false,
@@ -30,6 +34,15 @@ pub type Search {
   claim @best_layout.size <= @max_risers, @proposed.size <= @max_risers
   claim are_all_clear(@candidates, @cell_mm, @changes), are_all_clear(@candidates, @cell_mm, @sweep)
   claim is_clear(@candidates, @cell_mm, @best_layout), is_clear(@candidates, @cell_mm, @proposed)
+  // Once the sweep has begun, each layout has either been tried or is waiting in it.
+  claim @tried.has([])
+  claim if @has_swept {
+    every layout: Layout {
+      if is_possible(@candidates, @cell_mm, @max_risers, layout) {
+        @tried.has(layout) or @sweep.has(layout)
+      }
+    }
+  }
 
 spec fn are_within(layouts: [Layout], max_risers: Int) -> Bool {
   every layout in layouts { layout.size <= max_risers }
@@ -55,6 +68,25 @@ spec fn can_join(risers: [Riser], cell_mm: Int, layout: [Size], added: Size) -> 
   }
 }
 
+// Says whether a sweep has to try this layout. It only takes each set of risers in rising order.
+spec fn is_possible(risers: [Riser], cell_mm: Int, max_risers: Int, layout: [Size]) -> Bool {
+  layout.size <= max_risers and is_clear(risers, cell_mm, layout) and every j in 0..layout.size {
+    every i in 0..j { layout[i] < layout[j] }
+  }
+}
+
+// Says whether these are the candidates that the layout names.
+pub spec fn names(layout: [Size], candidates: [Riser], risers: [Riser]) -> Bool {
+  layout.size == risers.size and every at, index in layout { candidates.get(index) == risers[at] }
+}
+
+// Says whether every layout that a sweep has to try has been proposed.
+pub spec fn Search.has_tried_all(self) -> Bool {
+  every layout: Layout {
+    if is_possible(@candidates, @cell_mm, @max_risers, layout) { @tried.has(layout) }
+  }
+}
+
 // `bare` is the trial with no risers.
 pub fn Search.new(job: Job, casting: Casting, sweep_limit: Size, take bare: Trial) -> Search {
   var search = Search {
@@ -64,10 +96,9 @@ pub fn Search.new(job: Job, casting: Casting, sweep_limit: Size, take bare: Tria
     cell_mm: job.cell_mm,
     sweep_limit,
     cells: casting.cells,
-    tried: Set(),
+    tried: Set.of([Layout()]),
   }
 
-  search.tried.add([])
   search.changes = search.changes_to_best()
   search
 }
@@ -81,27 +112,55 @@ pub fn Search.propose(edit self) -> List<Riser>? {
   }
 
   claim if result is some(risers) { clear_each_other(risers, @cell_mm) }
-
-  while @next_layout() is some(layout) {
-    if not @tried.add(layout) { continue }
-    @proposed = layout
-    return @proposed.map(index => @candidates[index])
+  claim if result is some(risers) {
+    every layout in @tried {
+      (old @tried).has(layout) or names(layout, @candidates, risers)
+    }
   }
 
-  none
+  claim if result is not none { @tried.size == old @tried.size + 1 }
+  claim if result is none {
+    identical(@tried, old @tried) and if @has_swept { @has_tried_all() }
+  }
+
+  @proposed = try_next(edit @changes, edit @tried) else try @next_in_sweep()
+  @proposed.map(index => @candidates[index])
 }
 
-fn Search.next_layout(edit self) -> Layout? {
+// Starts the sweep if it hasn't begun. Returns none if it's over, or would be too long.
+fn Search.next_in_sweep(edit self) -> Layout? {
   claim if result is some(layout) { layout.size <= @max_risers }
   claim if result is some(layout) { is_clear(@candidates, @cell_mm, layout) }
 
-  if @changes.pop() is some(layout) { return layout }
   if not @has_swept {
     @sweep = (try @all_layouts()).reversed()
     @has_swept = true
   }
 
-  @sweep.pop()
+  try_next(edit @sweep, edit @tried)
+}
+
+// Takes layouts from the end of the list until one hasn't been tried, and marks that one as tried.
+fn try_next(edit waiting: List<Layout>, edit tried: Set<Layout>) -> Layout? {
+  claim every layout: Layout {
+    tried.has(layout) == ((old tried).has(layout) or result == layout)
+  }
+
+  claim every layout in old waiting { waiting.has(layout) or tried.has(layout) }
+  claim every layout in waiting { (old waiting).has(layout) }
+  claim if result is some(layout) {
+    (old waiting).has(layout) and tried.size == old tried.size + 1
+  } else {
+    waiting.is_empty() and identical(tried, old tried)
+  }
+
+  while waiting.pop() is some(layout) {
+    invariant every other in old waiting { waiting.has(other) or tried.has(other) }
+
+    if tried.add(layout) { return layout }
+  }
+
+  none
 }
 
 // Returns every layout of one riser or more, with the fewest risers first. Returns none if there
@@ -109,19 +168,40 @@ fn Search.next_layout(edit self) -> Layout? {
 fn Search.all_layouts(self) -> List<Layout>? {
   claim if result is some(layouts) { are_within(layouts, @max_risers) }
   claim if result is some(layouts) { are_all_clear(@candidates, @cell_mm, layouts) }
+  claim if result is some(layouts) {
+    every layout: Layout {
+      if is_possible(@candidates, @cell_mm, @max_risers, layout) {
+        layout.is_empty() or layouts.has(layout)
+      }
+    }
+  }
 
   var layouts: List<Layout> = [[]]
   var next = 0
-  while next < layouts.size and layouts[next].size < @max_risers {
+  while next < layouts.size {
+    invariant are_within(layouts, @max_risers), are_all_clear(@candidates, @cell_mm, layouts)
+    invariant every done in 0..next {
+      is_extended(@candidates, @cell_mm, @max_risers, layouts, layouts[done], @candidates.size)
+    }
+
     start = copy layouts[next]
+    next += 1
+    if start.size >= @max_risers { continue }
     first = if start.last() is some(last) { last + 1 } else { 0 }
     for added in first..@candidates.size {
+      invariant are_within(layouts, @max_risers), are_all_clear(@candidates, @cell_mm, layouts)
+      invariant is_extended(@candidates, @cell_mm, @max_risers, layouts, start, added)
+
       if start.any(index => @clash(index, added)) { continue }
       if layouts.size > @sweep_limit { return none }
       layouts.push(start + [added])
     }
+  }
 
-    next += 1
+  prove every layout: Layout {
+    if is_possible(@candidates, @cell_mm, @max_risers, layout) { layouts.has(layout) }
+  } by {
+    none_is_left_out(@candidates, @cell_mm, @max_risers, layouts, layout)
   }
 
   layouts.split_off(1)

@@ -8,6 +8,12 @@ pub spec fn feeds(metal: Set<Cell>, times: Times, riser: Riser, cell: Cell) -> B
   has_path(metal, times, cell, riser.neck)
 }
 
+pub spec fn feeds_all(metal: Set<Cell>, times: Times, risers: [Riser], cells: Set<Cell>) -> Bool {
+  every cell in cells {
+    any riser in risers { feeds(metal, times, riser, cell) }
+  }
+}
+
 // Says whether each riser freezes later than every cell that it feeds, by at least the margin.
 pub spec fn keeps_margin(metal: Set<Cell>, times: Times, risers: [Riser], margin: F64) -> Bool {
   times.risers.size == risers.size and every index, riser in risers {
@@ -39,15 +45,28 @@ pub fn Trial.judge(metal: Set<Cell>, margin: F64, risers: [Riser], times: Times)
   claim (result is not none) == keeps_margin(metal, times, risers, margin)
   claim if result is some(trial) { trial.risers == risers and identical(trial.times, times) }
   claim if result is some(trial) { is_accurate(metal, trial) }
+  claim if result is some(trial) {
+    trial.cut_off.is_empty() == feeds_all(metal, times, risers, metal)
+  }
 
   var cut_off = metal.keys()
   for index, riser in risers {
     fed = fed_from(metal, times, riser.neck)
     seconds = times.risers[index]
-    if not fed.all(cell => outlasts(seconds, times.at(cell), margin)) { return none }
+    if not fed.all(cell => outlasts(seconds, times.at(cell), margin)) {
+      // Naming the cell that shows it keeps the proof quick.
+      prove any cell in metal {
+        feeds(metal, times, risers[index], cell)
+          and not outlasts(times.risers[index], time_of(times, cell), margin)
+      }
+
+      return none
+    }
+
     cut_off.retain(cell => not fed.has(cell))
   }
 
+  prove if not cut_off.is_empty() { cut_off.has(cut_off[0]) and metal.has(cut_off[0]) }
   Trial { risers, times, cut_off }
 }
 
