@@ -1,8 +1,9 @@
 // Simulates each layout that the search proposes, until one feeds the whole casting.
 import ./casting { Casting }
+import ./grid { Cell }
 import ./job { Job }
 import ./riser { Riser, are_alike, clear_each_other, fits, is_allowed_layout, sits_on }
-import ./search { Search, names, sweep_has_it }
+import ./search { Search, is_region, names, sweep_has_it }
 import ./thermal { Mesh, Thermal, Times, time_of }
 import ./trial { Trial, feeds, feeds_all, is_accurate, keeps_margin }
 
@@ -23,6 +24,22 @@ spec fn was_tried(wanted: [Riser]) -> Bool {
 spec fn is_plan(job: Job, casting: Casting, risers: [Riser], times: Times) -> Bool {
   keeps_margin(casting.cells, times, risers, job.margin_seconds)
     and feeds_all(casting.cells, times, risers, casting.cells)
+}
+
+// Says whether one simulation fed all of these cells, with each of its risers keeping the margin.
+spec fn was_fed(job: Job, casting: Casting, cells: Set<Cell>) -> Bool {
+  any Thermal.simulate(_, _, risers) returned times {
+    keeps_margin(casting.cells, times, risers, job.margin_seconds)
+      and feeds_all(casting.cells, times, risers, cells)
+  }
+}
+
+spec fn knows_what_was_fed(job: Job, casting: Casting, search: Search) -> Bool {
+  every cells: Set<Cell> {
+    if is_region(casting.cells.keys(), cells) {
+      search.has_fed(cells) == was_fed(job, casting, cells)
+    }
+  }
 }
 
 pub fn plan(job: Job, casting: Casting, mesh: Mesh, sweep_limit: Size) -> Outcome {
@@ -93,6 +110,9 @@ pub fn plan(job: Job, casting: Casting, mesh: Mesh, sweep_limit: Size) -> Outcom
 
   claim if result is :stuck(search) { search.tried_count() == Thermal.simulate.calls.size }
 
+  // A hot spot counts as reached just if some simulation fed it.
+  claim if result is :stuck(search) { knows_what_was_fed(job, casting, search) }
+
   bare = simulate(job, casting, mesh, []) else panic("with no risers, none can freeze too early")
   var search = Search.new(job, casting, sweep_limit, bare)
   while search.propose() is some(risers) {
@@ -102,6 +122,12 @@ pub fn plan(job: Job, casting: Casting, mesh: Mesh, sweep_limit: Size) -> Outcom
       }
     }
 
+    // The best layout is always one that was simulated and judged.
+    invariant is_allowed_layout(job, casting, search.best.risers)
+      and keeps_margin(casting.cells, search.best.times, search.best.risers, job.margin_seconds)
+      and was_simulated(search.best)
+
+    invariant knows_what_was_fed(job, casting, search)
     invariant search.tried.size == Thermal.simulate.calls.size
     invariant every Thermal.simulate(_, _, simulated) returned times {
       not is_plan(job, casting, simulated, times)

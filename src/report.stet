@@ -52,6 +52,15 @@ fn no_plan(search: Search) -> Text {
     if search.has_swept { "No plan: every allowed layout was tried" } else { "No plan found" }
   )
 
+  // A hot spot has only cells that are cut off, and is out of reach just if no trial fed it.
+  claim before list_spots(heading, spots, _) {
+    every spot in spots {
+      spot.is_among(search.best.cut_off)
+        and (heading == "Hot spots that no allowed riser reached:")
+          == not search.has_fed(spot.cells)
+    }
+  }
+
   best = search.best
   runs = search.tried_count().with_noun("simulation", "simulations")
   var lines = if search.has_swept {

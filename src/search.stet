@@ -21,7 +21,7 @@ pub type Search {
   pub readonly max_risers: Size,
   pub readonly cell_mm: Int,
   sweep_limit: Size,
-  cells: Set<Cell>,
+  pub readonly cells: List<Cell>,
   fed_masks: Set<List<Bool>> = Set(),  // Each says which of `cells` some trial fed.
   best_layout: Layout = [],
   proposed: Layout = [],
@@ -34,8 +34,9 @@ pub type Search {
   claim @best_layout.size <= @max_risers, @proposed.size <= @max_risers
   claim are_all_clear(@candidates, @cell_mm, @changes), are_all_clear(@candidates, @cell_mm, @sweep)
   claim is_clear(@candidates, @cell_mm, @best_layout), is_clear(@candidates, @cell_mm, @proposed)
-  // Once the sweep has begun, each layout has either been tried or is waiting in it.
   claim @tried.has([])
+  claim every mask in @fed_masks { mask.size == @cells.size }
+  // Once the sweep has begun, each layout has either been tried or is waiting in it.
   claim if @has_swept {
     every layout: Layout {
       if is_possible(@candidates, @cell_mm, @max_risers, layout) {
@@ -87,15 +88,32 @@ pub spec fn Search.has_tried_all(self) -> Bool {
   }
 }
 
+// Says whether one of the trials that it has learned of fed all of these cells.
+pub spec fn Search.has_fed(self, wanted: Set<Cell>) -> Bool {
+  opaque
+  any mask in @fed_masks { covers(mask, @cells, wanted) }
+}
+
+// Says whether these are one or more of the casting's cells.
+pub spec fn is_region(cells: [Cell], wanted: Set<Cell>) -> Bool {
+  not wanted.is_empty() and every cell in wanted { cells.has(cell) }
+}
+
+spec fn covers(mask: [Bool], cells: [Cell], wanted: Set<Cell>) -> Bool {
+  every index, cell in cells { not wanted.has(cell) or mask.get(index) == true }
+}
+
 // `bare` is the trial with no risers.
 pub fn Search.new(job: Job, casting: Casting, sweep_limit: Size, take bare: Trial) -> Search {
+  claim every wanted: Set<Cell> { not result.has_fed(wanted) }
+
   var search = Search {
     candidates: candidates(job, casting),
     best: bare,
     max_risers: job.max_risers,
     cell_mm: job.cell_mm,
     sweep_limit,
-    cells: casting.cells,
+    cells: casting.cells.keys(),
     tried: Set.of([Layout()]),
   }
 
@@ -122,6 +140,8 @@ pub fn Search.propose(edit self) -> List<Riser>? {
   claim if result is none {
     identical(@tried, old @tried) and if @has_swept { @has_tried_all() }
   }
+
+  claim every wanted: Set<Cell> { @has_fed(wanted) == (old self).has_fed(wanted) }
 
   @proposed = try_next(edit @changes, edit @tried) else try @next_in_sweep()
   @proposed.map(index => @candidates[index])
@@ -209,6 +229,13 @@ fn Search.all_layouts(self) -> List<Layout>? {
 
 // Takes the trial of the latest proposal, and returns true if it's the new best.
 pub fn Search.learn(edit self, take trial: Trial) -> Bool {
+  claim identical(@best, if result { trial } else { old @best })
+  claim every wanted: Set<Cell> {
+    if is_region(@cells, wanted) {
+      @has_fed(wanted) == ((old self).has_fed(wanted) or trial.leaves_out_none(wanted))
+    }
+  }
+
   cut_off = Set.of(trial.cut_off)
   @fed_masks.add(@cells.map(cell => not cut_off.has(cell)))
 
@@ -225,6 +252,8 @@ pub fn Search.learn(edit self, take trial: Trial) -> Bool {
 // Says whether any one trial fed the whole hot spot. Its peak alone wouldn't do, since a riser
 // nearby can shift a peak by a cell and leave it cut off.
 pub fn Search.has_reached(self, spot: HotSpot) -> Bool {
+  claim result == @has_fed(spot.cells)
+
   is_in_spot = @cells.map(cell => spot.cells.has(cell))
   @fed_masks.any(is_fed => every index, is_in in is_in_spot { is_fed[index] or not is_in })
 }

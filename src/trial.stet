@@ -28,6 +28,10 @@ pub spec fn keeps_margin(metal: Set<Cell>, times: Times, risers: [Riser], margin
 
 pub data Trial { risers: List<Riser>, times: Times, cut_off: List<Cell> }
 
+pub spec fn Trial.leaves_out_none(self, cells: Set<Cell>) -> Bool {
+  every cell in cells { not @cut_off.has(cell) }
+}
+
 // Says whether the cells that the trial calls cut off are exactly those that no riser feeds.
 pub spec fn is_accurate(metal: Set<Cell>, trial: Trial) -> Bool {
   every cell: Cell {
@@ -45,6 +49,14 @@ pub fn Trial.judge(metal: Set<Cell>, margin: F64, risers: [Riser], times: Times)
   claim (result is not none) == keeps_margin(metal, times, risers, margin)
   claim if result is some(trial) { trial.risers == risers and identical(trial.times, times) }
   claim if result is some(trial) { is_accurate(metal, trial) }
+  claim if result is some(trial) {
+    every cells: Set<Cell> {
+      if every cell in cells { metal.has(cell) } {
+        trial.leaves_out_none(cells) == feeds_all(metal, times, risers, cells)
+      }
+    }
+  }
+
   claim if result is some(trial) {
     trial.cut_off.is_empty() == feeds_all(metal, times, risers, metal)
   }

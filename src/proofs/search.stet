@@ -57,7 +57,6 @@ pub proof fn sweep_has_it(job: Job, casting: Casting, search: Search, wanted: Li
 
   layout = indexes.sorted()
   prove is_clear(candidates, job.cell_mm, layout)
-  prove search.tried.has(layout)
 }
 
 // Says whether the layout has the wanted risers' sizes on their seats, in any order.
