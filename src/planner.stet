@@ -2,7 +2,9 @@
 import ./casting { Casting }
 import ./grid { Cell }
 import ./job { Job }
-import ./riser { Riser, are_alike, clear_each_other, fits, is_allowed_layout, sits_on }
+import ./riser {
+  Riser, are_alike, clear_each_other, fits, has_all_that_fit, is_allowed_layout, sits_on,
+}
 import ./search { Search, is_region, names, sweep_has_it }
 import ./thermal { Mesh, Thermal, Times, time_of }
 import ./trial { Trial, feeds, feeds_all, is_accurate, keeps_margin }
@@ -108,6 +110,13 @@ pub fn plan(job: Job, casting: Casting, mesh: Mesh, sweep_limit: Size) -> Outcom
     }
   }
 
+  // Even with no sweep, each riser that fits has been in some simulation.
+  claim if result is :stuck(search) {
+    has_all_that_fit(job, casting, search.candidates) and every riser in search.candidates {
+      job.max_risers == 0 or any Thermal.simulate(_, _, risers) returned _ { risers.has(riser) }
+    }
+  }
+
   claim if result is :stuck(search) { search.tried_count() == Thermal.simulate.calls.size }
 
   // A hot spot counts as reached just if some simulation fed it.
@@ -127,6 +136,7 @@ pub fn plan(job: Job, casting: Casting, mesh: Mesh, sweep_limit: Size) -> Outcom
       and keeps_margin(casting.cells, search.best.times, search.best.risers, job.margin_seconds)
       and was_simulated(search.best)
 
+    invariant search.overlooks_none()
     invariant knows_what_was_fed(job, casting, search)
     invariant search.tried.size == Thermal.simulate.calls.size
     invariant every Thermal.simulate(_, _, simulated) returned times {

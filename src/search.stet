@@ -34,7 +34,7 @@ pub type Search {
   claim @best_layout.size <= @max_risers, @proposed.size <= @max_risers
   claim are_all_clear(@candidates, @cell_mm, @changes), are_all_clear(@candidates, @cell_mm, @sweep)
   claim is_clear(@candidates, @cell_mm, @best_layout), is_clear(@candidates, @cell_mm, @proposed)
-  claim @tried.has([])
+  claim @tried.has([]), @tried.has(@best_layout), @tried.has(@proposed)
   claim every mask in @fed_masks { mask.size == @cells.size }
   // Once the sweep has begun, each layout has either been tried or is waiting in it.
   claim if @has_swept {
@@ -103,9 +103,21 @@ spec fn covers(mask: [Bool], cells: [Cell], wanted: Set<Cell>) -> Bool {
   every index, cell in cells { not wanted.has(cell) or mask.get(index) == true }
 }
 
+spec fn is_in_any(layouts: [Layout], index: Int) -> Bool {
+  any layout in layouts { layout.has(index) }
+}
+
+// Says whether each candidate is in a layout that has been tried, or in a change that's waiting.
+pub spec fn Search.overlooks_none(self) -> Bool {
+  @max_risers == 0 or every index in 0..@candidates.size {
+    is_in_any(@changes, index) or any layout in @tried { layout.has(index) }
+  }
+}
+
 // `bare` is the trial with no risers.
 pub fn Search.new(job: Job, casting: Casting, sweep_limit: Size, take bare: Trial) -> Search {
   claim every wanted: Set<Cell> { not result.has_fed(wanted) }
+  claim result.overlooks_none()
 
   var search = Search {
     candidates: candidates(job, casting),
@@ -136,6 +148,8 @@ pub fn Search.propose(edit self) -> List<Riser>? {
     }
   }
 
+  claim if (old self).overlooks_none() { @overlooks_none() }
+  claim if result is none { @changes.is_empty() }
   claim if result is not none { @tried.size == old @tried.size + 1 }
   claim if result is none {
     identical(@tried, old @tried) and if @has_swept { @has_tried_all() }
@@ -151,6 +165,7 @@ pub fn Search.propose(edit self) -> List<Riser>? {
 fn Search.next_in_sweep(edit self) -> Layout? {
   claim if result is some(layout) { layout.size <= @max_risers }
   claim if result is some(layout) { is_clear(@candidates, @cell_mm, layout) }
+  claim every layout in old @tried { @tried.has(layout) }
 
   if not @has_swept {
     @sweep = (try @all_layouts()).reversed()
@@ -229,6 +244,7 @@ fn Search.all_layouts(self) -> List<Layout>? {
 
 // Takes the trial of the latest proposal, and returns true if it's the new best.
 pub fn Search.learn(edit self, take trial: Trial) -> Bool {
+  claim if (old self).overlooks_none() { @overlooks_none() }
   claim identical(@best, if result { trial } else { old @best })
   claim every wanted: Set<Cell> {
     if is_region(@cells, wanted) {
@@ -264,10 +280,18 @@ pub fn Search.has_reached(self, spot: HotSpot) -> Bool {
 fn Search.changes_to_best(self) -> List<Layout> {
   claim are_within(result, @max_risers)
   claim are_all_clear(@candidates, @cell_mm, result)
+  claim if @max_risers > 0 {
+    every index in 0..@candidates.size { @best_layout.has(index) or is_in_any(result, index) }
+  }
 
   placed = @best_layout
   var changes = without_each(placed)
-  for added in @nearest_first() {
+  order = @nearest_first()
+  for done, added in order {
+    invariant if @max_risers > 0 {
+      every index in order[..done] { placed.has(index) or is_in_any(changes, index) }
+    }
+
     invariant are_all_clear(@candidates, @cell_mm, changes)
 
     if placed.has(added) { continue }
