@@ -74,10 +74,20 @@ pub fn Job.parse(source: [u8]) -> Job {
 
 // Returns the smallest grid that starts at the origin and covers all of the metal.
 pub fn Job.grid(self) -> Grid {
+  claim every shape in @shapes {
+    shape.cut
+      or (shape.to_mm[0] <= result.width * @cell_mm
+        and shape.to_mm[1] <= result.depth * @cell_mm
+        and shape.to_mm[2] <= result.height * @cell_mm)
+  }
+
   Grid { width: @cells_along(0), depth: @cells_along(1), height: @cells_along(2) }
 }
 
 fn Job.cells_along(self, axis: Size) -> Size {
+  require axis < 3
+  claim every shape in @shapes { shape.cut or shape.to_mm[axis] <= result * @cell_mm }
+
   var end_mm = 0
   for shape in @shapes {
     if not shape.cut { end_mm = max(end_mm, shape.to_mm[axis]) }

@@ -41,8 +41,12 @@ test complaint {
   "[45, 30, 20]", "[45, 0, 20]"               => `"shapes[0]": to_mm must be above from_mm on each axis`
   "[45, 30, 20]", `[45, 30, 20], "cut": true` => "no shape adds any metal"
   "[45, 30, 20]", "[100000, 100000, 100000]"  => "the grid would have over 10,000,000 cells, so raise cell_mm"
+  "[45, 30, 20]", "[5000, 2000, 1000]"        => "accepted"
+  "[45, 30, 20]", "[5000, 2000, 1001]"        => "the grid would have over 10,000,000 cells, so raise cell_mm"
   "[4, 2]", "[1, 2]"                          => `"allowed[0]": to must not be below from`
   "[4, 2]", "[5, 2]"                          => "allowed[0] goes past the grid's last column, [4, 2]"
   "[4, 2]", "[4, 3]"                          => "allowed[0] goes past the grid's last column, [4, 2]"
+  "40", "9"                                   => "riser_sizes[0] is smaller than a cell, so lower cell_mm"
+  "40", "10"                                  => "accepted"
   "60", "9"                                   => "riser_sizes[0] is smaller than a cell, so lower cell_mm"
 }

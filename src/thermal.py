@@ -8,7 +8,7 @@ is a single lump, which conducts to the cells of its neck. Units are SI, and deg
 from __future__ import annotations
 
 from itertools import product
-from math import pi, sqrt
+from math import pi, prod, sqrt
 from typing import NamedTuple
 
 from stet import Alloy, Form, Grid, Riser, Shape, Times, UnseenShape
@@ -51,20 +51,22 @@ ROUND_AXES = {
 
 def cells_inside(shape: Shape, grid: Grid, cell_mm: int) -> set[tuple[int, int, int]]:
     """Returns the grid's cells whose centers are inside the shape."""
-    # Along each axis, this says where the center of each cell is in the shape's box, from -1 to 1.
-    offsets = [
+    round_axes = ROUND_AXES[shape.form]
+    # On this scale the squared distances are whole numbers, so no center is rounded out of the shape.
+    radius_squared = prod((shape.to_mm[axis] - shape.from_mm[axis]) ** 2 for axis in round_axes)
+    # Along each axis, this is the squared distance of each cell's center from the middle of the box.
+    squares = [
         {
-            index: (2 * center - low - high) / (high - low)
+            index: (twice_center - low - high) ** 2 * radius_squared // (high - low) ** 2
             for index in range(count)
-            if low <= (center := (index + 0.5) * cell_mm) < high
+            if 2 * low <= (twice_center := (2 * index + 1) * cell_mm) < 2 * high
         }
         for low, high, count in zip(shape.from_mm, shape.to_mm, grid)
     ]
-    round_axes = ROUND_AXES[shape.form]
     return {
         cell
-        for cell in product(*offsets)
-        if sum(offsets[axis][cell[axis]] ** 2 for axis in round_axes) <= 1
+        for cell in product(*squares)
+        if sum(squares[axis][cell[axis]] for axis in round_axes) <= radius_squared
     }
 
 
