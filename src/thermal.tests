@@ -34,6 +34,53 @@ test "the middle of a steel plate freezes when Chvorinov's rule says" {
   expect (seconds / expected - 1.0).abs() < 0.02
 }
 
+// These conduct so well that the middle feels the edges. So it freezes later than the rule says for
+// the plate's own modulus, of 8.33 mm, and sooner than it says for an endless plate's.
+test "a plate of each other alloy freezes within the bounds that Chvorinov's rule gives" {
+  (alloy, heat, degrees) = each(
+    (Alloy.aluminum, 2600.0 * (390e3 + 1050.0 * (700.0 - 555.0)), 597.0),
+    (Alloy.bronze, 8500.0 * (200e3 + 420.0 * (1100.0 - 850.0)), 943.0),
+  )
+
+  job = Job { ..job_of([box([0, 0, 0], [200, 200, 20])]), alloy }
+  seconds = mesh_of(job).simulate(job.grid(), []).at(Cell { x: 10, y: 10, z: 0 })
+  endless = pi / 4.0 * (heat * 0.01 / (1170.0 * (degrees - 25.0))).powi(2)
+  expect endless * F64(0.833).powi(2) < seconds < endless
+}
+
+// Simulates a bar with risers, each given as its x, diameter and height. `scale` enlarges it all.
+fn bar_times(placed: List<(Int, Int, Int)>, scale: Int = 1) -> Times {
+  job = Job {
+    ..job_of([box([0, 0, 0], [90 * scale, 20 * scale, 10 * scale])]),
+    cell_mm: 10 * scale,
+  }
+
+  risers = placed.map(((x, diameter_mm, height_mm)) => {
+    size = RiserSize { diameter_mm: diameter_mm * scale, height_mm: height_mm * scale }
+    seat = Cell { x, y: 0, z: 0 }
+    Riser { seat, size, neck: [seat] }
+  })
+
+  mesh_of(job).simulate(job.grid(), risers)
+}
+
+test "a casting and a riser that are twice as large take four times as long" {
+  (small, large) = (bar_times([(1, 30, 45)]), bar_times([(1, 30, 45)], scale: 2))
+  expect (large.risers[0] / small.risers[0] - 4.0).abs() < 1e-5
+  for x in 0..9 {
+    cell = Cell { x, y: 1, z: 0 }
+    expect (large.at(cell) / small.at(cell) - 4.0).abs() < 1e-5
+  }
+}
+
+test "each riser gets its own time, and a wider or a higher one freezes later" {
+  small = (1, 30, 30)
+  large = each((7, 40, 30), (7, 30, 40))
+  (times, swapped) = (bar_times([small, large]), bar_times([large, small]))
+  expect times.risers[0] < times.risers[1]
+  expect swapped.risers == times.risers.reversed() and swapped.cells == times.cells
+}
+
 test "a large riser draws the last metal to freeze up to itself, and leaves no trace on the mesh" {
   job = Job { ..cube(), riser_sizes: [RiserSize { diameter_mm: 70, height_mm: 100 }] }
   mesh = mesh_of(job)
