@@ -14,6 +14,10 @@
 5. A plan is accepted only on the model's latest simulation, with just those risers in place.
 6. An answer from the model is never used if its grid has the wrong size, or a time that isn't finite and positive.
 7. A cell is reported as cut off only if it is.
+8. A riser has one of the job's sizes, clears the part and the other risers, and has a neck of just the allowed cells under it.
+9. A report begins with "Plan:" only for an accepted plan, and only such a report or the help exits with 0.
+10. With no plan, the best layout keeps rules 2 to 4 and 8, on a simulation of its own.
+11. "Every allowed layout was tried" is said only if each was simulated, and "no allowed riser reached" only if no simulation that kept the margin fed that hot spot.
 
 ## Other rules
 - Exactly the margin is enough. With a margin of 0, a riser still has to freeze strictly later.

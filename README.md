@@ -38,13 +38,38 @@ src/thermal.py conducts heat between cells, with latent heat, and loses it to th
 A simulation of 2,400 cells of steel takes about a quarter of a second, and halving the cell makes that about 30 times as long. A plan often takes under a hundred simulations, but giving up takes a few for each allowed cell and size.
 
 ## What's proved
-These hold for any times that the model returns.
-- In a plan, every cell of the mesh has a path through cells that share a face, whose freezing times never decrease, to a riser's neck.
+These hold for any metal and any times that the model returns, in a run that doesn't panic. None of them shows that those are true of a real casting.
+
+**The part**
+- The job is read from the file that you name, and the model meshes that job's shapes, on a grid that covers all that add metal.
+- The casting is just the cells that this mesh calls metal, and every simulation is of this mesh.
+- The allowed cells are just the highest metal of each column that the job lists.
+
+**Every layout that's simulated,** and so a plan or a best layout
+- There are no more risers than the limit. Each has one of the job's sizes, and is centered on an allowed cell.
+- A riser's neck is just the allowed cells under it, at the height of the cell that it's centered on.
+- The center of any higher cell is at least a cell from a riser's side. There's a cell's width between any two risers, and their necks never share a cell.
+
+**A plan**
+- Every cell has a path through cells that share a face, whose freezing times never decrease, to a riser's neck.
 - Each riser freezes later than every cell that has such a path to it, by at least the margin.
-- Risers are centered on allowed cells, their necks have only allowed cells, and there are never more risers than the limit.
-- A plan's times are those of the model's latest simulation, which was given just those risers.
-- With no plan, the cells that count as cut off are exactly those with no path to a riser of the best layout.
+- The times are those of the model's latest simulation, which was given just those risers.
 
-**Checked on every answer from the model:** its grid has the requested size, it has a time for each riser, and every time is finite and positive.
+**With no plan**
+- No layout that was simulated was a plan.
+- "Every allowed layout was tried" means that each layout that keeps the rules above on number, size, place and clearance was simulated. Even without those words, each riser that fits was in some simulation, unless the limit is 0.
+- The best layout keeps the margin, on the times of a simulation of just its risers. The cells that count as cut off are exactly those with no path to one of its risers, and the hot spots are made of just those cells.
+- A hot spot is put with those that "no allowed riser reached" just if no simulation fed all of its cells with every riser keeping the margin. Unless every layout was tried, another might still feed it.
 
-**Only tested:** the meshing and the physics, reading the job, that risers clear the part and each other, that the search finds a plan, grouping cells into hot spots and saying which were reached, and the report's text.
+**The output**
+- Once the command line is accepted, the exit code is 0 just if a plan was accepted and its report was written, and 1 just if the report of no plan was. `--help` also exits with 0.
+- The report begins with "Plan:" just for an accepted plan. It then has an entry for each of that plan's risers, which begins with its cell and its size.
+
+**Checked on every answer from the model:** its grid has the requested size, both for the metal and for the times. It has a time for each riser, and every time is finite and positive.
+
+**Only tested**
+- Reading the job's JSON, and refusing a bad job.
+- All of the Python. The mesh is compared with exact geometry, and the physics with Chvorinov's rule, but not with real castings.
+- That the search ends, that it sweeps whenever there are few enough layouts, and that it finds plans without a sweep.
+- That the best layout is the best of those simulated, and how its cut-off cells are divided among hot spots.
+- The rest of the report, such as its times, its necks and the lines for a best layout and its hot spots. On generated jobs with a toy model, the whole text is compared with one that src/by_hand.tests works out from the rules.
