@@ -68,7 +68,7 @@ These hold for any metal and any times that the model returns, in a run that doe
 **Checked on every answer from the model:** its grid has the requested size, both for the metal and for the times. It has a time for each riser, and every time is finite and positive.
 
 **Only tested**
-- Reading the job's JSON, and refusing a bad job.
+- Reading the job's JSON, and that a good job is accepted and a bad one refused.
 - All of the Python. The mesh is compared with exact geometry, and the physics with Chvorinov's rule, but not with real castings.
 - That the search ends, that it sweeps whenever there are few enough layouts, and that it finds plans without a sweep.
 - That the best layout is the best of those simulated, and how its cut-off cells are divided among hot spots.
