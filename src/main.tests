@@ -5,7 +5,7 @@ import ./by_hand
 import ./grid { Cell, Grid }
 import ./job { Patch, RiserSize }
 import ./riser { Riser }
-import ./samples { Terrain, casting_of }
+import ./samples { Terrain, box, casting_of, job_of }
 import ./thermal { Mesh, Times }
 
 const link: [u8] = embed "../examples/link.json"
@@ -21,6 +21,12 @@ fn run_link(edits: List<(Text, Text)>) -> u8 {
   for (before, after) in edits { source = source.replace(before, after) }
   Fs.files["job.json"] = source
   Env.arguments.push("job.json")
+  main()
+}
+
+fn run_job(job: Job, options: List<Text> = []) -> u8 {
+  Fs.files["job.json"] = json.encode(job).into_bytes()
+  Env.arguments = options + ["job.json"]
   main()
 }
 
@@ -72,6 +78,28 @@ test "a boss that only lacks a riser of its own isn't called out of reach" {
       cell [17, 3, 1] freezes at 111.1 s, with 81 cells cut off
 
     """
+}
+
+// The taller boss's riser only just keeps its margin, and misses it once the other boss has one.
+test "a boss that a riser feeds by itself isn't called out of reach" {
+  job = Job {
+    ..job_of([
+      box([0, 0, 0], [30, 20, 20]),
+      box([60, 0, 0], [90, 20, 30]),
+      box([0, 0, 0], [90, 20, 10]),
+    ]),
+    alloy: :aluminum,
+    riser_sizes: [RiserSize { diameter_mm: 32, height_mm: 48 }],
+    max_risers: 2,
+    margin_seconds: 20.0,
+  }
+
+  expect run_job(job, ["--sweep", "0"]) == 1
+  expect Stdout.out.ends_with("""
+    Hot spots that were fed only by giving up other cells:
+      cell [1, 0, 0] freezes at 53.4 s, with 12 cells cut off
+
+    """)
 }
 
 test "with no risers allowed, each boss is a hot spot" {
@@ -164,9 +192,8 @@ test "the report and the exit code follow from the simulations that were run" (
   (job, model) = (toy.job(), ToyModel { levels })
   cells = casting_of(job).cells.keys()
   layouts = by_hand.all_layouts(job, cells)
-  Fs.files["job.json"] = json.encode(job).into_bytes()
-  Env.arguments = ["job.json", "--sweep", if may_sweep { "{layouts.size - 1}" } else { "0" }]
-  exit_code = with Thermal = (ToyModel { levels }) { main() }
+  options: List<Text> = ["--sweep", if may_sweep { "{layouts.size - 1}" } else { "0" }]
+  exit_code = with Thermal = (ToyModel { levels }) { run_job(job, options) }
 
   tried = Thermal.simulate.calls.map(call => call.args.risers)
   for risers in tried {
