@@ -212,9 +212,7 @@ test "the report and the exit code follow from the simulations that were run" (
   expect exit_code == 1 and plans == []
   has_swept = may_sweep or layouts.size == 1
   if has_swept { expect tried.size == layouts.size }
-  for layout in layouts {
-    expect layout.all(riser => tried.any(risers => risers.has(riser)))
-  }
+  for layout in layouts { expect layout.all(riser => tried.has([riser])) }
 
   expect Stdout.out == by_hand.no_plan_report(job, cells, runs, has_swept)
 }

@@ -110,10 +110,11 @@ pub fn plan(job: Job, casting: Casting, mesh: Mesh, sweep_limit: Size) -> Outcom
     }
   }
 
-  // Even with no sweep, each riser that fits has been in some simulation.
+  // Even with no sweep, each riser that fits has been simulated by itself, where no other riser
+  // could spoil what it feeds.
   claim if result is :stuck(search) {
     has_all_that_fit(job, casting, search.candidates) and every riser in search.candidates {
-      job.max_risers == 0 or any Thermal.simulate(_, _, risers) returned _ { risers.has(riser) }
+      job.max_risers == 0 or any Thermal.simulate(_, _, risers) returned _ { risers == [riser] }
     }
   }
 
