@@ -1,7 +1,7 @@
 # Notes
 
 ## Open questions about the spec
-- **When is "no candidate left"?** The layouts of several risers are usually too many to simulate. So the search ends when no single change improves its best layout, unless the layouts are few enough to try them all. The report says which, since only the second shows that there's no plan. After the first, "no allowed riser reached" means that each riser was tried in some layout, but not in every one.
+- **When is "no candidate left"?** The layouts of several risers are usually too many to simulate. So the search ends when no single change improves its best layout, unless the layouts are few enough to try them all. The report says which, since only the second shows that there's no plan. After the first, "no allowed riser reached" means that no riser feeds the hot spot by itself, though several together might.
 - **Which cells does a riser "feed"?** Taken strictly: every cell that has a path to it, even if another riser feeds that cell too.
 - **What does a riser wider than a cell "sit on"?** It's centered on an allowed cell, and its neck touches just the allowed cells under it at that height. Its body may overhang other cells, or the part's edge, with sand between.
 - **Which cells are "neighbouring"?** Those that share a face. An edge or a corner passes no metal.
@@ -17,7 +17,7 @@
 8. A riser has one of the job's sizes, clears the part and the other risers, and has a neck of just the allowed cells under it.
 9. A report begins with "Plan:" only for an accepted plan, and only such a report or the help exits with 0.
 10. With no plan, the best layout keeps rules 2 to 4 and 8, on a simulation of its own.
-11. "Every allowed layout was tried" is said only if each was simulated, and "no allowed riser reached" only if no simulation that kept the margin fed that hot spot.
+11. "Every allowed layout was tried" is said only if each was simulated, and "no allowed riser reached" only if each riser was simulated by itself, and no simulation that kept the margin fed that hot spot.
 
 ## Other rules
 - Exactly the margin is enough. With a margin of 0, a riser still has to freeze strictly later.

@@ -17,7 +17,7 @@ That prints:
 
 A riser's neck is the allowed cells under it, and it touches no others. Progress goes to standard error. The exit code is 0 for a plan, 1 if none was found, 2 for a bad job or a failed read or write, and 101 if the model breaks or its answer is refused.
 
-The search adds, moves, resizes or drops a riser at a time, and stops at the first plan, which may not be the cheapest. When no such change helps, it tries every layout if there are at most 1,000, or the number given by `--sweep N`. If there are more, it can miss a plan, and its report says that it didn't try them all. The report separates hot spots that no allowed riser reached from those that were fed only by giving up other cells.
+The search adds, moves, resizes or drops a riser at a time, and stops at the first plan, which may not be the cheapest. When no such change helps, it tries each riser by itself, and then every layout if there are at most 1,000, or the number given by `--sweep N`. If there are more, it can miss a plan, and its report says that it didn't try them all. The report separates hot spots that no allowed riser reached from those that were fed only by giving up other cells.
 
 ## The job file
 It's JSON, like [examples/link.json](examples/link.json). Lengths are whole millimeters, and z points up. Cells count from 0 at the origin, so with 10 mm cells, cell `[3, 0, 0]` runs from x = 30 to 40.
@@ -57,9 +57,9 @@ These hold for any metal and any times that the model returns, in a run that doe
 
 **With no plan**
 - No layout that was simulated was a plan.
-- "Every allowed layout was tried" means that each layout that keeps the rules above on number, size, place and clearance was simulated. Even without those words, each riser that fits was in some simulation, unless the limit is 0.
+- "Every allowed layout was tried" means that each layout that keeps the rules above on number, size, place and clearance was simulated. Even without those words, each riser that fits was simulated by itself, unless the limit is 0.
 - The best layout keeps the margin, on the times of a simulation of just its risers. The cells that count as cut off are exactly those with no path to one of its risers, and the hot spots are made of just those cells.
-- A hot spot is put with those that "no allowed riser reached" just if no simulation fed all of its cells with every riser keeping the margin. Unless every layout was tried, another might still feed it.
+- A hot spot is put with those that "no allowed riser reached" just if no simulation fed all of its cells with every riser keeping the margin. So no one riser feeds it. Unless every layout was tried, several together still might.
 
 **The output**
 - Once the command line is accepted, the exit code is 0 just if a plan was accepted and its report was written, and 1 just if the report of no plan was. `--help` also exits with 0.

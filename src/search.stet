@@ -1,6 +1,6 @@
 // Proposes layouts of risers. It keeps the layout that has left the fewest cells cut off, and tries
-// each change of one riser to that, starting nearest to the hot spots. When those run out, it
-// sweeps through all the other layouts, if there aren't too many.
+// each change of one riser to that, starting nearest to the hot spots, and then each riser alone.
+// When those run out, it sweeps through all the other layouts, if there aren't too many.
 part proofs/search
 
 import ./casting { Casting }
@@ -103,14 +103,16 @@ spec fn covers(mask: [Bool], cells: [Cell], wanted: Set<Cell>) -> Bool {
   every index, cell in cells { not wanted.has(cell) or mask.get(index) == true }
 }
 
-spec fn is_in_any(layouts: [Layout], index: Int) -> Bool {
-  any layout in layouts { layout.has(index) }
+spec fn is_just(layout: [Size], index: Int) -> Bool { layout.size == 1 and layout[0] == index }
+
+spec fn has_alone(layouts: [Layout], index: Int) -> Bool {
+  any layout in layouts { is_just(layout, index) }
 }
 
-// Says whether each candidate is in a layout that has been tried, or in a change that's waiting.
+// Says whether each candidate has been tried alone, or is waiting to be.
 pub spec fn Search.overlooks_none(self) -> Bool {
   @max_risers == 0 or every index in 0..@candidates.size {
-    is_in_any(@changes, index) or any layout in @tried { layout.has(index) }
+    has_alone(@changes, index) or any layout in @tried { is_just(layout, index) }
   }
 }
 
@@ -276,29 +278,35 @@ pub fn Search.has_reached(self, spot: HotSpot) -> Bool {
 
 // First each riser is dropped, in case a later one has made it needless. Then each candidate goes
 // in place of the risers that it clashes with, and again with those moved aside. Where that would
-// make one riser too many, each of the others gives way in turn.
+// make one riser too many, each of the others gives way in turn. Last, each candidate goes alone,
+// since a riser that misses its margin in company hides what the others feed.
 fn Search.changes_to_best(self) -> List<Layout> {
   claim are_within(result, @max_risers)
   claim are_all_clear(@candidates, @cell_mm, result)
   claim if @max_risers > 0 {
-    every index in 0..@candidates.size { @best_layout.has(index) or is_in_any(result, index) }
+    every index in 0..@candidates.size { has_alone(result, index) }
   }
 
   placed = @best_layout
   var changes = without_each(placed)
   order = @nearest_first()
-  for done, added in order {
-    invariant if @max_risers > 0 {
-      every index in order[..done] { placed.has(index) or is_in_any(changes, index) }
-    }
-
-    invariant are_all_clear(@candidates, @cell_mm, changes)
+  for added in order {
+    invariant are_within(changes, @max_risers), are_all_clear(@candidates, @cell_mm, changes)
 
     if placed.has(added) { continue }
     for kept in @with_room(@clear_of(added, placed)) { changes.push((kept + [added]).sorted()) }
 
     for kept in @with_room(placed) {
       if @squeeze_in(added, kept) is some(layout) { changes.push(layout) }
+    }
+  }
+
+  if @max_risers > 0 {
+    for done, alone in order {
+      invariant are_within(changes, @max_risers)
+      invariant every index in order[..done] { has_alone(changes, index) }
+
+      changes.push([alone])
     }
   }
 

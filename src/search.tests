@@ -31,6 +31,8 @@ fn proposals(edit search: Search) -> List<List<Int>> {
   layouts
 }
 
+fn alone(xs: [Int]) -> List<List<Int>> { xs.map(x => [x]) }
+
 test "each candidate is proposed once, nearest to the hot spot first" {
   var search = bar_search(2)
   expect proposals(edit search) == [[6], [5], [4], [3], [2], [1], [0]]
@@ -47,7 +49,8 @@ test "a candidate joins the best layout, and a riser in its way is dropped or mo
   first = search.propose() else panic("there are candidates")
   expect search.learn(trial_of(first, cut_off: 3))
   expect not search.learn_of([0], cut_off: 3)
-  expect proposals(edit search) == [[5], [3, 5], [4, 6], [3, 6], [2, 6], [1, 6], [0, 6]]
+  expect proposals(edit search)
+    == [[5], [3, 5], [4, 6], [3, 6], [2, 6], [1, 6], [0, 6]] + alone([4, 3, 2, 1, 0])
 }
 
 test "at the limit, each riser is dropped, and then gives way to each candidate" {
@@ -55,6 +58,7 @@ test "at the limit, each riser is dropped, and then gives way to each candidate"
   expect search.learn_of([0, 6], cut_off: 3)
   expect proposals(edit search)
     == [[6], [0], [0, 5], [3, 5], [4, 6], [0, 4], [3, 6], [0, 3], [2, 6], [0, 2], [1, 6], [1, 3]]
+      + alone([5, 4, 3, 2, 1])
 }
 
 test "a sweep proposes each layout that fits exactly once" {
