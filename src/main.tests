@@ -102,6 +102,29 @@ test "a boss that a riser feeds by itself isn't called out of reach" {
     """)
 }
 
+// With two risers there are under 1,000 layouts, and with three there are more.
+test "allowing a third riser doesn't lose the plan that has two" {
+  set_time_limit(120s)
+  job = Job {
+    ..job_of([
+      box([0, 0, 0], [20, 30, 30]),
+      box([40, 0, 0], [70, 30, 20]),
+      box([80, 0, 0], [110, 30, 20]),
+      box([0, 0, 0], [110, 30, 10]),
+    ]),
+    allowed: [(0, 1), (4, 6), (8, 10)].map(((from, to)) => Patch { from: [from, 0], to: [to, 2] }),
+    riser_sizes: [24, 40, 50].map(width => RiserSize {
+      diameter_mm: width,
+      height_mm: width * 3 / 2,
+    }),
+    max_risers: each(2, 3),
+    margin_seconds: 20.0,
+  }
+
+  expect run_job(job) == 0
+  expect Stdout.out.starts_with("Plan: every cell is fed, by 2 risers.")
+}
+
 test "with no risers allowed, each boss is a hot spot" {
   expect run_link([(`"max_risers": 2`, `"max_risers": 0`)]) == 1
   expect Stdout.out.contains("cell [3, 3, 2] freezes")

@@ -1,10 +1,11 @@
+import tasks
 import ./job { RiserSize }
 import ./samples { box, casting_of, drawn, job_of }
 
-// A bar of seven cells, on which risers clash if they're on neighboring cells.
-fn bar_search(max_risers: Size, sweep_limit: Size = 0) -> Search {
+// A bar of cells, on which risers clash if they're on neighboring cells.
+fn bar_search(max_risers: Size, sweep_limit: Size = 0, length: Size = 7) -> Search {
   job = Job {
-    ..job_of([box([0, 0, 0], [70, 10, 10])]),
+    ..job_of([box([0, 0, 0], [length * 10, 10, 10])]),
     riser_sizes: [RiserSize { diameter_mm: 10, height_mm: 10 }],
     max_risers,
   }
@@ -12,7 +13,7 @@ fn bar_search(max_risers: Size, sweep_limit: Size = 0) -> Search {
   Search.new(job, casting_of(job), sweep_limit, trial_of([], cut_off: 7))
 }
 
-// The bar's last cell is its hot spot.
+// The bar's seventh cell is its hot spot.
 fn trial_of(risers: List<Riser>, cut_off: Size) -> Trial {
   (metal, times) = drawn("1234567")
   Trial { risers, times, cut_off: metal.keys().last_items(cut_off) }
@@ -76,6 +77,18 @@ test "a sweep proposes each layout that fits exactly once" {
 test "there's no sweep if it would take one layout too many" {
   var search = bar_search(2, sweep_limit: 21)
   expect proposals(edit search).size == 7 and not search.has_swept
+}
+
+// This bar has over ten billion layouts.
+test "a sweep takes memory for the layouts that it has tried, and not for all that it may" {
+  sweep_limit = each(1_000_000_000, 1 << 56)
+  tried_count = tasks.isolated(limits: tasks.Limits { memory: 16 << 20 }, () => {
+    var search = bar_search(10, sweep_limit, length: 60)
+    for _ in 0..5000 { _ = search.propose() }
+    search.tried_count()
+  })
+
+  expect tried_count == 5001
 }
 
 test "of two layouts that feed as much, the one with fewer risers is better" {
