@@ -35,9 +35,13 @@ claim before Thermal.mesh(shapes, grid, cell_mm, alloy) {
     and alloy == job.alloy
 }
 
-// The planner gets that job and that mesh, and a casting that's the mesh's own.
+// The planner gets that job, --sweep, that mesh, and a casting that's the mesh's own.
 claim before planner.plan(job, _, _, _) {
   last Job.parse returned parsed and identical(job, parsed)
+}
+
+claim before planner.plan(_, _, _, sweep_limit) {
+  last cli.read<Options>(_, _, _, _, _) returned options and sweep_limit == options.sweep
 }
 
 claim before planner.plan(_, _, mesh, _) {

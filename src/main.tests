@@ -184,6 +184,7 @@ fn ToyModel.cell_time(self, cell: Cell, risers: [Riser]) -> F64 {
 
 type Count = Int where 0 <= it <= 3
 type Column = Int where 0 <= it <= 4
+type Quarters = Int where 0 <= it <= 4
 
 // Generated numbers lean toward 0, so these take away from a job that allows a lot.
 data ToyJob {
@@ -210,13 +211,13 @@ fn ToyJob.job(self) -> Job {
 test "the report and the exit code follow from the simulations that were run" (
   toy: ToyJob,
   levels: [Level; 7],
-  may_sweep: Bool,
+  quarters_unswept: Quarters,
 ) {
   (job, model) = (toy.job(), ToyModel { levels })
   cells = casting_of(job).cells.keys()
   layouts = by_hand.all_layouts(job, cells)
-  options: List<Text> = ["--sweep", if may_sweep { "{layouts.size - 1}" } else { "0" }]
-  exit_code = with Thermal = (ToyModel { levels }) { run_job(job, options) }
+  sweep = (layouts.size - 1) * (4 - quarters_unswept) / 4
+  exit_code = with Thermal = (ToyModel { levels }) { run_job(job, ["--sweep", "{sweep}"]) }
 
   tried = Thermal.simulate.calls.map(call => call.args.risers)
   for risers in tried {
@@ -233,9 +234,15 @@ test "the report and the exit code follow from the simulations that were run" (
   }
 
   expect exit_code == 1 and plans == []
-  has_swept = may_sweep or layouts.size == 1
-  if has_swept { expect tried.size == layouts.size }
+
+  // Whatever the limit on risers is, the layouts with the fewest are tried as far as --sweep goes.
+  for most in 1..=job.max_risers {
+    count = layouts.count(layout => 1 <= layout.size <= most)
+    expect tried.count(risers => 1 <= risers.size <= most) >= min(count, sweep)
+  }
+
   for layout in layouts { expect layout.all(riser => tried.has([riser])) }
 
-  expect Stdout.out == by_hand.no_plan_report(job, cells, runs, has_swept)
+  expect Stdout.out
+    == by_hand.no_plan_report(job, cells, runs, has_swept: tried.size == layouts.size)
 }

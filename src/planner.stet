@@ -110,6 +110,11 @@ pub fn plan(job: Job, casting: Casting, mesh: Mesh, sweep_limit: Size) -> Outcom
     }
   }
 
+  // It doesn't give up on untried layouts until it has used all the simulations that it was given.
+  claim if result is :stuck(search) {
+    search.has_swept or Thermal.simulate.calls.size > sweep_limit
+  }
+
   // Even with no sweep, each riser that fits has been simulated by itself, where no other riser
   // could spoil what it feeds.
   claim if result is :stuck(search) {
