@@ -1,7 +1,7 @@
 # Notes
 
 ## Open questions about the spec
-- **When is "no candidate left"?** The layouts of several risers are usually too many to simulate. So the search ends when no single change improves its best layout, unless the layouts are few enough to try them all. The report says which, since only the second shows that there's no plan. After the first, "no allowed riser reached" means that no riser feeds the hot spot by itself, though several together might.
+- **When is "no candidate left"?** The layouts of several risers are usually too many to simulate. So the search ends when no single change improves its best layout, and `--sweep` more layouts have been tried. The report says whether those were all, since only that shows that there's no plan. Otherwise "no allowed riser reached" means that no riser feeds the hot spot by itself, though several together might.
 - **Which cells does a riser "feed"?** Taken strictly: every cell that has a path to it, even if another riser feeds that cell too.
 - **What does a riser wider than a cell "sit on"?** It's centered on an allowed cell, and its neck touches just the allowed cells under it at that height. Its body may overhang other cells, or the part's edge, with sand between.
 - **Which cells are "neighbouring"?** Those that share a face. An edge or a corner passes no metal.

@@ -17,7 +17,7 @@ That prints:
 
 A riser's neck is the allowed cells under it, and it touches no others. Progress goes to standard error. The exit code is 0 for a plan, 1 if none was found, 2 for a bad job or a failed read or write, and 101 if the model breaks or its answer is refused.
 
-The search adds, moves, resizes or drops a riser at a time, and stops at the first plan, which may not be the cheapest. When no such change helps, it tries each riser by itself, and then every layout if there are at most 1,000, or the number given by `--sweep N`. If there are more, it can miss a plan, and its report says that it didn't try them all. The report separates hot spots that no allowed riser reached from those that were fed only by giving up other cells.
+The search adds, moves, resizes or drops a riser at a time, and stops at the first plan, which may not be the cheapest. When no such change helps, it tries each riser by itself, and then sweeps through the other layouts, with the fewest risers first. It tries up to 1,000 of those, or the number given by `--sweep N`. If there are more, it can miss a plan, and its report says that it didn't try them all. The report separates hot spots that no allowed riser reached from those that were fed only by giving up other cells.
 
 ## The job file
 It's JSON, like [examples/link.json](examples/link.json). Lengths are whole millimeters, and z points up. Cells count from 0 at the origin, so with 10 mm cells, cell `[3, 0, 0]` runs from x = 30 to 40.
@@ -35,7 +35,7 @@ It's JSON, like [examples/link.json](examples/link.json). Lengths are whole mill
 ## The model
 src/thermal.py conducts heat between cells, with latent heat, and loses it to the sand as Chvorinov's rule assumes. Each riser is one lump. It leaves out filling, cores that heat through, and the volume of metal that shrinkage draws.
 
-A simulation of 2,400 cells of steel takes about a quarter of a second, and halving the cell makes that about 30 times as long. A plan often takes under a hundred simulations, but giving up takes a few for each allowed cell and size.
+A simulation of 2,400 cells of steel takes about a quarter of a second, and halving the cell makes that about 30 times as long. A plan often takes under a hundred simulations, but giving up takes a few for each allowed cell and size, and then the sweep.
 
 ## What's proved
 These hold for any metal and any times that the model returns, in a run that doesn't panic. None of them shows that those are true of a real casting.
@@ -57,7 +57,7 @@ These hold for any metal and any times that the model returns, in a run that doe
 
 **With no plan**
 - No layout that was simulated was a plan.
-- "Every allowed layout was tried" means that each layout that keeps the rules above on number, size, place and clearance was simulated. Even without those words, each riser that fits was simulated by itself, unless the limit is 0.
+- "Every allowed layout was tried" means that each layout that keeps the rules above on number, size, place and clearance was simulated. Without those words, there were more simulations than the N of `--sweep`. Either way, each riser that fits was simulated by itself, unless the limit is 0.
 - The best layout keeps the margin, on the times of a simulation of just its risers. The cells that count as cut off are exactly those with no path to one of its risers, and the hot spots are made of just those cells.
 - A hot spot is put with those that "no allowed riser reached" just if no simulation fed all of its cells with every riser keeping the margin. So no one riser feeds it. Unless every layout was tried, several together still might.
 
@@ -70,6 +70,6 @@ These hold for any metal and any times that the model returns, in a run that doe
 **Only tested**
 - Reading the job's JSON, and that a good job is accepted and a bad one refused.
 - All of the Python. The mesh is compared with exact geometry, and the physics with Chvorinov's rule, but not with real castings.
-- That the search ends, that it sweeps whenever there are few enough layouts, and that it finds plans without a sweep.
+- That the search ends, that the sweep takes the fewest risers first and stops at its limit, and that it finds plans without a sweep.
 - That the best layout is the best of those simulated, and how its cut-off cells are divided among hot spots.
 - The rest of the report, such as its times, its necks and the lines for a best layout and its hot spots. On generated jobs with a toy model, the whole text is compared with one that src/by_hand.tests works out from the rules.

@@ -13,7 +13,7 @@ import ./thermal { Thermal }
 // Places risers on a casting, so that every region freezes toward one.
 data Options {
   file: cli.File,      // the part and the risers that it may have, in JSON
-  sweep: Size = 1000,  // before giving up, try every layout if there are only N
+  sweep: Size = 1000,  // before giving up, try up to N more layouts
 }
 
 Options is cli.Cli { file as "JOB", sweep as "--sweep N" }

@@ -72,7 +72,7 @@ test "a boss that only lacks a riser of its own isn't called out of reach" {
   Env.arguments = ["--sweep", "0"]
   expect run_link([(`"max_risers": 2`, `"max_risers": 1`)]) == 1
   expect Stdout.out == """
-    No plan found in 175 simulations. A higher --sweep would try every layout.
+    No plan: every allowed layout was tried, in 175 simulations.
     {one_riser}
     Hot spots that were fed only by giving up other cells:
       cell [17, 3, 1] freezes at 111.1 s, with 81 cells cut off

@@ -1,6 +1,6 @@
 // Proposes layouts of risers. It keeps the layout that has left the fewest cells cut off, and tries
 // each change of one riser to that, starting nearest to the hot spots, and then each riser alone.
-// When those run out, it sweeps through all the other layouts, if there aren't too many.
+// When those run out, it sweeps through the other layouts, with the fewest risers first.
 part proofs/search
 
 import ./casting { Casting }
@@ -20,14 +20,17 @@ pub type Search {
   pub readonly best: Trial,
   pub readonly max_risers: Size,
   pub readonly cell_mm: Int,
-  sweep_limit: Size,
+  pub readonly sweep_limit: Size,
   pub readonly cells: List<Cell>,
   fed_masks: Set<List<Bool>> = Set(),  // Each says which of `cells` some trial fed.
   best_layout: Layout = [],
   proposed: Layout = [],
   pub readonly tried: Set<Layout>,
-  changes: List<Layout> = [],  // In both lists, the next to try is last.
-  sweep: List<Layout> = [],
+  changes: List<Layout> = [],  // The next to try is last.
+  sweep: List<Layout> = [[]],  // The layouts that the sweep has listed so far.
+  passed: Size = 0,            // So many of those have been tried,
+  extended: Size = 0,          // and so many have been listed again with each later candidate.
+  swept_count: Size = 0,       // The sweep itself has proposed so many.
   pub readonly has_swept: Bool = false,
 }
   claim are_within(@changes, @max_risers), are_within(@sweep, @max_risers)
@@ -36,14 +39,14 @@ pub type Search {
   claim is_clear(@candidates, @cell_mm, @best_layout), is_clear(@candidates, @cell_mm, @proposed)
   claim @tried.has([]), @tried.has(@best_layout), @tried.has(@proposed)
   claim every mask in @fed_masks { mask.size == @cells.size }
-  // Once the sweep has begun, each layout has either been tried or is waiting in it.
-  claim if @has_swept {
-    every layout: Layout {
-      if is_possible(@candidates, @cell_mm, @max_risers, layout) {
-        @tried.has(layout) or @sweep.has(layout)
-      }
-    }
+  claim @swept_count < @tried.size
+  claim @sweep.size > 0 and @sweep[0].is_empty(), @extended <= @passed <= @sweep.size
+  claim every at in 0..@passed { @tried.has(@sweep[at]) }
+  claim every at in 0..@extended {
+    is_extended(@candidates, @cell_mm, @max_risers, @sweep, @sweep[at], @candidates.size)
   }
+
+  claim if @has_swept { @has_tried_all() }
 
 spec fn are_within(layouts: [Layout], max_risers: Int) -> Bool {
   every layout in layouts { layout.size <= max_risers }
@@ -154,7 +157,8 @@ pub fn Search.propose(edit self) -> List<Riser>? {
   claim if result is none { @changes.is_empty() }
   claim if result is not none { @tried.size == old @tried.size + 1 }
   claim if result is none {
-    identical(@tried, old @tried) and if @has_swept { @has_tried_all() }
+    identical(@tried, old @tried)
+      and if @has_swept { @has_tried_all() } else { @tried.size > @sweep_limit }
   }
 
   claim every wanted: Set<Cell> { @has_fed(wanted) == (old self).has_fed(wanted) }
@@ -163,18 +167,66 @@ pub fn Search.propose(edit self) -> List<Riser>? {
   @proposed.map(index => @candidates[index])
 }
 
-// Starts the sweep if it hasn't begun. Returns none if it's over, or would be too long.
+// Marks the sweep's next layout as tried. Returns none if there's none, or the limit is reached.
 fn Search.next_in_sweep(edit self) -> Layout? {
   claim if result is some(layout) { layout.size <= @max_risers }
   claim if result is some(layout) { is_clear(@candidates, @cell_mm, layout) }
   claim every layout in old @tried { @tried.has(layout) }
 
-  if not @has_swept {
-    @sweep = (try @all_layouts()).reversed()
+  @pass_tried()
+  if @passed == @sweep.size {
+    prove every layout: Layout {
+      if is_possible(@candidates, @cell_mm, @max_risers, layout) { @sweep.has(layout) }
+    } by {
+      none_is_left_out(@candidates, @cell_mm, @max_risers, @sweep, layout)
+    }
+
     @has_swept = true
+    return none
   }
 
-  try_next(edit @sweep, edit @tried)
+  if @swept_count >= @sweep_limit { return none }
+  @tried.add(@sweep[@passed])
+  @swept_count += 1
+  @sweep[@passed]
+}
+
+// Moves the sweep on to a layout that hasn't been tried, or to its end. There may be billions, so
+// it lists more only when it has passed all that it has.
+fn Search.pass_tried(edit self) {
+  claim if @passed < @sweep.size {
+    not @tried.has(@sweep[@passed])
+  } else {
+    @extended == @sweep.size
+  }
+
+  while @extended < @sweep.size {
+    if @passed == @sweep.size {
+      @extend_sweep()
+    } else if @tried.has(@sweep[@passed]) {
+      @passed += 1
+    } else {
+      return
+    }
+  }
+}
+
+// Lists the next layout again with each later candidate that can join it.
+fn Search.extend_sweep(edit self) {
+  proved require @extended < @passed
+
+  start = copy @sweep[@extended]
+  if start.size < @max_risers {
+    first = if start.last() is some(last) { last + 1 } else { 0 }
+    for added in first..@candidates.size {
+      invariant are_within(@sweep, @max_risers), are_all_clear(@candidates, @cell_mm, @sweep)
+      invariant is_extended(@candidates, @cell_mm, @max_risers, @sweep, start, added)
+
+      if not start.any(index => @clash(index, added)) { @sweep.push(start + [added]) }
+    }
+  }
+
+  @extended += 1
 }
 
 // Takes layouts from the end of the list until one hasn't been tried, and marks that one as tried.
@@ -198,50 +250,6 @@ fn try_next(edit waiting: List<Layout>, edit tried: Set<Layout>) -> Layout? {
   }
 
   none
-}
-
-// Returns every layout of one riser or more, with the fewest risers first. Returns none if there
-// are too many to sweep.
-fn Search.all_layouts(self) -> List<Layout>? {
-  claim if result is some(layouts) { are_within(layouts, @max_risers) }
-  claim if result is some(layouts) { are_all_clear(@candidates, @cell_mm, layouts) }
-  claim if result is some(layouts) {
-    every layout: Layout {
-      if is_possible(@candidates, @cell_mm, @max_risers, layout) {
-        layout.is_empty() or layouts.has(layout)
-      }
-    }
-  }
-
-  var layouts: List<Layout> = [[]]
-  var next = 0
-  while next < layouts.size {
-    invariant are_within(layouts, @max_risers), are_all_clear(@candidates, @cell_mm, layouts)
-    invariant every done in 0..next {
-      is_extended(@candidates, @cell_mm, @max_risers, layouts, layouts[done], @candidates.size)
-    }
-
-    start = copy layouts[next]
-    next += 1
-    if start.size >= @max_risers { continue }
-    first = if start.last() is some(last) { last + 1 } else { 0 }
-    for added in first..@candidates.size {
-      invariant are_within(layouts, @max_risers), are_all_clear(@candidates, @cell_mm, layouts)
-      invariant is_extended(@candidates, @cell_mm, @max_risers, layouts, start, added)
-
-      if start.any(index => @clash(index, added)) { continue }
-      if layouts.size > @sweep_limit { return none }
-      layouts.push(start + [added])
-    }
-  }
-
-  prove every layout: Layout {
-    if is_possible(@candidates, @cell_mm, @max_risers, layout) { layouts.has(layout) }
-  } by {
-    none_is_left_out(@candidates, @cell_mm, @max_risers, layouts, layout)
-  }
-
-  layouts.split_off(1)
 }
 
 // Takes the trial of the latest proposal, and returns true if it's the new best.

@@ -74,9 +74,13 @@ test "a sweep proposes each layout that fits exactly once" {
   expect proposals(edit search).sorted() == expected.sorted() and search.has_swept
 }
 
-test "there's no sweep if it would take one layout too many" {
-  var search = bar_search(2, sweep_limit: 21)
-  expect proposals(edit search).size == 7 and not search.has_swept
+// After the 7 single risers, there are 15 layouts of two, 10 of three and 1 of four.
+test "a sweep goes as far as its limit, with the fewest risers first" {
+  sweep_limit = each(0..=27)
+  var search = bar_search(4, sweep_limit)
+  sizes = List.filled(7, 1) + List.filled(15, 2) + List.filled(10, 3) + [4]
+  expect proposals(edit search).map(layout => layout.size) == sizes.first_items(7 + sweep_limit)
+  expect search.has_swept == (sweep_limit >= 26)
 }
 
 // This bar has over ten billion layouts.
