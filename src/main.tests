@@ -125,6 +125,20 @@ test "allowing a third riser doesn't lose the plan that has two" {
   expect Stdout.out.starts_with("Plan: every cell is fed, by 2 risers.")
 }
 
+// The neck is solid after 56 s, but the riser melts it again, and it only stays solid from 313 s.
+test "a riser's margin counts from when its neck freezes for good" {
+  job = Job {
+    ..job_of([box([0, 0, 0], [10, 40, 10])]),
+    alloy: :bronze,
+    allowed: [Patch { from: [0, 2], to: [0, 2] }],
+    riser_sizes: [RiserSize { diameter_mm: 80, height_mm: 120 }],
+  }
+
+  expect run_job(Job { ..job, margin_seconds: 800.0 }) == 1
+  expect run_job(job) == 0
+  expect Stdout.out.contains("freezes at 982.7 s, 669.9 s after the last cell it feeds")
+}
+
 test "with no risers allowed, each boss is a hot spot" {
   expect run_link([(`"max_risers": 2`, `"max_risers": 0`)]) == 1
   expect Stdout.out.contains("cell [3, 3, 2] freezes")
