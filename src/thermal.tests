@@ -97,6 +97,81 @@ test "the smallest riser freezes before the casting does" {
   expect times.risers[0] < times.at(center)
 }
 
+// These are in SI units, and degrees Celsius.
+table Metal | density: F64 | specific_heat: F64 | latent: F64 | conductivity: F64 | solidus: F64
+    | liquidus: F64 | pouring: F64 {
+  bronze   | 8500.0 | 420.0  | 200e3 | 70.0  | 850.0  | 1000.0 | 1100.0
+  aluminum | 2600.0 | 1050.0 | 390e3 | 120.0 | 555.0  | 615.0  | 700.0
+  steel    | 7400.0 | 750.0  | 270e3 | 30.0  | 1460.0 | 1510.0 | 1570.0
+}
+
+// `heat` is the joules that a kilogram has to lose before it's solid.
+fn Metal.degrees(self, heat: F64) -> F64 {
+  range = @liquidus - @solidus
+  liquid_share = (heat / (@latent + @specific_heat * range)).clamp(0.0, 1.0)
+  @solidus + (heat - liquid_share * @latent) / @specific_heat
+}
+
+const side = 0.01
+
+fn Metal.step_seconds(self) -> F64 {
+  @density * @specific_heat * side * side / @conductivity / 7.0
+}
+
+// Cools a row of cells with a riser on one of them, until there's no liquid left anywhere. Returns
+// the last step that began with liquid in each cell, and then in the riser.
+fn last_molten_steps(metal: Metal, length: Size, riser: Riser) -> List<Int> {
+  (radius, height) = (F64(riser.size.diameter_mm) / 2000.0, F64(riser.size.height_mm) / 1000.0)
+  (face, end) = (side * side, pi * radius * radius)
+  volumes = List.filled(length, face * side) + [end * height]
+  surfaces = List.filled(length, 6.0 * face) + [2.0 * pi * radius * height + 2.0 * end]
+  joints = List.filled_by(length - 1, x => (x, x + 1)) + [(riser.seat.x, length)]
+
+  poured = metal.latent + metal.specific_heat * (metal.pouring - metal.solidus)
+  var heats = List.filled(length + 1, poured), last_steps = List.filled(length + 1, 0), step = 0
+  while heats.any(heat => heat > 0.0) {
+    degrees = heats.map(heat => metal.degrees(heat))
+    root_seconds = metal.step_seconds().sqrt() * (F64(step + 1).sqrt() - F64(step).sqrt())
+    for node in 0..=length {
+      if heats[node] > 0.0 { last_steps[node] = step }
+      others = joints.filter(((a, b)) => a == node or b == node).map(((a, b)) => a + b - node)
+      sand_area = surfaces[node] - face * F64(others.size)
+      lost = 2.0 * 1170.0 * root_seconds / pi.sqrt() * sand_area * (degrees[node] - 25.0)
+      watts = others.sum(other => metal.conductivity * side * (degrees[other] - degrees[node]))
+      heats[node] += (watts * metal.step_seconds() - lost) / (metal.density * volumes[node])
+    }
+
+    step += 1
+  }
+
+  last_steps
+}
+
+type Gap = Int where 0 <= it <= 3
+type Shrink = Int where 0 <= it <= 100
+
+test "each time is when the last liquid goes, even from a cell that melts again" (
+  metal: Metal,
+  cells_beside: [Gap; 2],
+  shrink_mm: [Shrink; 2],
+) {
+  length = cells_beside[0] + 1 + cells_beside[1]
+  seat = Cell { x: cells_beside[0], y: 0, z: 0 }
+  size = RiserSize { diameter_mm: 120 - shrink_mm[0], height_mm: 120 - shrink_mm[1] }
+  placed = Riser { seat, size, neck: [seat] }
+  alloy = Alloy.from_name(metal.name) else panic("each metal is named for an alloy")
+  job = Job { ..job_of([box([0, 0, 0], [length * 10, 10, 10])]), alloy }
+  times = mesh_of(job).simulate(job.grid(), [placed])
+  seconds = times.cells[0][0] + times.risers
+
+  // The model rounds to seven digits.
+  for node, step in last_molten_steps(metal, length, placed) {
+    expect F64(step) * (1.0 - 1e-6)
+      <= seconds[node] / metal.step_seconds()
+      <= F64(step + 1) * (1.0 + 1e-6)
+  }
+}
+
 // Gives the same answer to every simulation.
 type FixedModel { times: Times }
 
