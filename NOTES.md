@@ -26,6 +26,7 @@
 - A riser is open to the top of the mold, so it doesn't fit where a higher cell's center is less than a cell from its side. Two risers need a cell's width between them, even at different heights.
 - A hot spot is named by its last cell to freeze, and the latest is listed first. A cell that freezes toward several is counted in the first. A hot spot was "reached" if one layout fed all of its cells.
 - A cell whose center is exactly on a shape's surface is in the shape, unless it's on a side of the shape's box at `to_mm`.
+- A cell or a riser that freezes and melts again has the time at which it last freezes.
 - The model rounds its times to seven digits, so that cells that freeze together tie.
 - A job is refused if it has an unknown field, a shape or a cut that covers no cell's center, no metal, a patch that's off the grid or has no metal, or a riser that's narrower or lower than a cell.
 - A job with no allowed cells, no sizes or a limit of 0 isn't an error. It gets a report of the bare casting's hot spots.

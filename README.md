@@ -69,7 +69,7 @@ These hold for any metal and any times that the model returns, in a run that doe
 
 **Only tested**
 - Reading the job's JSON, and that a good job is accepted and a bad one refused.
-- All of the Python. The mesh is compared with exact geometry, and the physics with Chvorinov's rule, but not with real castings.
+- All of the Python. The mesh is compared with exact geometry, the times with a slow model of a bar, and the physics with Chvorinov's rule, but not with real castings.
 - That the search ends, that the sweep takes the fewest risers first and stops at its limit, and that it finds plans without a sweep.
 - That the best layout is the best of those simulated, and how its cut-off cells are divided among hot spots.
 - The rest of the report, such as its times, its necks and the lines for a best layout and its hot spots. On generated jobs with a toy model, the whole text is compared with one that src/by_hand.tests works out from the rules.

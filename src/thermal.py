@@ -87,7 +87,7 @@ class Lump(NamedTuple):
 
 
 def freezing_times(metal: Metal, cell_meters: float, links: list[list[int]], lumps: list[Lump]) -> list[float]:
-    """Returns the time at which each cell, and then each lump, cools to the solidus.
+    """Returns the time at which each cell, and then each lump, last cools to the solidus.
 
     A cell's links are the six nodes that it conducts to, with its own number for a face on sand.
     """
@@ -102,9 +102,8 @@ def freezing_times(metal: Metal, cell_meters: float, links: list[list[int]], lum
 
     heats = [metal.pouring - metal.solidus + latent] * (len(links) + len(lumps))
     times = [0.0] * len(heats)
-    molten = range(len(heats))
     step = 0
-    while molten:
+    while max(heats) > 0:
         # The share of its temperature above the sand's that a cell loses by one face in this step.
         root_seconds = sqrt(step_seconds / pi) * (sqrt(step + 1) - sqrt(step))
         loss = 2 * SAND_EFFUSIVITY * root_seconds / capacity
@@ -120,10 +119,10 @@ def freezing_times(metal: Metal, cell_meters: float, links: list[list[int]], lum
             lost = loss * lump.sand_faces * (temps[node] - sand)
             cooled.append(heats[node] + (gained - lost) / lump.volume)
 
-        for node in molten:
-            if cooled[node] <= 0:
-                times[node] = (step + heats[node] / (heats[node] - cooled[node])) * step_seconds
-        molten = [node for node in molten if cooled[node] > 0]
+        # Hot metal can melt a node that has frozen, so a later time replaces an earlier one.
+        for node, heat in enumerate(heats):
+            if cooled[node] <= 0 < heat:
+                times[node] = (step + heat / (heat - cooled[node])) * step_seconds
         heats = cooled
         step += 1
 
