@@ -61,6 +61,13 @@ fn no_plan(search: Search) -> Text {
     }
   }
 
+  // No cell that's cut off is left out of the hot spots.
+  claim every cell in search.best.cut_off {
+    any list_spots(_, spots, _) returned _ {
+      any spot in spots { spot.cells.has(cell) }
+    }
+  }
+
   best = search.best
   runs = search.tried_count().with_noun("simulation", "simulations")
   var lines = if search.has_swept {
