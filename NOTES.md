@@ -1,7 +1,9 @@
 # Notes
 
 ## Open questions about the spec
-- **When is "no candidate left"?** The layouts of several risers are usually too many to simulate. So the search ends when no single change improves its best layout, and `--sweep` more layouts have been tried. The report says whether those were all, since only that shows that there's no plan. Otherwise "no allowed riser reached" means that no riser feeds the hot spot by itself, though several together might.
+- **When is "no candidate left"?** The layouts of several risers are usually too many to simulate. So the search ends when no single change improves its best layout, and `--sweep` more layouts have been tried. The report says whether those were all, since only that shows that there's no plan. Otherwise "no allowed riser reached" means that no riser feeds the hot spot by itself, though several together might. So a plan can be missed, as when the best layout's riser only just keeps its margin, and has to move or grow once another is added. The alternative is a search that changes two risers at a time, which would take far longer to give up.
+- **Must a riser stand higher than what it feeds?** The spec only compares times, so heights aren't checked. A riser whose top is at 90 mm can count as feeding a post that's 200 mm high, though an open riser can't lift metal. The alternative is to offer only risers that reach the top of the part.
+- **Should a wall that a cut leaves thinner than a cell be refused?** It's left out of the mesh with no warning, so a plan says nothing about it, though the same wall is refused if it's given as a shape. The alternative is to refuse it too, which needs a rule for the slivers that any curved cut leaves.
 - **Which cells does a riser "feed"?** Taken strictly: every cell that has a path to it, even if another riser feeds that cell too.
 - **What does a riser wider than a cell "sit on"?** It's centered on an allowed cell, and its neck touches just the allowed cells under it at that height. Its body may overhang other cells, or the part's edge, with sand between.
 - **Which cells are "neighbouring"?** Those that share a face. An edge or a corner passes no metal.

@@ -25,7 +25,7 @@ It's JSON, like [examples/link.json](examples/link.json). Lengths are whole mill
 | Field | What it holds |
 |-|-|
 | `alloy` | `steel`, `aluminum` or `bronze` |
-| `cell_mm` | The side of a cell. A cell is metal if its center is, so keep this below the thinnest wall |
+| `cell_mm` | The side of a cell. A cell is metal if its center is, so keep this below the thinnest wall, including those that cuts leave |
 | `shapes` | The part. Each `form` fills the box between `from_mm` and `to_mm`, and is a `box`, `cylinder_x`, `cylinder_y`, `cylinder_z` or `sphere`. With `"cut": true`, it's taken out of the shapes before it |
 | `allowed` | Rectangles of cells, `from` one `[x, y]` `to` another, inclusive. In each of those columns, the highest cell of metal may hold a riser |
 | `riser_sizes` | The cylinders to choose from, by `diameter_mm` and `height_mm` |
@@ -33,7 +33,7 @@ It's JSON, like [examples/link.json](examples/link.json). Lengths are whole mill
 | `margin_seconds` | How much later a riser has to freeze than every cell it feeds |
 
 ## The model
-src/thermal.py conducts heat between cells, with latent heat, and loses it to the sand as Chvorinov's rule assumes. Each riser is one lump. It leaves out filling, cores that heat through, and the volume of metal that shrinkage draws.
+src/thermal.py conducts heat between cells, with latent heat, and loses it to the sand as Chvorinov's rule assumes. Each riser is one lump. It leaves out filling, gravity, cores that heat through, and the volume of metal that shrinkage draws.
 
 A simulation of 2,400 cells of steel takes about a quarter of a second, and halving the cell makes that about 30 times as long. A plan often takes under a hundred simulations, but giving up takes a few for each allowed cell and size, and then the sweep.
 
@@ -59,7 +59,7 @@ These hold for any metal and any times that the model returns, in a run that doe
 - No layout that was simulated was a plan.
 - "Every allowed layout was tried" means that each layout that keeps the rules above on number, size, place and clearance was simulated. Without those words, there were more simulations than the N of `--sweep`. Either way, each riser that fits was simulated by itself, unless the limit is 0.
 - The best layout keeps the margin, on the times of a simulation of just its risers. The cells that count as cut off are exactly those with no path to one of its risers, and the hot spots are made of just those cells.
-- A hot spot is put with those that "no allowed riser reached" just if no simulation fed all of its cells with every riser keeping the margin. So no one riser feeds it. Unless every layout was tried, several together still might.
+- A hot spot is put with those that "no allowed riser reached" just if no simulation fed all of its cells with every riser keeping the margin. So no riser does that by itself. Unless every layout was tried, several together still might.
 
 **The output**
 - Once the command line is accepted, the exit code is 0 just if a plan was accepted and its report was written, and 1 just if the report of no plan was. `--help` also exits with 0.
