@@ -1,12 +1,8 @@
 # Notes
 
 ## Open questions about the spec
-- **When is "no candidate left"?** The layouts of several risers are usually too many to simulate. So the search ends when no single change improves its best layout, and `--sweep` more layouts have been tried. The report says whether those were all, since only that shows that there's no plan. Otherwise "no allowed riser reached" means that no riser feeds the hot spot by itself, though several together might. So a plan can be missed, as when the best layout's riser only just keeps its margin, and has to move or grow once another is added. The alternative is a search that changes two risers at a time, which would take far longer to give up.
 - **Must a riser stand higher than what it feeds?** The spec only compares times, so heights aren't checked. A riser whose top is at 90 mm can count as feeding a post that's 200 mm high, though an open riser can't lift metal. The alternative is to offer only risers that reach the top of the part.
 - **Should a wall that a cut leaves thinner than a cell be refused?** It's left out of the mesh with no warning, so a plan says nothing about it, though the same wall is refused if it's given as a shape. The alternative is to refuse it too, which needs a rule for the slivers that any curved cut leaves.
-- **Which cells does a riser "feed"?** Taken strictly: every cell that has a path to it, even if another riser feeds that cell too.
-- **What does a riser wider than a cell "sit on"?** It's centered on an allowed cell, and its neck touches just the allowed cells under it at that height. Its body may overhang other cells, or the part's edge, with sand between.
-- **Which cells are "neighbouring"?** Those that share a face. An edge or a corner passes no metal.
 
 ## Rules that must always hold
 1. In a plan, no cell is cut off: each has a path through neighbouring casting cells whose freezing times never decrease, ending at a riser.
@@ -22,6 +18,10 @@
 11. "Every allowed layout was tried" is said only if each was simulated, and "no allowed riser reached" only if each riser was simulated by itself, and no simulation that kept the margin fed that hot spot.
 
 ## Other rules
+- A riser "feeds" every cell that has a path to it, even if another riser feeds that cell too.
+- A riser "sits on" the allowed cell that it's centered on, and its neck touches just the allowed cells under it at that height. Its body may overhang other cells, or the part's edge, with sand between.
+- Cells are "neighbouring" if they share a face. An edge or a corner passes no metal.
+- No candidate is left when no change of one riser improves the best layout, and `--sweep` more layouts have been tried. The search may miss a plan, so long as the report says that it didn't try every layout.
 - Exactly the margin is enough. With a margin of 0, a riser still has to freeze strictly later.
 - A layout in which any riser misses its margin counts as feeding nothing, and is never shown as the best.
 - The best layout is the one with the fewest cells cut off, and then the fewest risers.
@@ -32,4 +32,4 @@
 - The model rounds its times to seven digits, so that cells that freeze together tie.
 - A job is refused if it has an unknown field, a shape or a cut that covers no cell's center, no metal, a patch that's off the grid or has no metal, or a riser that's narrower or lower than a cell.
 - A job with no allowed cells, no sizes or a limit of 0 isn't an error. It gets a report of the bare casting's hot spots.
-- Lengths go up to 100,000 mm, and the grid up to 10,000,000 cells. The spec gives no limits, and these only catch slips in the units.
+- Lengths go up to 100,000 mm, and the grid up to 10,000,000 cells. These limits only catch slips in the units.
