@@ -3,7 +3,7 @@ import json
 import system { FakeDisk, FakeEnv, FakeLog, FakeStdout }
 import ./by_hand
 import ./grid { Cell, Grid }
-import ./job { Patch, RiserSize }
+import ./job { Patch, RiserSize, Shape }
 import ./riser { Riser }
 import ./samples { Terrain, box, casting_of, job_of }
 import ./thermal { Mesh, Times }
@@ -137,6 +137,50 @@ test "a riser's margin counts from when its neck freezes for good" {
   expect run_job(Job { ..job, margin_seconds: 800.0 }) == 1
   expect run_job(job) == 0
   expect Stdout.out.contains("freezes at 982.7 s, 669.9 s after the last cell it feeds")
+}
+
+// A block that's 20 mm high, with a post beside it that's 120 mm high. The risers go on the block.
+fn post_job(heights: List<Int>) -> Job {
+  Job {
+    ..job_of([
+      box([0, 0, 0], [60, 20, 20]),
+      box([0, 0, 0], [100, 20, 10]),
+      box([90, 0, 0], [100, 10, 120]),
+    ]),
+    allowed: [Patch { from: [2, 0], to: [2, 0] }],
+    riser_sizes: heights.map(height_mm => RiserSize { diameter_mm: 40, height_mm }),
+    margin_seconds: 10.0,
+  }
+}
+
+test "a riser that's lower than the part gives no plan" {
+  expect run_job(post_job([60])) == 1
+  expect Stdout.out.starts_with("""
+    No plan: every allowed layout was tried, in 1 simulation.
+    No riser fits on an allowed cell.
+    """)
+}
+
+test "a riser that's level with the top of the part is high enough" {
+  expect run_job(post_job([60, 99, 100])) == 0
+  expect Stdout.out == """
+    Plan: every cell is fed, by 1 riser.
+      on cell [2, 0, 1]: 40 mm wide and 100 mm high, freezes at 124.0 s, 70.1 s after the last cell it feeds
+        neck: [2, 0]
+
+    """
+}
+
+test "the top of the part is what the cuts leave" {
+  var job = post_job([60])
+  job.shapes.push(Shape { ..box([90, 0, 80], [100, 10, 120]), cut: true })
+  expect run_job(job) == 0
+  expect Stdout.out == """
+    Plan: every cell is fed, by 1 riser.
+      on cell [2, 0, 1]: 40 mm wide and 60 mm high, freezes at 101.2 s, 47.6 s after the last cell it feeds
+        neck: [2, 0]
+
+    """
 }
 
 test "with no risers allowed, each boss is a hot spot" {
