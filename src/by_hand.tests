@@ -29,6 +29,8 @@ pub fn all_risers(job: Job, cells: [Cell]) -> List<Riser> {
         continue
       }
 
+      if higher.any(cell => (cell.z - seat.z) * job.cell_mm > size.height_mm) { continue }
+
       level = allowed.filter(cell => cell.z == seat.z)
       neck = level.filter(cell => distance_mm(job, cell, seat) < radius_mm(size))
       risers.push_unique(Riser { seat, size, neck })

@@ -3,7 +3,8 @@ import ./casting { Casting }
 import ./grid { Cell }
 import ./job { Job }
 import ./riser {
-  Riser, are_alike, clear_each_other, fits, has_all_that_fit, is_allowed_layout, sits_on,
+  Riser, are_alike, clear_each_other, fits, has_all_that_fit, is_allowed_layout, reaches_top,
+  sits_on,
 }
 import ./search { Search, is_region, names, sweep_has_it }
 import ./thermal { Mesh, Thermal, Times, time_of }
@@ -75,6 +76,15 @@ pub fn plan(job: Job, casting: Casting, mesh: Mesh, sweep_limit: Size) -> Outcom
   }
 
   claim if result is :planned(trial) { clear_each_other(trial.risers, job.cell_mm) }
+
+  // No metal stands above a riser, where it would drain into it.
+  claim if result is :planned(trial) {
+    every riser in trial.risers { reaches_top(job, casting, riser.seat, riser.size) }
+  }
+
+  claim if result is :stuck(search) {
+    every riser in search.best.risers { reaches_top(job, casting, riser.seat, riser.size) }
+  }
 
   // Each simulation is of this mesh, with a layout that the job allows.
   claim before Thermal.simulate(simulated, grid, risers) {

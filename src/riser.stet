@@ -40,15 +40,24 @@ spec fn clears_part(job: Job, casting: Casting, seat: Cell, size: RiserSize) -> 
   }
 }
 
+// Says whether no metal is above the top of such a riser, which stands on its seat's upper face.
+pub spec fn reaches_top(job: Job, casting: Casting, seat: Cell, size: RiserSize) -> Bool {
+  every cell in casting.cells {
+    (cell.z + 1) * job.cell_mm <= (seat.z + 1) * job.cell_mm + size.height_mm
+  }
+}
+
 // Says whether the job allows this riser by itself.
 pub spec fn fits(job: Job, casting: Casting, riser: Riser) -> Bool {
   casting.allowed.has(riser.seat)
     and job.riser_sizes.has(riser.size)
     and clears_part(job, casting, riser.seat, riser.size)
+    and reaches_top(job, casting, riser.seat, riser.size)
     and has_true_neck(job, casting, riser)
 }
 
-// Says whether the list has a riser of each size on each allowed cell where that clears the part.
+// Says whether the list has a riser of each size on each allowed cell where that clears the part
+// and reaches its top.
 pub spec fn has_all_that_fit(job: Job, casting: Casting, risers: [Riser]) -> Bool {
   every size in job.riser_sizes { offers(job, casting, risers, size, casting.allowed) }
 }
@@ -61,7 +70,7 @@ spec fn offers(
   seats: [Cell],
 ) -> Bool {
   every seat in seats {
-    if clears_part(job, casting, seat, size) {
+    if clears_part(job, casting, seat, size) and reaches_top(job, casting, seat, size) {
       any riser in risers { riser.seat == seat and riser.size == size }
     }
   }

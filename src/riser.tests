@@ -37,9 +37,13 @@ test "risers clash unless there's a cell of sand between them" {
 }
 
 type Diameter = Int where 10 <= it <= 60
+type Height = Int where 10 <= it <= 30
 
-test "the candidates are just the risers that fit" (terrain: Terrain, diameters: [Diameter; 2]) {
-  riser_sizes = diameters.map(diameter_mm => RiserSize { diameter_mm, height_mm: 30 })
+test "the candidates are just the risers that fit" (
+  terrain: Terrain,
+  sizes: [(Diameter, Height); 2],
+) {
+  riser_sizes = sizes.map(((diameter_mm, height_mm)) => RiserSize { diameter_mm, height_mm })
   job = Job { ..terrain.job(), riser_sizes }
   expected = by_hand.all_risers(job, casting_of(job).cells.keys())
   expect by_hand.are_same_risers(candidates_for(job), expected)
