@@ -1,7 +1,6 @@
 # Notes
 
 ## Open questions about the spec
-- **Must a riser stand higher than what it feeds?** The spec only compares times, so heights aren't checked. A riser whose top is at 90 mm can count as feeding a post that's 200 mm high, though an open riser can't lift metal. The alternative is to offer only risers that reach the top of the part.
 - **Should a wall that a cut leaves thinner than a cell be refused?** It's left out of the mesh with no warning, so a plan says nothing about it, though the same wall is refused if it's given as a shape. The alternative is to refuse it too, which needs a rule for the slivers that any curved cut leaves.
 
 ## Rules that must always hold
@@ -16,6 +15,8 @@
 9. A report begins with "Plan:" only for an accepted plan, and only such a report or the help exits with 0.
 10. With no plan, the best layout keeps rules 2 to 4 and 8, on a simulation of its own.
 11. "Every allowed layout was tried" is said only if each was simulated, and "no allowed riser reached" only if each riser was simulated by itself, and no simulation that kept the margin fed that hot spot.
+12. No riser in a plan or a best layout has its top below the top of the part.
+13. Every riser that reaches the top, and fits otherwise, is tried before a report of no plan, unless the limit is 0.
 
 ## Other rules
 - A riser "feeds" every cell that has a path to it, even if another riser feeds that cell too.
@@ -26,6 +27,7 @@
 - A layout in which any riser misses its margin counts as feeding nothing, and is never shown as the best.
 - The best layout is the one with the fewest cells cut off, and then the fewest risers.
 - A riser is open to the top of the mold, so it doesn't fit where a higher cell's center is less than a cell from its side. Two risers need a cell's width between them, even at different heights.
+- The top of the part is the upper face of its highest metal cell, after all cuts. A riser's top is the upper face of the cell that it's centered on, plus its height. Level is enough. A riser that's too low is never simulated, and doesn't make the job bad.
 - A hot spot is named by its last cell to freeze, and the latest is listed first. A cell that freezes toward several is counted in the first. A hot spot was "reached" if one layout fed all of its cells.
 - A cell whose center is exactly on a shape's surface is in the shape, unless it's on a side of the shape's box at `to_mm`.
 - A cell or a riser that freezes and melts again has the time at which it last freezes.

@@ -28,7 +28,7 @@ It's JSON, like [examples/link.json](examples/link.json). Lengths are whole mill
 | `cell_mm` | The side of a cell. A cell is metal if its center is, so keep this below the thinnest wall, including those that cuts leave |
 | `shapes` | The part. Each `form` fills the box between `from_mm` and `to_mm`, and is a `box`, `cylinder_x`, `cylinder_y`, `cylinder_z` or `sphere`. With `"cut": true`, it's taken out of the shapes before it |
 | `allowed` | Rectangles of cells, `from` one `[x, y]` `to` another, inclusive. In each of those columns, the highest cell of metal may hold a riser |
-| `riser_sizes` | The cylinders to choose from, by `diameter_mm` and `height_mm` |
+| `riser_sizes` | The cylinders to choose from, by `diameter_mm` and `height_mm`. An open riser can't lift metal, so each is only tried on cells from which it reaches the top of the part |
 | `max_risers` | How many risers are allowed |
 | `margin_seconds` | How much later a riser has to freeze than every cell it feeds |
 
@@ -47,6 +47,7 @@ These hold for any metal and any times that the model returns, in a run that doe
 
 **Every layout that's simulated,** and so a plan or a best layout
 - There are no more risers than the limit. Each has one of the job's sizes, and is centered on an allowed cell.
+- No riser's top is below the top of the part, which is the upper face of its highest cell.
 - A riser's neck is just the allowed cells under it, at the height of the cell that it's centered on.
 - The center of any higher cell is at least a cell from a riser's side. There's a cell's width between any two risers, and their necks never share a cell.
 
@@ -57,7 +58,7 @@ These hold for any metal and any times that the model returns, in a run that doe
 
 **With no plan**
 - No layout that was simulated was a plan.
-- "Every allowed layout was tried" means that each layout that keeps the rules above on number, size, place and clearance was simulated. Without those words, there were more simulations than the N of `--sweep`. Either way, each riser that fits was simulated by itself, unless the limit is 0.
+- "Every allowed layout was tried" means that each layout that keeps the rules above on number, size, place, height and clearance was simulated. Without those words, there were more simulations than the N of `--sweep`. Either way, each riser that fits was simulated by itself, unless the limit is 0.
 - The best layout keeps the margin, on the times of a simulation of just its risers. The cells that count as cut off are exactly those with no path to one of its risers, and the hot spots are made of just those cells.
 - A hot spot is put with those that "no allowed riser reached" just if no simulation fed all of its cells with every riser keeping the margin. So no riser does that by itself. Unless every layout was tried, several together still might.
 

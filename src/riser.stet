@@ -47,6 +47,11 @@ pub spec fn reaches_top(job: Job, casting: Casting, seat: Cell, size: RiserSize)
   }
 }
 
+pub spec fn is_top_of_part(job: Job, casting: Casting, top_mm: Int) -> Bool {
+  (every cell in casting.cells { (cell.z + 1) * job.cell_mm <= top_mm })
+    and any cell in casting.cells { (cell.z + 1) * job.cell_mm == top_mm }
+}
+
 // Says whether the job allows this riser by itself.
 pub spec fn fits(job: Job, casting: Casting, riser: Riser) -> Bool {
   casting.allowed.has(riser.seat)
@@ -117,6 +122,18 @@ fn is_blocked(job: Job, casting: Casting, seat: Cell, size: RiserSize) -> Bool {
   casting.cells.any(cell => cell.z > seat.z and is_within(cell, seat, reach_mm, job.cell_mm))
 }
 
+// Returns the height of the upper face of the part's highest cell.
+fn top_of_part(job: Job, casting: Casting) -> Int {
+  claim is_top_of_part(job, casting, result)
+
+  casting.cells.keys().map(cell => (cell.z + 1) * job.cell_mm).max()
+    else panic("a casting has some metal")
+}
+
+fn top_of_riser(job: Job, seat: Cell, size: RiserSize) -> Int {
+  (seat.z + 1) * job.cell_mm + size.height_mm
+}
+
 // Returns every riser that could be placed alone, with those that use less metal first.
 pub fn candidates(job: Job, casting: Casting) -> List<Riser> {
   claim every riser in result { sits_on(casting.allowed, riser) }
@@ -124,6 +141,7 @@ pub fn candidates(job: Job, casting: Casting) -> List<Riser> {
   claim has_all_that_fit(job, casting, result)
 
   sizes = Set.of(job.riser_sizes).keys().sorted_by(size => size.diameter_mm.pow(2) * size.height_mm)
+  top_mm = top_of_part(job, casting)
   var risers = List<Riser>()
   for sizes_done, size in sizes {
     for seats_done, seat in casting.allowed {
@@ -134,7 +152,7 @@ pub fn candidates(job: Job, casting: Casting) -> List<Riser> {
 
       invariant offers(job, casting, risers, size, casting.allowed[..seats_done])
 
-      if not is_blocked(job, casting, seat, size) {
+      if top_of_riser(job, seat, size) >= top_mm and not is_blocked(job, casting, seat, size) {
         risers.push(riser_on(job, casting, seat, size))
       }
     }

@@ -28,6 +28,12 @@ test "a riser keeps clear of a wall, and doesn't touch a lower step" {
   expect risers[2].neck == [Cell { x: 0, y: 0, z: 1 }]
 }
 
+test "a size may fit on a high cell and not on a low one" {
+  shapes = [box([0, 0, 0], [50, 10, 10]), box([0, 0, 0], [10, 10, 50])]
+  expect candidates_for(Job { ..job_of(shapes), riser_sizes: [small] }).map(riser => riser.seat)
+    == [Cell { x: 0, y: 0, z: 4 }]
+}
+
 test "risers clash unless there's a cell of sand between them" {
   first = Riser { seat: Cell { x: 0, y: 0, z: 0 }, size: large, neck: [] }
   expect first.clashes_with(first, 10)

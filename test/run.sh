@@ -40,7 +40,7 @@ if [ -e /dev/full ]; then
   [ "$code" = 2 ] || { echo "a full disk: expected exit code 2, but got $code"; exit 1; }
 fi
 
-# The largest grid, with a block in two opposite corners.
+# The largest grid, with a block in two opposite corners. Only the taller riser fits on the low one.
 cat > job.json <<'END'
 {
   "alloy": "steel",
@@ -50,10 +50,11 @@ cat > job.json <<'END'
     {"form": "box", "from_mm": [4970, 1970, 970], "to_mm": [5000, 2000, 1000]}
   ],
   "allowed": [{"from": [0, 0], "to": [2, 2]}, {"from": [497, 197], "to": [499, 199]}],
-  "riser_sizes": [{"diameter_mm": 50, "height_mm": 75}],
+  "riser_sizes": [{"diameter_mm": 50, "height_mm": 75}, {"diameter_mm": 50, "height_mm": 970}],
   "max_risers": 2,
   "margin_seconds": 10
 }
 END
 expect_exit 0 job.json
-expect_text out 'on cell [498, 198, 99]'
+expect_text out 'on cell [498, 198, 99]: 50 mm wide and 75 mm high'
+expect_text out 'on cell [1, 1, 2]: 50 mm wide and 970 mm high'
