@@ -28,6 +28,7 @@
 - The best layout is the one with the fewest cells cut off, and then the fewest risers.
 - A riser is open to the top of the mold, so it doesn't fit where a higher cell's center is less than a cell from its side. Two risers need a cell's width between them, even at different heights.
 - The top of the part is the upper face of its highest metal cell, after all cuts. A riser's top is the upper face of the cell that it's centered on, plus its height. Level is enough. A riser that's too low is never simulated, and doesn't make the job bad.
+- A report of no plan gives the part's height if a riser would fit on some allowed cell but for being too low, even with a limit of 0 risers. A plan's report never does.
 - A hot spot is named by its last cell to freeze, and the latest is listed first. A cell that freezes toward several is counted in the first. A hot spot was "reached" if one layout fed all of its cells.
 - A cell whose center is exactly on a shape's surface is in the shape, unless it's on a side of the shape's box at `to_mm`.
 - A cell or a riser that freezes and melts again has the time at which it last freezes.

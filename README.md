@@ -17,7 +17,7 @@ That prints:
 
 A riser's neck is the allowed cells under it, and it touches no others. Progress goes to standard error. The exit code is 0 for a plan, 1 if none was found, 2 for a bad job or a failed read or write, and 101 if the model breaks or its answer is refused.
 
-The search adds, moves, resizes or drops a riser at a time, and stops at the first plan, which may not be the cheapest. When no such change helps, it tries each riser by itself, and then sweeps through the other layouts, with the fewest risers first. It tries up to 1,000 of those, or the number given by `--sweep N`. If there are more, it can miss a plan, and its report says that it didn't try them all. The report separates hot spots that no allowed riser reached from those that were fed only by giving up other cells.
+The search adds, moves, resizes or drops a riser at a time, and stops at the first plan, which may not be the cheapest. When no such change helps, it tries each riser by itself, and then sweeps through the other layouts, with the fewest risers first. It tries up to 1,000 of those, or the number given by `--sweep N`. If there are more, it can miss a plan, and its report says that it didn't try them all. The report separates hot spots that no allowed riser reached from those that were fed only by giving up other cells. It also says if any riser was left out only because it doesn't reach the top of the part.
 
 ## The job file
 It's JSON, like [examples/link.json](examples/link.json). Lengths are whole millimeters, and z points up. Cells count from 0 at the origin, so with 10 mm cells, cell `[3, 0, 0]` runs from x = 30 to 40.
@@ -73,4 +73,4 @@ These hold for any metal and any times that the model returns, in a run that doe
 - All of the Python. The mesh is compared with exact geometry, the times with a slow model of a bar, and the physics with Chvorinov's rule, but not with real castings.
 - That the search ends, that the sweep takes the fewest risers first and stops at its limit, and that it finds plans without a sweep.
 - That the best layout is the best of those simulated, and how its cut-off cells are divided among hot spots.
-- The rest of the report, such as its times, its necks and the lines for a best layout and its hot spots. On generated jobs with a toy model, the whole text is compared with one that src/by_hand.tests works out from the rules.
+- The rest of the report, such as its times, its necks and the lines for low risers, a best layout and its hot spots. On generated jobs with a toy model, the whole text is compared with one that src/by_hand.tests works out from the rules.

@@ -109,6 +109,16 @@ pub fn no_plan_report(job: Job, cells: [Cell], runs: [Run], has_swept: Bool) -> 
 
   if all_risers(job, cells).is_empty() { report.add("No riser fits on an allowed cell.\n") }
 
+  // A riser was left out just for its height if it would fit when it's as tall as the whole part.
+  top_mm = (cells.sorted_by(cell => -cell.z)[0].z + 1) * job.cell_mm
+  if job.riser_sizes.any(size => {
+    tall = RiserSize { ..size, height_mm: top_mm }
+    all_risers(Job { ..job, riser_sizes: [size] }, cells).size
+      < all_risers(Job { ..job, riser_sizes: [tall] }, cells).size
+  }) {
+    report.add("Risers that don't reach the top of the part, at {top_mm} mm, were left out.\n")
+  }
+
   judged = runs.filter_map(run => (run, try cut_off(job, cells, run.risers, run.times)))
   (best, best_cut_off) = judged.sorted_by(((run, missed)) => (missed.size, run.risers.size))[0]
   report.add("The best layout has {best.risers.size.with_noun("riser", "risers")}.\n")

@@ -3,8 +3,8 @@ import ./casting { Casting }
 import ./grid { Cell }
 import ./job { Job }
 import ./riser {
-  Riser, are_alike, clear_each_other, fits, has_all_that_fit, is_allowed_layout, reaches_top,
-  sits_on,
+  Riser, are_alike, clear_each_other, fits, has_all_that_fit, has_low_riser, is_allowed_layout,
+  is_top_of_part, reaches_top, sits_on,
 }
 import ./search { Search, is_region, names, sweep_has_it }
 import ./thermal { Mesh, Thermal, Times, time_of }
@@ -131,6 +131,12 @@ pub fn plan(job: Job, casting: Casting, mesh: Mesh, sweep_limit: Size) -> Outcom
     has_all_that_fit(job, casting, search.candidates) and every riser in search.candidates {
       job.max_risers == 0 or any Thermal.simulate(_, _, risers) returned _ { risers == [riser] }
     }
+  }
+
+  // The report is told the part's height just if a riser was left out only for being too low.
+  claim if result is :stuck(search) {
+    (search.missed_top_mm is not none) == has_low_riser(job, casting)
+      and if search.missed_top_mm is some(top_mm) { is_top_of_part(job, casting, top_mm) }
   }
 
   claim if result is :stuck(search) { search.tried_count() == Thermal.simulate.calls.size }

@@ -77,6 +77,10 @@ fn no_plan(search: Search) -> Text {
   }
 
   if search.candidates.is_empty() { lines.add("No riser fits on an allowed cell.\n") }
+  if search.missed_top_mm is some(top_mm) {
+    lines.add("Risers that don't reach the top of the part, at {top_mm} mm, were left out.\n")
+  }
+
   lines.add("The best layout has {count_risers(best)}.\n{list_risers(best)}")
 
   spots = hot_spots(best.cut_off, best.times)

@@ -81,6 +81,15 @@ spec fn offers(
   }
 }
 
+// Says whether some riser would fit but for its height.
+pub spec fn has_low_riser(job: Job, casting: Casting) -> Bool {
+  any size in job.riser_sizes {
+    any seat in casting.allowed {
+      clears_part(job, casting, seat, size) and not reaches_top(job, casting, seat, size)
+    }
+  }
+}
+
 // Says whether there's at least a cell's width of sand between two risers.
 pub spec fn are_clear(a: Riser, b: Riser, cell_mm: Int) -> Bool {
   are_apart(a.seat, b.seat, a.size.diameter_mm + b.size.diameter_mm + 2 * cell_mm, cell_mm)
@@ -159,6 +168,19 @@ pub fn candidates(job: Job, casting: Casting) -> List<Riser> {
   }
 
   risers
+}
+
+// Returns the height of the part, if a riser is no candidate only because it doesn't reach that.
+pub fn missed_top(job: Job, casting: Casting) -> Int? {
+  claim (result is not none) == has_low_riser(job, casting)
+  claim if result is some(top_mm) { is_top_of_part(job, casting, top_mm) }
+
+  top_mm = top_of_part(job, casting)
+  is_missed = job.riser_sizes.any(size => casting.allowed.any(seat => {
+    top_of_riser(job, seat, size) < top_mm and not is_blocked(job, casting, seat, size)
+  }))
+
+  if is_missed { top_mm } else { none }
 }
 
 fn riser_on(job: Job, casting: Casting, seat: Cell, size: RiserSize) -> Riser {

@@ -8,7 +8,7 @@ import ./feeding { HotSpot, hot_spots }
 import ./grid { Cell }
 import ./job { Job }
 import ./riser {
-  Riser, are_clear, candidates, clear_each_other, has_all_that_fit, is_allowed_layout,
+  Riser, are_clear, candidates, clear_each_other, has_all_that_fit, is_allowed_layout, missed_top,
 }
 import ./trial { Trial }
 
@@ -17,6 +17,7 @@ pub type Layout = List<Size>
 
 pub type Search {
   pub readonly candidates: List<Riser>,
+  pub readonly missed_top_mm: Int?,  // The part's height, if a riser was left out just for that.
   pub readonly best: Trial,
   pub readonly max_risers: Size,
   pub readonly cell_mm: Int,
@@ -126,6 +127,7 @@ pub fn Search.new(job: Job, casting: Casting, sweep_limit: Size, take bare: Tria
 
   var search = Search {
     candidates: candidates(job, casting),
+    missed_top_mm: missed_top(job, casting),
     best: bare,
     max_risers: job.max_risers,
     cell_mm: job.cell_mm,
