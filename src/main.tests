@@ -250,6 +250,62 @@ test "a bad job gets a message and no report" {
   ]
 }
 
+test "a web that cuts leave between the cells' centers is refused" {
+  job = Job {
+    ..job_of([
+      box([0, 0, 0], [104, 40, 40]),
+      Shape { ..box([40, 0, 0], [80, 18, 40]), cut: true },
+      Shape { ..box([40, 22, 0], [80, 40, 40]), cut: true },
+    ]),
+    allowed: [Patch { from: [0, 0], to: [9, 3] }],
+    riser_sizes: [40, 60].map(width => RiserSize { diameter_mm: width, height_mm: width * 3 / 2 }),
+    max_risers: 2,
+    margin_seconds: 10.0,
+  }
+
+  expect run_job(job) == 2 and Stdout.out == ""
+  expect Log.lines
+    == ["risers: the metal in cell [5, 1, 0] is too thin to mesh, so use a smaller cell_mm"]
+}
+
+test "a cup whose wall is too thin to mesh is refused" {
+  job = Job {
+    ..job_of([
+      box([0, 0, 0], [100, 100, 200]),
+      Shape { ..box([4, 4, 40], [96, 96, 200]), cut: true },
+    ]),
+    riser_sizes: [80, 120].map(width => RiserSize { diameter_mm: width, height_mm: width * 3 / 2 }),
+    margin_seconds: 10.0,
+  }
+
+  expect run_job(job) == 2 and Stdout.out == ""
+  expect Log.lines
+    == ["risers: the metal in cell [0, 0, 5] is too thin to mesh, so use a smaller cell_mm"]
+}
+
+test "the slivers beside a curved surface are no reason to refuse" {
+  job = Job {
+    ..job_of([
+      Shape { form: :cylinder_z, from_mm: [0, 0, 0], to_mm: [70, 70, 20] },
+      Shape { form: :cylinder_z, from_mm: [14, 19, 0], to_mm: [48, 53, 20], cut: true },
+    ]),
+    allowed: [Patch { from: [5, 3], to: [5, 3] }],
+    margin_seconds: 10.0,
+  }
+
+  expect run_job(job) == 1
+  expect Stdout.out == """
+    No plan: every allowed layout was tried, in 2 simulations.
+    The best layout has 1 riser.
+      on cell [5, 3, 1]: 50 mm wide and 75 mm high, freezes at 155.1 s, 104.5 s after the last cell it feeds
+        neck: [5, 3]
+    Hot spots that no allowed riser reached:
+      cell [4, 1, 1] freezes at 41.5 s, with 20 cells cut off
+      cell [3, 5, 1] freezes at 38.2 s, with 18 cells cut off
+
+    """
+}
+
 test "a bad command line doesn't exit as a plan or a failed search does" {
   Env.arguments = each(["--sweep", "-1"], ["--sweeps", "1"], ["another.json"])
   expect run_link([]) == 2 and Stdout.out == ""
