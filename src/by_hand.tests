@@ -1,8 +1,64 @@
 // The rules of SPEC.md and NOTES.md, worked out slowly and with none of the planner's code.
 import ./grid { Cell }
-import ./job { Job, RiserSize }
+import ./job { Job, RiserSize, Shape }
 import ./riser { Riser }
 import ./thermal { Times }
+
+// Says whether the cell's center is in the shape, in whole numbers so that nothing is rounded.
+fn has_center(shape: Shape, cell: Cell, cell_mm: Int) -> Bool {
+  round_axes: List<Int> = match shape.form {
+    :box => []
+    :cylinder_x => [1, 2]
+    :cylinder_y => [0, 2]
+    :cylinder_z => [0, 1]
+    :sphere => [0, 1, 2]
+  }
+
+  // The center's squared distance from the middle, in radii, is `above` over `below`.
+  var above = 0, below = 1
+  for axis, index in [cell.x, cell.y, cell.z] {
+    (low, high, twice_center) = (shape.from_mm[axis], shape.to_mm[axis], (2 * index + 1) * cell_mm)
+    if not (2 * low <= twice_center < 2 * high) { return false }
+    if round_axes.has(axis) {
+      above = above * (high - low).pow(2) + (twice_center - low - high).pow(2) * below
+      below *= (high - low).pow(2)
+    }
+  }
+
+  above <= below
+}
+
+// Returns the metal in a cube of `reach` cells on a side, whatever the job's grid is.
+pub fn metal(job: Job, reach: Int) -> Set<Cell> {
+  var cells = Set<Cell>()
+  for index in 0..reach.pow(3) {
+    cell = Cell { x: index % reach, y: index / reach % reach, z: index / reach / reach }
+    last = job.shapes.last_where(shape => has_center(shape, cell, job.cell_mm)) else continue
+    if not last.cut { cells.add(cell) }
+  }
+
+  cells
+}
+
+// A cell's 125 points are where the centers would be if the part were five times as large.
+pub fn first_lost_cell(job: Job) -> Cell? {
+  grid = job.grid()
+  reach = max(grid.width, max(grid.depth, grid.height))
+  shapes = job.shapes.map(shape => Shape {
+    ..shape,
+    from_mm: [shape.from_mm[0] * 5, shape.from_mm[1] * 5, shape.from_mm[2] * 5],
+    to_mm: [shape.to_mm[0] * 5, shape.to_mm[1] * 5, shape.to_mm[2] * 5],
+  })
+
+  points = metal(Job { ..job, shapes }, reach * 5)
+  with_points = Set.of(points.map(point => Cell { x: point.x / 5, y: point.y / 5, z: point.z / 5 }))
+  meshed = metal(job, reach)
+  lost = with_points.keys().filter(a => {
+    meshed.all(b => (a.x - b.x).abs() > 1 or (a.y - b.y).abs() > 1 or (a.z - b.z).abs() > 1)
+  })
+
+  lost.sorted_by(cell => (cell.z, cell.y, cell.x)).first()
+}
 
 // The distance between two cells' centers, seen from above. It's exact if it's a whole number, and
 // otherwise too far from any half of one for rounding to matter.

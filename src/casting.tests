@@ -1,3 +1,4 @@
+import ./by_hand
 import ./job { Form, Patch, Position, Shape }
 import ./samples { box, casting_of, job_of }
 import ./thermal { UnseenShape }
@@ -58,42 +59,6 @@ test "a patch that misses the part is refused" {
   expect casting_of(job) fails BadJob { message: "allowed[1] has no metal under it" }
 }
 
-// Says whether the cell's center is in the shape, in whole numbers so that nothing is rounded.
-fn has_center(shape: Shape, cell: Cell, cell_mm: Int) -> Bool {
-  round_axes: List<Int> = match shape.form {
-    :box => []
-    :cylinder_x => [1, 2]
-    :cylinder_y => [0, 2]
-    :cylinder_z => [0, 1]
-    :sphere => [0, 1, 2]
-  }
-
-  // The center's squared distance from the middle, in radii, is `above` over `below`.
-  var above = 0, below = 1
-  for axis, index in [cell.x, cell.y, cell.z] {
-    (low, high, twice_center) = (shape.from_mm[axis], shape.to_mm[axis], (2 * index + 1) * cell_mm)
-    if not (2 * low <= twice_center < 2 * high) { return false }
-    if round_axes.has(axis) {
-      above = above * (high - low).pow(2) + (twice_center - low - high).pow(2) * below
-      below *= (high - low).pow(2)
-    }
-  }
-
-  above <= below
-}
-
-// Returns the metal in a cube of `reach` cells on a side, whatever the job's grid is.
-fn metal_by_hand(job: Job, reach: Int) -> Set<Cell> {
-  var cells = Set<Cell>()
-  for index in 0..reach.pow(3) {
-    cell = Cell { x: index % reach, y: index / reach % reach, z: index / reach / reach }
-    last = job.shapes.last_where(shape => has_center(shape, cell, job.cell_mm)) else continue
-    if not last.cut { cells.add(cell) }
-  }
-
-  cells
-}
-
 type Start = Int where 0 <= it <= 4
 type Span = Int where 6 <= it <= 14
 type CellSize = Int where 1 <= it <= 3
@@ -112,11 +77,11 @@ test "a cell is metal just if the last shape around its center adds metal" (
   placed = [shapes[0].shape(), shapes[1].shape(cut: true), shapes[2].shape()]
   job = Job { ..job_of(placed), cell_mm, allowed: [] }
   grid = job.grid()
-  cut_cells = metal_by_hand(Job { ..job, shapes: [shapes[1].shape()] }, 20 / cell_mm)
+  cut_cells = by_hand.metal(Job { ..job, shapes: [shapes[1].shape()] }, 20 / cell_mm)
   is_cut_seen =
     cut_cells.any(cell => cell.x < grid.width and cell.y < grid.depth and cell.z < grid.height)
   meshed = some(casting_of(job).cells) catch UnseenShape { index: 1 } { none }
-  expect meshed == if is_cut_seen { some(metal_by_hand(job, 20 / cell_mm)) } else { none }
+  expect meshed == if is_cut_seen { some(by_hand.metal(job, 20 / cell_mm)) } else { none }
 }
 
 // With a width of 52, some centers are 5 and 12 cells from the middle, on a radius of 13.
@@ -124,7 +89,7 @@ test "a center that's exactly on a curved surface is inside" {
   (form, width) = (each(Form.cylinder_z, Form.sphere), each(20, 52))
   shape = Shape { form, from_mm: [1; 3], to_mm: [1 + width; 3] }
   job = Job { ..job_of([shape]), cell_mm: 2, allowed: [] }
-  expect casting_of(job).cells.size == metal_by_hand(job, width / 2 + 2).size
+  expect casting_of(job).cells.size == by_hand.metal(job, width / 2 + 2).size
 }
 
 test "a cut that misses the grid is refused" {

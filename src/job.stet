@@ -4,7 +4,7 @@ import ./grid { Grid }
 
 // These limits are far beyond any casting, and beyond what the model can simulate in a day. They
 // turn a slip in the units into a message, where it would otherwise exhaust the memory.
-const max_millimeters = 100_000
+pub const max_millimeters = 100_000
 const max_grid_cells = 10_000_000
 
 pub type Length = Int where 1 <= it <= max_millimeters

@@ -6,6 +6,7 @@ import io
 import system
 import ./casting { Casting, is_casting_of }
 import ./job { BadJob, Job }
+import ./lost { loses_no_cell }
 import ./planner
 import ./report
 import ./thermal { Thermal }
@@ -54,6 +55,9 @@ claim before planner.plan(job, casting, mesh, _) {
       identical(asked, mesh) and grid == job.grid() and is_casting_of(job, metal, casting)
     }
 }
+
+// No part is planned or reported on if its mesh would lose a wall.
+claim before planner.plan(job, _, _, _) { loses_no_cell(job) }
 
 // Only the planner simulates, so its latest simulation is the model's latest.
 claim never uses Thermal.simulate except [planner.plan]

@@ -3,7 +3,7 @@ import json
 import system { FakeDisk, FakeEnv, FakeLog, FakeStdout }
 import ./by_hand
 import ./grid { Cell, Grid }
-import ./job { Patch, RiserSize, Shape }
+import ./job { Form, Patch, Position, RiserSize, Shape }
 import ./riser { Riser }
 import ./samples { Terrain, box, casting_of, job_of }
 import ./thermal { Mesh, Times }
@@ -304,6 +304,46 @@ test "the slivers beside a curved surface are no reason to refuse" {
       cell [3, 5, 1] freezes at 38.2 s, with 18 cells cut off
 
     """
+}
+
+type Start = Int where 0 <= it <= 12
+type Wall = Int where 0 <= it <= 7
+type Shrink = Int where 0 <= it <= 2
+
+// A form with another cut out of it, which leaves walls on its six sides, and then a plug. Each
+// is wide enough to cover a cell's center.
+data Hollow { forms: [Form; 3], start: [Start; 3], walls: [Wall; 6], plug: [Start; 3] }
+
+fn Hollow.shapes(self) -> List<Shape> {
+  from: [Position; 3] = [@start[0], @start[1], @start[2]]
+  [
+    Shape { form: @forms[0], from_mm: from, to_mm: [50; 3] },
+    Shape {
+      form: @forms[1],
+      from_mm: [from[0] + @walls[0], from[1] + @walls[1], from[2] + @walls[2]],
+      to_mm: [50 - @walls[3], 50 - @walls[4], 50 - @walls[5]],
+      cut: true,
+    },
+    Shape {
+      form: @forms[2],
+      from_mm: [@plug[0], @plug[1], @plug[2]],
+      to_mm: [@plug[0] + 18, @plug[1] + 18, @plug[2] + 18],
+    },
+  ]
+}
+
+test "a job is refused for its first lost cell, just if it has one" (
+  hollow: Hollow,
+  shrink_mm: Shrink,
+) {
+  job = Job { ..job_of(hollow.shapes()), cell_mm: 10 - shrink_mm, allowed: [] }
+  exit_code = run_job(job)
+  if by_hand.first_lost_cell(job) is some(cell) {
+    expect exit_code == 2 and Stdout.out == ""
+    expect Log.lines.any(line => line.contains("cell [{cell.x}, {cell.y}, {cell.z}] is too thin"))
+  } else {
+    expect exit_code == 1
+  }
 }
 
 test "a bad command line doesn't exit as a plan or a failed search does" {
