@@ -1,7 +1,7 @@
 # Notes
 
 ## Open questions about the spec
-- **Should a wall that a cut leaves thinner than a cell be refused?** It's left out of the mesh with no warning, so a plan says nothing about it, though the same wall is refused if it's given as a shape. The alternative is to refuse it too, which needs a rule for the slivers that any curved cut leaves.
+None.
 
 ## Rules that must always hold
 1. In a plan, no cell is cut off: each has a path through neighbouring casting cells whose freezing times never decrease, ending at a riser.
@@ -17,6 +17,7 @@
 11. "Every allowed layout was tried" is said only if each was simulated, and "no allowed riser reached" only if each riser was simulated by itself, and no simulation that kept the margin fed that hot spot.
 12. No riser in a plan or a best layout has its top below the top of the part.
 13. Every riser that reaches the top, and fits otherwise, is tried before a report of no plan, unless the limit is 0.
+14. A job with a lost cell never gets a plan or a report of hot spots.
 
 ## Other rules
 - A riser "feeds" every cell that has a path to it, even if another riser feeds that cell too.
@@ -30,9 +31,10 @@
 - The top of the part is the upper face of its highest metal cell, after all cuts. A riser's top is the upper face of the cell that it's centered on, plus its height. Level is enough. A riser that's too low is never simulated, and doesn't make the job bad.
 - A report of no plan gives the part's height if a riser would fit on some allowed cell but for being too low, even with a limit of 0 risers. A plan's report never does.
 - A hot spot is named by its last cell to freeze, and the latest is listed first. A cell that freezes toward several is counted in the first. A hot spot was "reached" if one layout fed all of its cells.
-- A cell whose center is exactly on a shape's surface is in the shape, unless it's on a side of the shape's box at `to_mm`.
+- A cell whose center is exactly on a shape's surface is in the shape, unless it's on a side of the shape's box at `to_mm`. The same goes for each of a cell's 125 points.
 - A cell or a riser that freezes and melts again has the time at which it last freezes.
 - The model rounds its times to seven digits, so that cells that freeze together tie.
 - A job is refused if it has an unknown field, a shape or a cut that covers no cell's center, no metal, a patch that's off the grid or has no metal, or a riser that's narrower or lower than a cell.
+- A job with a lost cell exits with 2, and prints nothing on standard output. If a shape also covers no cell's center, the message gives both faults. A lost cell is named in place of "no metal" in the part or under a patch, and any other fault in the file is named in place of a lost cell.
 - A job with no allowed cells, no sizes or a limit of 0 isn't an error. It gets a report of the bare casting's hot spots.
 - Lengths go up to 100,000 mm, and the grid up to 10,000,000 cells. These limits only catch slips in the units.

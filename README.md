@@ -32,6 +32,8 @@ It's JSON, like [examples/link.json](examples/link.json). Lengths are whole mill
 | `max_risers` | How many risers are allowed |
 | `margin_seconds` | How much later a riser has to freeze than every cell it feeds |
 
+A job is refused if the mesh would lose a wall. Each cell is tested at 125 points, at 1/10, 3/10, 5/10, 7/10 and 9/10 of its side along each axis. It's lost if one of those is in the part, and neither it nor any of the 26 cells around it is metal. The message names the first lost cell, by lowest z, then y, then x, and advises a smaller `cell_mm`. A wall thinner than a fifth of a cell, or one that stays within a cell of meshed metal, can still go unnoticed.
+
 ## The model
 src/thermal.py conducts heat between cells, with latent heat, and loses it to the sand as Chvorinov's rule assumes. Each riser is one lump. It leaves out filling, gravity, cores that heat through, and the volume of metal that shrinkage draws.
 
@@ -42,6 +44,7 @@ These hold for any metal and any times that the model returns, in a run that doe
 
 **The part**
 - The job is read from the file that you name, and the model meshes that job's shapes, on a grid that covers all that add metal.
+- A job with a lost cell never gets a plan or a report of hot spots. The search for one finds the first, and finds none only if there's none. It works from the job's shapes, so two things are only tested: its formula for a curved surface, and that the model's mesh has the same metal.
 - The casting is just the cells that this mesh calls metal, and every simulation is of this mesh.
 - The allowed cells are just the highest metal of each column that the job lists.
 
@@ -69,7 +72,7 @@ These hold for any metal and any times that the model returns, in a run that doe
 **Checked on every answer from the model:** its grid has the requested size, both for the metal and for the times. It has a time for each riser, and every time is finite and positive.
 
 **Only tested**
-- Reading the job's JSON, and that a good job is accepted and a bad one refused.
+- Reading the job's JSON, and that a good job is accepted and a bad one refused, with the right message.
 - All of the Python. The mesh is compared with exact geometry, the times with a slow model of a bar, and the physics with Chvorinov's rule, but not with real castings.
 - That the search ends, that the sweep takes the fewest risers first and stops at its limit, and that it finds plans without a sweep.
 - That the best layout is the best of those simulated, and how its cut-off cells are divided among hot spots.

@@ -48,6 +48,88 @@ pub spec fn loses_no_cell(job: Job) -> Bool {
   }
 }
 
+spec fn loses_none_before(job: Job, z: Int, y: Int, x: Int) -> Bool {
+  every cell: Cell {
+    is_before = cell.z < z or (cell.z == z and (cell.y < y or (cell.y == y and cell.x < x)))
+    not (is_before and is_on(job.grid(), cell) and is_lost(job.shapes, job.cell_mm, cell))
+  }
+}
+
+// Returns the lost cell with the lowest z, then y, then x. The grid may have millions of cells, so
+// each is only tested against the shapes that are near it.
+pub fn first_lost_cell(job: Job) -> Cell? {
+  claim if result is some(cell) {
+    is_on(job.grid(), cell)
+      and is_lost(job.shapes, job.cell_mm, cell)
+      and loses_none_before(job, cell.z, cell.y, cell.x)
+  } else {
+    loses_no_cell(job)
+  }
+
+  (grid, cell_mm) = (job.grid(), job.cell_mm)
+  for z in 0..grid.height {
+    invariant loses_none_before(job, z, 0, 0)
+
+    near_layer = shapes_near(job.shapes, cell_mm, 2, z)
+    for y in 0..grid.depth {
+      invariant loses_none_before(job, z, y, 0)
+
+      near_row = shapes_near(near_layer, cell_mm, 1, y)
+      for x in 0..grid.width {
+        invariant loses_none_before(job, z, y, x)
+
+        (cell, shapes) = (Cell { x, y, z }, shapes_near(near_row, cell_mm, 0, x))
+        prove is_lost(shapes, cell_mm, cell) == is_lost(job.shapes, cell_mm, cell)
+        if shapes.any(shape => not shape.cut)
+            and not finds_metal(shapes, cell_mm, cell, centers_around)
+            and finds_metal(shapes, cell_mm, cell, points_inside) {
+          return cell
+        }
+      }
+    }
+  }
+
+  none
+}
+
+// Leaves out the shapes that don't reach the centers on either side of `index`, along one axis.
+fn shapes_near(shapes: [Shape], cell_mm: Int, axis: Size, index: Int) -> List<Shape> {
+  require axis < 3, cell_mm > 0
+  claim every x: Int {
+    every y: Int {
+      every z: Int {
+        if 10 * index - 5 <= [x, y, z][axis] <= 10 * index + 15 {
+          is_in_part(result, cell_mm, x, y, z) == is_in_part(shapes, cell_mm, x, y, z)
+        }
+      }
+    }
+  }
+
+  (low, high) = ((10 * index - 5) * cell_mm, (10 * index + 15) * cell_mm)
+  shapes.filter(shape => 10 * shape.from_mm[axis] <= high and low < 10 * shape.to_mm[axis])
+}
+
+fn finds_metal(shapes: [Shape], cell_mm: Int, cell: Cell, offsets: [Int]) -> Bool {
+  claim result == has_any(shapes, cell_mm, cell, offsets)
+
+  offsets.any(z => offsets.any(y => offsets.any(x => {
+    is_metal(shapes, cell_mm, 10 * cell.x + x, 10 * cell.y + y, 10 * cell.z + z)
+  })))
+}
+
+fn is_metal(shapes: [Shape], cell_mm: Int, x: Int, y: Int, z: Int) -> Bool {
+  claim result == is_in_part(shapes, cell_mm, x, y, z)
+
+  at = [x * cell_mm, y * cell_mm, z * cell_mm]
+  last = shapes.last_where(shape => {
+    (every axis in 0..3 {
+      10 * shape.from_mm[axis] <= at[axis] < 10 * shape.to_mm[axis]
+    }) and is_in_outline(shape, at[0], at[1], at[2])
+  })
+
+  last is some(shape) and not shape.cut
+}
+
 // These are in tenths of a millimeter. Their ranges show that the products below fit in an i128.
 const max_coordinate = 10 * max_millimeters
 const max_square = 4 * max_coordinate * max_coordinate

@@ -6,7 +6,7 @@ import io
 import system
 import ./casting { Casting, is_casting_of }
 import ./job { BadJob, Job }
-import ./lost { loses_no_cell }
+import ./lost { first_lost_cell, loses_no_cell }
 import ./planner
 import ./report
 import ./thermal { Thermal }
@@ -73,10 +73,18 @@ claim never uses Stdout except [io.write_stdout, cli.read, cli.report]
 
 fn run(options: Options) -> u8 {
   job = Job.parse(io.read(options.file.path()))
+  too_thin = first_lost_cell(job).map(cell => {
+    "the metal in cell [{cell.x}, {cell.y}, {cell.z}] is too thin to mesh, so use a smaller cell_mm"
+  })
+
   mesh = Thermal.mesh(job.shapes, job.grid(), job.cell_mm, job.alloy) catch e {
-    fail BadJob { message: "shapes[{e.index}] covers the center of no cell" }
+    unseen = "shapes[{e.index}] covers the center of no cell"
+    fail BadJob {
+      message: if too_thin is some(message) { "{unseen}, and {message}" } else { unseen },
+    }
   }
 
+  if too_thin is some(message) { fail BadJob { message } }
   casting = Casting.of(job, mesh.metal(job.grid()))
   outcome = planner.plan(job, casting, mesh, options.sweep)
   io.write_stdout(report.text(outcome))

@@ -241,10 +241,14 @@ test "a bad job gets a message and no report" {
   expect run_link([(`"cell_mm": 10`, `"cell_mm": 0`)]) == 2
   Env.arguments = []
   expect run_link([("[160, 50, 20]", "[160, 50, 4]")]) == 2
+  Env.arguments = []
+  expect run_link([("[160, 50, 20]", "[64, 50, 20]")]) == 2
   Env.arguments = ["missing.json"]
   expect main() == 2 and Stdout.out == ""
   expect Log.lines == [
     `risers: "cell_mm": must be 1 to 100000`,
+    "risers: shapes[1] covers the center of no cell, and the metal in cell [8, 2, 0] is too thin "
+      + "to mesh, so use a smaller cell_mm",
     "risers: shapes[1] covers the center of no cell",
     `risers: "missing.json": no such file or folder`,
   ]
@@ -281,6 +285,11 @@ test "a cup whose wall is too thin to mesh is refused" {
   expect run_job(job) == 2 and Stdout.out == ""
   expect Log.lines
     == ["risers: the metal in cell [0, 0, 5] is too thin to mesh, so use a smaller cell_mm"]
+}
+
+test "a part that's nothing but a thin wall is refused for that wall" {
+  shapes = [box([0, 0, 0], [30, 30, 30]), Shape { ..box([0, 4, 0], [30, 30, 30]), cut: true }]
+  expect run_job(job_of(shapes)) == 2 and Log.lines[0].contains("cell [0, 0, 0] is too thin")
 }
 
 test "the slivers beside a curved surface are no reason to refuse" {

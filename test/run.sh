@@ -58,3 +58,23 @@ END
 expect_exit 0 job.json
 expect_text out 'on cell [498, 198, 99]: 50 mm wide and 75 mm high'
 expect_text out 'on cell [1, 1, 2]: 50 mm wide and 970 mm high'
+
+# The largest grid again, with a lost cell in its very last corner.
+cat > job.json <<'END'
+{
+  "alloy": "steel",
+  "cell_mm": 10,
+  "shapes": [
+    {"form": "box", "from_mm": [0, 0, 0], "to_mm": [30, 30, 30]},
+    {"form": "box", "from_mm": [4990, 1990, 990], "to_mm": [5000, 2000, 1000]},
+    {"form": "box", "from_mm": [4990, 1990, 990], "to_mm": [5000, 2000, 996], "cut": true}
+  ],
+  "allowed": [{"from": [0, 0], "to": [2, 2]}],
+  "riser_sizes": [{"diameter_mm": 50, "height_mm": 75}],
+  "max_risers": 1,
+  "margin_seconds": 10
+}
+END
+expect_exit 2 job.json
+expect_text err 'cell [499, 199, 99] is too thin to mesh, so use a smaller cell_mm'
+[ ! -s out ] || { echo "a lost cell: expected no report, but got: $(cat out)"; exit 1; }
