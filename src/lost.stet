@@ -158,6 +158,5 @@ fn product(a: Square, b: Square, c: Square) -> i128 {
   claim never panics
   claim 0 <= result <= max_square * max_square * max_square
 
-  prove a * b <= max_square * max_square
   i128(a) * b * c
 }

@@ -145,6 +145,9 @@ pub fn plan(job: Job, casting: Casting, mesh: Mesh, sweep_limit: Size) -> Outcom
   claim if result is :stuck(search) { knows_what_was_fed(job, casting, search) }
 
   bare = simulate(job, casting, mesh, []) else panic("with no risers, none can freeze too early")
+
+  // With no risers, any one cell is cut off.
+  prove bare.cut_off.has(casting.cells.keys()[0])
   var search = Search.new(job, casting, sweep_limit, bare)
   while search.propose() is some(risers) {
     invariant every layout in search.tried {
@@ -157,6 +160,9 @@ pub fn plan(job: Job, casting: Casting, mesh: Mesh, sweep_limit: Size) -> Outcom
     invariant is_allowed_layout(job, casting, search.best.risers)
       and keeps_margin(casting.cells, search.best.times, search.best.risers, job.margin_seconds)
       and was_simulated(search.best)
+
+    // Saying what it leaves cut off keeps the proof quick.
+    invariant is_accurate(casting.cells, search.best), not search.best.cut_off.is_empty()
 
     invariant search.overlooks_none()
     invariant knows_what_was_fed(job, casting, search)
