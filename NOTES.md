@@ -18,19 +18,28 @@ None.
 12. No riser in a plan or a best layout has its top below the top of the part.
 13. Every riser that reaches the top, and fits otherwise, is tried before a report of no plan, unless the limit is 0.
 14. A job with a lost cell never gets a plan or a report of hot spots.
+15. With `feeding`, every cell of a plan is in exactly one riser's zone, within the distance, and no zone has more cells than its riser has metal for.
+16. A cell is reported as too far only if it is.
 
 ## Other rules
-- A riser "feeds" every cell that has a path to it, even if another riser feeds that cell too.
+- A riser "feeds" every cell that has a path to it, even if another riser feeds that cell too. So its margin counts those cells, whether or not they're in its zone.
 - A riser "sits on" the allowed cell that it's centered on, and its neck touches just the allowed cells under it at that height. Its body may overhang other cells, or the part's edge, with sand between.
 - Cells are "neighbouring" if they share a face. An edge or a corner passes no metal.
 - No candidate is left when no change of one riser improves the best layout, and `--sweep` more layouts have been tried. The search may miss a plan, so long as the report says that it didn't try every layout.
 - Exactly the margin is enough. With a margin of 0, a riser still has to freeze strictly later.
 - A layout in which any riser misses its margin counts as feeding nothing, and is never shown as the best.
-- The best layout is the one with the fewest cells cut off, and then the fewest risers.
+- The best layout is the one with the lowest sum of cells cut off, too far and short, and then the fewest risers. Without `feeding`, no cell is too far or short.
+- A cell's distance from a riser is `cell_mm` times the fewest steps on a path to its neck whose freezing times never decrease. The neck's own cells are at 0, and a path may pass under another riser.
+- A cell with a path is too far if its nearest riser is over `distance_mm` away. It isn't cut off, and is in no hot spot and no zone.
+- Every other cell with a path is in the zone of its nearest riser. A tie goes to the larger volume, and then to the riser that's centered on the lowest y, then x.
+- A riser has metal for its cylinder's volume × (usable − shrinkage) ÷ shrinkage ÷ a cell's volume, rounded down to whole cells. A larger zone is short by the difference, and no riser makes up for another.
+- With `feeding`, each riser in a report has a line for its zone, and a plan ends with its yield: the metal cells' share of their volume and the risers', to the nearest percent.
+- A report of no plan ends with the best layout's cells that are too far, and then those that are short, each only if there are any. A tie for the farthest cell goes to the lowest z, then y, then x. Counts have commas, and millimeters don't.
+- `feeding` needs all three of its fields, and can't be null.
 - A riser is open to the top of the mold, so it doesn't fit where a higher cell's center is less than a cell from its side. Two risers need a cell's width between them, even at different heights.
 - The top of the part is the upper face of its highest metal cell, after all cuts. A riser's top is the upper face of the cell that it's centered on, plus its height. Level is enough. A riser that's too low is never simulated, and doesn't make the job bad.
 - A report of no plan gives the part's height if a riser would fit on some allowed cell but for being too low, even with a limit of 0 risers. A plan's report never does.
-- A hot spot is named by its last cell to freeze, and the latest is listed first. A cell that freezes toward several is counted in the first. A hot spot was "reached" if one layout fed all of its cells.
+- A hot spot is named by its last cell to freeze, and the latest is listed first. A cell that freezes toward several is counted in the first. A hot spot was "reached" if one layout gave all of its cells a path, however far or short of metal.
 - A cell whose center is exactly on a shape's surface is in the shape, unless it's on a side of the shape's box at `to_mm`. The same goes for each of a cell's 125 points.
 - A cell or a riser that freezes and melts again has the time at which it last freezes.
 - The model rounds its times to seven digits, so that cells that freeze together tie.
