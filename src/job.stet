@@ -10,6 +10,7 @@ const max_grid_cells = 10_000_000
 pub type Length = Int where 1 <= it <= max_millimeters
 pub type Position = Int where 0 <= it <= max_millimeters
 pub type Margin = F64 where it.is_finite() and it >= 0.0, "must be 0 or more seconds"
+pub type Percent = F64 where 0.1 <= it <= 100.0, "must be 0.1 to 100"
 
 pub type Alloy = steel | aluminum | bronze
 
@@ -29,6 +30,11 @@ pub data Patch { from: [Position; 2], to: [Position; 2] }
 // A riser is an upright cylinder.
 pub data RiserSize { diameter_mm: Length, height_mm: Length }
 
+// How far a riser feeds, how much the metal shrinks as it freezes, and how much of its own volume
+// a riser can give up.
+pub data Feeding { distance_mm: Length, shrinkage_percent: Percent, usable_percent: Percent }
+  where usable_percent > shrinkage_percent, "usable_percent must be above shrinkage_percent"
+
 pub data Job {
   alloy: Alloy,
   cell_mm: Length,
@@ -37,9 +43,11 @@ pub data Job {
   riser_sizes: List<RiserSize>,
   max_risers: Size,
   margin_seconds: Margin,
+  feeding: Feeding? = none,
 }
 
-pub Job is Json
+// A null is refused, since taking it for no limits would pass a plan that nothing has checked.
+pub Job is Json { null_is_none = false }
 
 // Says why a job can't be planned, in words for the person who wrote it.
 pub data BadJob { message: Text }

@@ -50,3 +50,37 @@ test complaint {
   "40", "10"                                  => "accepted"
   "60", "9"                                   => "riser_sizes[0] is smaller than a cell, so lower cell_mm"
 }
+
+const limits = `{"distance_mm": 180, "shrinkage_percent": 3, "usable_percent": 14}`
+
+// Returns the message for the sample with those limits, and one thing changed in them.
+fn feeding_complaint(before: Str, after: Str) -> Text {
+  complaint("7.5", `7.5, "feeding": ` + limits.replace(before, after))
+}
+
+test feeding_complaint {
+  "180", "1"                     => "accepted"
+  "180", "100000"                => "accepted"
+  "180", "0"                     => `"feeding.distance_mm": must be 1 to 100000`
+  "180", "100001"                => `"feeding.distance_mm": must be 1 to 100000`
+  "180", "180.5"                 => `"feeding.distance_mm": must be a whole number`
+  "180", `"180"`                 => `"feeding.distance_mm": must be a whole number`
+  "3", "0.1"                     => "accepted"
+  "3", "0.09"                    => `"feeding.shrinkage_percent": must be 0.1 to 100`
+  "3", `"NaN"`                   => `"feeding.shrinkage_percent": must be 0.1 to 100`
+  "3", `"3"`                     => `"feeding.shrinkage_percent": must be a number`
+  "3", "13.999"                  => "accepted"
+  "3", "14"                      => `"feeding": usable_percent must be above shrinkage_percent`
+  "3", "15"                      => `"feeding": usable_percent must be above shrinkage_percent`
+  "14", "100"                    => "accepted"
+  "14", "100.01"                 => `"feeding.usable_percent": must be 0.1 to 100`
+  "14", "1e999"                  => `"feeding.usable_percent": is out of range`
+  "14", "null"                   => `"feeding.usable_percent": is null`
+  `"distance_mm": 180, `, ""     => `"feeding.distance_mm": is needed`
+  `"shrinkage_percent": 3, `, "" => `"feeding.shrinkage_percent": is needed`
+  `, "usable_percent": 14`, ""   => `"feeding.usable_percent": is needed`
+  "14", `14, "usable_percnt": 1` => `"feeding": line 11: usable_percnt isn't allowed here. Did you mean usable_percent?`
+  limits, "null"                 => `"feeding": is null`
+  limits, "180"                  => `"feeding": must be an object`
+  limits, "[180, 3, 14]"         => `"feeding": must be an object`
+}
