@@ -117,6 +117,32 @@ proof fn none_is_missed(metal: Set<Cell>, times: Times, fed: Set<Cell>, cell: Ce
   }
 }
 
+// Returns the fewest steps on a feed path to one of the sources, for each cell that has one.
+pub fn steps_from(metal: Set<Cell>, times: Times, sources: [Cell]) -> Map<Cell, Int> {
+  var found = Map<Cell, Int>(), steps = 0
+  var ring = Set.of(sources.filter(cell => metal.has(cell)))
+  while not ring.is_empty() {
+    for cell in ring { found[cell] = steps }
+    ring = drawing_from(metal, times, ring)
+    ring.retain(cell => not found.has(cell))
+    steps += 1
+  }
+
+  found
+}
+
+// Returns the cells that draw from one of the feeders.
+fn drawing_from(metal: Set<Cell>, times: Times, feeders: Set<Cell>) -> Set<Cell> {
+  var cells = Set<Cell>()
+  for feeder in feeders {
+    for cell in feeder.neighbors() {
+      if metal.has(cell) and times.at(cell) <= times.at(feeder) { cells.add(cell) }
+    }
+  }
+
+  cells
+}
+
 // The cells that freeze toward one peak, and not toward a riser.
 pub data HotSpot { peak: Cell, cells: Set<Cell> }
 

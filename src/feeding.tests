@@ -39,3 +39,31 @@ test "hot spots hold each cell once, and no neighbor outlasts a peak" (levels: [
     }
   }
 }
+
+// Draws the casting again with each cell's steps from the sources, or a dash if it has no path.
+fn steps_drawn(picture: Str, xs: List<Int>) -> Text {
+  (metal, times) = drawn(picture)
+  steps = steps_from(metal, times, xs.map(x => at(x)))
+  layers = List.filled_by(times.cells.size, z => List.filled_by(times.cells[z].size, y => {
+    List
+      .filled_by(times.cells[z][y].size, x => match steps.get(at(x, y, z)) {
+        some(count) => "{count}"
+        none => if metal.has(at(x, y, z)) { "-" } else { "." }
+      })
+      .join("")
+  }))
+
+  layers.map(rows => rows.join(" ")).join("|")
+}
+
+test steps_drawn {
+  "9753", [0]        => "0123"
+  "5555", [1]        => "1012"
+  "55555", [0, 4]    => "01210"
+  "9354", [0]        => "01--"
+  "98 87", [0]       => "01 12"        // A diagonal is two steps.
+  "913 8.4 765", [0] => "016 1.5 234"  // The 3 is near, but its path isn't.
+  "98|87", [0]       => "01|12"
+  ".987", [0]        => ".---"
+  "987", []          => "---"
+}
