@@ -3,7 +3,7 @@ import json
 import system { FakeDisk, FakeEnv, FakeLog, FakeStdout }
 import ./by_hand
 import ./grid { Cell, Grid }
-import ./job { Form, Patch, Position, RiserSize, Shape }
+import ./job { Alloy, Feeding, Form, Patch, Position, RiserSize, Shape }
 import ./riser { Riser }
 import ./samples { Terrain, box, casting_of, job_of }
 import ./thermal { Mesh, Times }
@@ -229,6 +229,63 @@ test "a low riser isn't mentioned if it wouldn't clear the part anyway" {
       cell [1, 1, 0] freezes at 50.6 s, with 24 cells cut off
 
     """
+}
+
+// A part of 20 mm cells, on which risers may go on these cells. Each is half again as high as wide.
+fn limited_job(
+  alloy: Alloy,
+  shapes: List<Shape>,
+  seats: List<(Int, Int)>,
+  widths: List<Int>,
+  limits: (Int, F64, F64),
+) -> Job {
+  Job {
+    alloy,
+    cell_mm: 20,
+    shapes,
+    allowed: seats.map(((x, y)) => Patch { from: [x, y], to: [x, y] }),
+    riser_sizes: widths.map(width => RiserSize { diameter_mm: width, height_mm: width * 3 / 2 }),
+    max_risers: seats.size,
+    margin_seconds: 10.0,
+    feeding: Feeding {
+      distance_mm: limits.0,
+      shrinkage_percent: limits.1,
+      usable_percent: limits.2,
+    },
+  }
+}
+
+fn rod_job(distance_mm: Int) -> Job {
+  limited_job(
+    :steel,
+    [box([0, 0, 0], [500, 20, 20])],
+    [(6, 0), (18, 0)],
+    [60],
+    (distance_mm, 3.0, 14.0),
+  )
+}
+
+fn slab_job(widths: List<Int>, distance_mm: Int) -> Job {
+  limited_job(
+    :aluminum,
+    [box([0, 0, 0], [200, 100, 20])],
+    [(4, 2)],
+    widths,
+    (distance_mm, 6.5, 14.0),
+  )
+}
+
+test "a plan may have a cell at just the feeding distance, and none beyond it" {
+  expect run_job(rod_job(120)) == 0
+    and Stdout.out.starts_with("Plan: every cell is fed, by 2 risers.")
+  expect run_job(rod_job(119)) == 1
+  expect Log.lines.last() == "simulation 3: 3 of 25 cells cut off, too far or short"
+}
+
+test "a riser that's short of metal gives no plan" {
+  expect run_job(slab_job([50, 60], 200)) == 1
+  expect Log.lines.last() == "simulation 3: 14 of 50 cells cut off, too far or short"
+  expect run_job(Job { ..slab_job([50, 60], 200), feeding: none }) == 0
 }
 
 test "with no risers allowed, each boss is a hot spot" {

@@ -173,14 +173,11 @@ pub fn plan(job: Job, casting: Casting, mesh: Mesh, sweep_limit: Size) -> Outcom
 
     var is_better = false
     if simulate(job, casting, mesh, risers) is some(trial) {
-      if trial.cut_off.is_empty() { return :planned(trial) }
+      if trial.fault_count() == 0 { return :planned(trial) }
       is_better = search.learn(trial)
     }
 
-    if is_better or search.tried_count() % progress_interval == 0 {
-      left = search.best.cut_off.size
-      Log.line("simulation {search.tried_count()}: {left} of {casting.cells.size} cells cut off")
-    }
+    if is_better or search.tried_count() % progress_interval == 0 { log_progress(search) }
   }
 
   prove every wanted: List<Riser> {
@@ -192,6 +189,15 @@ pub fn plan(job: Job, casting: Casting, mesh: Mesh, sweep_limit: Size) -> Outcom
   :stuck(search)
 }
 
+fn log_progress(search: Search) {
+  (runs, left, total) = (search.tried_count(), search.best.fault_count(), search.cells.size)
+  if search.best.supply is none {
+    Log.line("simulation {runs}: {left} of {total} cells cut off")
+  } else {
+    Log.line("simulation {runs}: {left} of {total} cells cut off, too far or short")
+  }
+}
+
 fn simulate(job: Job, casting: Casting, mesh: Mesh, risers: [Riser]) -> Trial? {
-  Trial.judge(casting.cells, job.margin_seconds, risers, mesh.simulate(casting.grid, risers))
+  Trial.judge(job, casting.cells, risers, mesh.simulate(casting.grid, risers))
 }

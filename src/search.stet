@@ -1,6 +1,6 @@
-// Proposes layouts of risers. It keeps the layout that has left the fewest cells cut off, and tries
-// each change of one riser to that, starting nearest to the hot spots, and then each riser alone.
-// When those run out, it sweeps through the other layouts, with the fewest risers first.
+// Proposes layouts of risers. It keeps the layout that has had the fewest faults, and tries each
+// change of one riser to that, starting nearest to its faults, and then each riser alone. When
+// those run out, it sweeps through the other layouts, with the fewest risers first.
 part proofs/search
 
 import ./casting { Casting }
@@ -267,7 +267,7 @@ pub fn Search.learn(edit self, take trial: Trial) -> Bool {
   cut_off = Set.of(trial.cut_off)
   @fed_masks.add(@cells.map(cell => not cut_off.has(cell)))
 
-  if (trial.cut_off.size, trial.risers.size) >= (@best.cut_off.size, @best.risers.size) {
+  if (trial.fault_count(), trial.risers.size) >= (@best.fault_count(), @best.risers.size) {
     return false
   }
 
@@ -384,14 +384,21 @@ fn Search.clash(self, a: Size, b: Size) -> Bool {
   @candidates[a].clashes_with(@candidates[b], @cell_mm)
 }
 
-// Orders the candidates by their distance from a hot spot. Those on one seat stay smallest first.
+// Orders the candidates by their distance from a fault. Those on one seat stay smallest first.
 fn Search.nearest_first(self) -> List<Size> {
   claim every index: Size { result.has(index) == (index < @candidates.size) }
 
-  peaks = hot_spots(@best.cut_off, @best.times).map(spot => spot.peak)
+  var faults = hot_spots(@best.cut_off, @best.times).map(spot => spot.peak)
+  if @best.supply is some(supply) {
+    if supply.farthest() is some(link) { faults.push(link.cell) }
+    for index, zone in supply.zones {
+      if zone.short_count() > 0 { faults.push(@best.risers[index].seat) }
+    }
+  }
+
   distances = @candidates.map(riser => {
-    peaks.map(peak => squared_distance(riser.seat, peak)).min()
-      else panic("a search only goes on while there's a hot spot")
+    faults.map(fault => squared_distance(riser.seat, fault)).min()
+      else panic("a search only goes on while there's a fault")
   })
 
   @indexes().sorted_by(index => distances[index])

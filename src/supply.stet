@@ -80,3 +80,8 @@ pub fn Zone.short_count(self) -> Int { max(@links.size - @capacity, 0) }
 
 // No riser makes up for another.
 pub fn Supply.short_count(self) -> Int { @zones.sum(zone => zone.short_count()) }
+
+// Returns the farthest of the cells that are too far. A tie goes to the lowest z, then y, then x.
+pub fn Supply.farthest(self) -> Link? {
+  @too_far.min_by(link => (-link.distance_mm, link.cell.z, link.cell.y, link.cell.x))
+}

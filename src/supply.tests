@@ -23,6 +23,13 @@ test "a cell at just the distance is in a zone, the next is too far, and one cut
   expect supply.too_far.map(link => (link.cell.x, link.distance_mm)) == [(3, 30), (4, 40)]
 }
 
+test "a tie for the farthest cell goes to the lowest z, then y, then x" {
+  expect supply_of("5555555", [riser_at(3)]).farthest()?.cell == Cell { x: 0, y: 0, z: 0 }
+  expect supply_of("5555 555.", [riser_at(0)]).farthest()?.cell == Cell { x: 3, y: 0, z: 0 }
+  expect supply_of("555 555|555 ...", [riser_at(0)]).farthest()?.cell == Cell { x: 2, y: 1, z: 0 }
+  expect supply_of("555", [riser_at(0)]).farthest() is none
+}
+
 test "a cell goes to the riser with the shortest path, and not to one that's only closer" {
   expect zone_sizes("5555", [riser_at(0), riser_at(3)]) == [2, 2]
   expect zone_sizes("4678", [riser_at(0), riser_at(3)]) == [1, 3]

@@ -1,7 +1,9 @@
 // Judges one layout of risers by the times that the model gave for it.
 import ./feeding { fed_from, has_path }
 import ./grid { Cell }
+import ./job { Job }
 import ./riser { Riser }
+import ./supply { Supply }
 import ./thermal { Times, time_of }
 
 pub spec fn feeds(metal: Set<Cell>, times: Times, riser: Riser, cell: Cell) -> Bool {
@@ -26,7 +28,18 @@ pub spec fn keeps_margin(metal: Set<Cell>, times: Times, risers: [Riser], margin
   }
 }
 
-pub data Trial { risers: List<Riser>, times: Times, cut_off: List<Cell> }
+pub data Trial {
+  risers: List<Riser>,
+  times: Times,
+  cut_off: List<Cell>,
+  supply: Supply? = none,  // This is none if the job has no feeding limits.
+}
+
+// Adds up the cells that are cut off, too far and short. A plan has none.
+pub fn Trial.fault_count(self) -> Int {
+  supply = @supply else return @cut_off.size
+  @cut_off.size + supply.too_far.size + supply.short_count()
+}
 
 pub spec fn Trial.leaves_out_none(self, cells: Set<Cell>) -> Bool {
   every cell in cells { not @cut_off.has(cell) }
@@ -43,10 +56,10 @@ pub spec fn is_accurate(metal: Set<Cell>, trial: Trial) -> Bool {
 
 // Returns none if a riser freezes too early. Such a riser would draw metal from the casting, so
 // nothing that its layout seems to feed can be relied on.
-pub fn Trial.judge(metal: Set<Cell>, margin: F64, risers: [Riser], times: Times) -> Trial? {
+pub fn Trial.judge(job: Job, metal: Set<Cell>, risers: [Riser], times: Times) -> Trial? {
   require times.risers.size == risers.size
 
-  claim (result is not none) == keeps_margin(metal, times, risers, margin)
+  claim (result is not none) == keeps_margin(metal, times, risers, job.margin_seconds)
   claim if result is some(trial) { trial.risers == risers and identical(trial.times, times) }
   claim if result is some(trial) { is_accurate(metal, trial) }
   claim if result is some(trial) {
@@ -61,6 +74,7 @@ pub fn Trial.judge(metal: Set<Cell>, margin: F64, risers: [Riser], times: Times)
     trial.cut_off.is_empty() == feeds_all(metal, times, risers, metal)
   }
 
+  margin = job.margin_seconds
   var cut_off = metal.keys()
   for index, riser in risers {
     fed = fed_from(metal, times, riser.neck)
@@ -79,7 +93,8 @@ pub fn Trial.judge(metal: Set<Cell>, margin: F64, risers: [Riser], times: Times)
   }
 
   prove if not cut_off.is_empty() { cut_off.has(cut_off[0]) and metal.has(cut_off[0]) }
-  Trial { risers, times, cut_off }
+  supply = job.feeding.map(limits => Supply.of(limits, job.cell_mm, metal, risers, times))
+  Trial { risers, times, cut_off, supply }
 }
 
 // Even with a margin of 0, a tie isn't later.

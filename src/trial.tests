@@ -1,5 +1,5 @@
 import ./job { RiserSize }
-import ./samples { drawn }
+import ./samples { box, drawn, job_of }
 
 // Judges a row of cells. Each riser is given as the x of each cell of its neck, and its time.
 // Returns the x of each cell that's cut off.
@@ -11,7 +11,8 @@ fn judged(picture: Str, margin: F64, placed: List<(List<Int>, F64)>) -> List<Int
   })
 
   times = Times { ..bare, risers: placed.map(((_, seconds)) => seconds) }
-  (try Trial.judge(metal, margin, risers, times)).cut_off.map(cell => cell.x)
+  job = Job { ..job_of([box([0, 0, 0], [10, 10, 10])]), margin_seconds: margin }
+  (try Trial.judge(job, metal, risers, times)).cut_off.map(cell => cell.x)
 }
 
 test "cells are cut off unless they have a path to some riser" {
