@@ -288,6 +288,146 @@ test "a riser that's short of metal gives no plan" {
   expect run_job(Job { ..slab_job([50, 60], 200), feeding: none }) == 0
 }
 
+test "a plan gives each riser's zone, and the yield" {
+  expect run_job(rod_job(120)) == 0
+  expect Stdout.out == """
+    Plan: every cell is fed, by 2 risers.
+      on cell [6, 0, 0]: 60 mm wide and 90 mm high, freezes at 222.4 s, 153.1 s after the last cell it feeds
+        neck: [6, 0]
+        zone: 13 cells, up to 120 mm away, with metal for 116 cells
+      on cell [18, 0, 0]: 60 mm wide and 90 mm high, freezes at 222.4 s, 153.1 s after the last cell it feeds
+        neck: [18, 0]
+        zone: 12 cells, up to 120 mm away, with metal for 116 cells
+    Yield: 28%.
+
+    """
+}
+
+test "a report of no plan names the farthest cell" {
+  expect run_job(rod_job(119)) == 1
+  expect Stdout.out == """
+    No plan: every allowed layout was tried, in 4 simulations.
+    The best layout has 2 risers.
+      on cell [6, 0, 0]: 60 mm wide and 90 mm high, freezes at 222.4 s, 153.1 s after the last cell it feeds
+        neck: [6, 0]
+        zone: 11 cells, up to 100 mm away, with metal for 116 cells
+      on cell [18, 0, 0]: 60 mm wide and 90 mm high, freezes at 222.4 s, 153.1 s after the last cell it feeds
+        neck: [18, 0]
+        zone: 11 cells, up to 100 mm away, with metal for 116 cells
+    Too far from a riser: 3 cells. The farthest is cell [0, 0, 0], at 120 mm.
+
+    """
+}
+
+test "a larger riser is taken for its metal" {
+  expect run_job(slab_job([50, 60, 70], 200)) == 0
+  expect Stdout.out == """
+    Plan: every cell is fed, by 1 riser.
+      on cell [4, 2, 0]: 70 mm wide and 105 mm high, freezes at 495.8 s, 247.5 s after the last cell it feeds
+        neck: [4, 2]
+        zone: 50 cells, up to 140 mm away, with metal for 58 cells
+    Yield: 50%.
+
+    """
+}
+
+test "the best layout may have cells too far and a zone short" {
+  expect run_job(slab_job([50, 60], 100)) == 1
+  expect Stdout.out == """
+    No plan: every allowed layout was tried, in 3 simulations.
+    The best layout has 1 riser.
+      on cell [4, 2, 0]: 60 mm wide and 90 mm high, freezes at 390.0 s, 146.0 s after the last cell it feeds
+        neck: [4, 2]
+        zone: 42 cells, up to 100 mm away, with metal for 36 cells
+    Too far from a riser: 8 cells. The farthest is cell [9, 0, 0], at 140 mm.
+    Short of metal: 6 cells.
+
+    """
+}
+
+test "a cell midway between two risers draws on the larger" {
+  job = limited_job(
+    :aluminum,
+    [box([0, 0, 0], [280, 20, 20])],
+    [(4, 0), (8, 0)],
+    [40, 80],
+    (100, 6.0, 10.0),
+  )
+
+  expect run_job(job) == 0
+  expect Stdout.out == """
+    Plan: every cell is fed, by 2 risers.
+      on cell [4, 0, 0]: 40 mm wide and 60 mm high, freezes at 174.3 s, 63.2 s after the last cell it feeds
+        neck: [4, 0]
+        zone: 6 cells, up to 80 mm away, with metal for 6 cells
+      on cell [8, 0, 0]: 80 mm wide and 120 mm high, freezes at 609.8 s, 476.3 s after the last cell it feeds
+        neck: [8, 0]
+        zone: 8 cells, up to 100 mm away, with metal for 50 cells
+    Yield: 14%.
+
+    """
+}
+
+test "a distance goes through the metal, and not across a gap" {
+  job = limited_job(
+    :steel,
+    [box([0, 0, 0], [200, 60, 20]), Shape { ..box([0, 20, 0], [180, 40, 20]), cut: true }],
+    [(0, 0)],
+    [60],
+    (200, 3.0, 14.0),
+  )
+
+  expect run_job(job) == 1
+  expect Stdout.out == """
+    No plan: every allowed layout was tried, in 2 simulations.
+    The best layout has 1 riser.
+      on cell [0, 0, 0]: 60 mm wide and 90 mm high, freezes at 221.0 s, 175.4 s after the last cell it feeds
+        neck: [0, 0]
+        zone: 11 cells, up to 200 mm away, with metal for 116 cells
+    Too far from a riser: 10 cells. The farthest is cell [0, 2, 0], at 400 mm.
+
+    """
+}
+
+test "a cell that's too far is in no hot spot" {
+  job = limited_job(
+    :steel,
+    [box([0, 0, 0], [300, 20, 20]), box([260, 0, 0], [320, 60, 40])],
+    [(1, 0)],
+    [60],
+    (100, 3.0, 14.0),
+  )
+
+  expect run_job(job) == 1
+  expect Stdout.out == """
+    No plan: every allowed layout was tried, in 2 simulations.
+    The best layout has 1 riser.
+      on cell [1, 0, 0]: 60 mm wide and 90 mm high, freezes at 220.9 s, 158.2 s after the last cell it feeds
+        neck: [1, 0]
+        zone: 7 cells, up to 100 mm away, with metal for 116 cells
+    Hot spots that no allowed riser reached:
+      cell [14, 1, 0] freezes at 185.5 s, with 21 cells cut off
+    Too far from a riser: 3 cells. The farthest is cell [9, 0, 0], at 160 mm.
+
+    """
+}
+
+test "a riser that can't give more than it shrinks makes a bad job" {
+  limits = `"feeding": {"distance_mm": 120, "shrinkage_percent": 14, "usable_percent": 14}`
+  expect run_link([(`"max_risers"`, limits + `, "max_risers"`)]) == 2 and Stdout.out == ""
+  expect Log.lines == [`risers: "feeding": usable_percent must be above shrinkage_percent`]
+}
+
+test "counts of cells have commas, and distances don't" {
+  job = limited_job(:steel, [box([0, 0, 0], [24_020, 20, 20])], [(0, 0)], [60], (1, 0.1, 14.0))
+  expect run_job(job) == 1
+  expect Stdout.out.ends_with("""
+        zone: 1 cell, up to 0 mm away, with metal for 4,421 cells
+    Too far from a riser: 1,200 cells. The farthest is cell [1200, 0, 0], at 24000 mm.
+
+    """)
+}
+
 test "with no risers allowed, each boss is a hot spot" {
   expect run_link([(`"max_risers": 2`, `"max_risers": 0`)]) == 1
   expect Stdout.out.contains("cell [3, 3, 2] freezes")

@@ -4,6 +4,7 @@ import ./grid { Cell }
 import ./planner { Outcome }
 import ./riser { Riser }
 import ./search { Search }
+import ./supply { Supply, Zone }
 import ./trial { Trial }
 
 // Says whether the text is an entry for each of the trial's risers, in order, and nothing else.
@@ -34,7 +35,10 @@ pub fn text(outcome: Outcome) -> Text {
   claim result.starts_with("Plan:") == (outcome is :planned(_))
   claim if outcome is :planned(trial) {
     heading = "Plan: every cell is fed, by {trial.risers.size.with_noun("riser")}.\n"
-    result.starts_with(heading) and lists_risers(result.bytes[heading.size..], trial)
+    ending = yield_line(trial)
+    result.starts_with(heading)
+      and result.ends_with(ending)
+      and lists_risers(result.bytes[heading.size..result.size - ending.size], trial)
   }
 
   claim if outcome is :stuck(search) {
@@ -42,7 +46,9 @@ pub fn text(outcome: Outcome) -> Text {
   }
 
   match outcome {
-    :planned(trial) => "Plan: every cell is fed, by {count_risers(trial)}.\n{list_risers(trial)}"
+    :planned(trial) => {
+      "Plan: every cell is fed, by {count_risers(trial)}.\n{list_risers(trial)}{yield_line(trial)}"
+    }
     :stuck(search) => no_plan(search)
   }
 }
@@ -88,7 +94,24 @@ fn no_plan(search: Search) -> Text {
   reached = spots.filter(spot => search.has_reached(spot))
   lines.add(list_spots("Hot spots that no allowed riser reached:", unreached, best))
   lines.add(list_spots("Hot spots that were fed only by giving up other cells:", reached, best))
+  if best.supply is some(supply) { lines.add(list_shortfalls(supply)) }
   lines
+}
+
+fn list_shortfalls(supply: Supply) -> Text {
+  var lines = ""
+  if supply.farthest() is some(link) {
+    lines.add("Too far from a riser: {supply.too_far.size.with_noun("cell")}. ")
+    lines.add("The farthest is {position(link.cell)}, at {link.distance_mm} mm.\n")
+  }
+
+  short = supply.short_count()
+  if short > 0 { lines.add("Short of metal: {short.with_noun("cell")}.\n") }
+  lines
+}
+
+fn yield_line(trial: Trial) -> Text {
+  if trial.supply is some(supply) { "Yield: {supply.yield_percent}%.\n" } else { "" }
 }
 
 fn list_spots(heading: Str, spots: [HotSpot], trial: Trial) -> Text {
@@ -122,7 +145,14 @@ fn riser_entry(trial: Trial, index: Size) -> Text {
   lines.add("{riser.size.height_mm} mm high, freezes at {seconds(time)}, ")
   lines.add("{seconds(time - neck_time)} after the last cell it feeds\n")
   lines.add("    neck: {neck_rows(riser)}\n")
+  if trial.supply is some(supply) { lines.add(zone_line(supply.zones[index])) }
   lines
+}
+
+fn zone_line(zone: Zone) -> Text {
+  reach_mm = zone.links.map(link => link.distance_mm).max() else panic("a zone has its neck")
+  "    zone: {zone.links.size.with_noun("cell")}, up to {reach_mm} mm away, "
+    + "with metal for {zone.capacity.with_noun("cell")}\n"
 }
 
 // Lists the neck as runs of cells along x, as in "[2-4, 1] [3, 2]".
