@@ -1,6 +1,6 @@
 // The rules of SPEC.md and NOTES.md, worked out slowly and with none of the planner's code.
 import ./grid { Cell }
-import ./job { Job, RiserSize, Shape }
+import ./job { Feeding, Job, RiserSize, Shape }
 import ./riser { Riser }
 import ./thermal { Times }
 
@@ -151,9 +151,77 @@ pub fn cut_off(job: Job, cells: [Cell], risers: [Riser], times: Times) -> List<C
 // One simulation.
 pub data Run { risers: List<Riser>, times: Times }
 
-pub fn plan_report(cells: [Cell], plan: Run) -> Text {
-  "Plan: every cell is fed, by {plan.risers.size.with_noun("riser", "risers")}.\n"
-    + riser_lines(cells, plan)
+// Returns the fewest steps on a path from the cell to the neck, by walking out from the cell.
+fn steps_to(cells: [Cell], times: Times, cell: Cell, neck: [Cell]) -> Int? {
+  var reached: List<Cell> = [cell]
+  for steps in 0..cells.size {
+    if reached.any(end => neck.has(end)) { return steps }
+    grown = cells.filter(b => reached.any(a => {
+      (a.x - b.x).abs() + (a.y - b.y).abs() + (a.z - b.z).abs() <= 1
+        and time_at(times, a) <= time_at(times, b)
+    }))
+
+    if grown.size == reached.size { break }
+    reached = grown
+  }
+
+  none
+}
+
+// This is in trillionths of a cubic millimeter.
+fn volume(size: RiserSize) -> i128 {
+  i128(785_398_163_397) * size.diameter_mm * size.diameter_mm * size.height_mm
+}
+
+fn cell_volume(job: Job) -> i128 { i128(1_000_000_000_000) * job.cell_mm.pow(3) }
+
+// The percentages have to be whole numbers of tenths.
+fn metal_for(job: Job, limits: Feeding, size: RiserSize) -> Int {
+  shrinkage = (limits.shrinkage_percent * 10.0).round().to_int() else panic("it's a percentage")
+  usable = (limits.usable_percent * 10.0).round().to_int() else panic("it's a percentage")
+  Int(volume(size) * (usable - shrinkage) / shrinkage / cell_volume(job))
+}
+
+// The distances of the cells in each riser's zone, and of the cells that are too far.
+data Shares { zones: List<List<Int>>, too_far: List<(Int, Cell)> = [], short: Int = 0 }
+
+fn shares_of(job: Job, limits: Feeding, cells: [Cell], run: Run) -> Shares {
+  var shares = Shares { zones: run.risers.map(_ => List<Int>()) }
+  for cell in cells {
+    var offers = List<(Int, i128, Int, Int, Int)>()
+    for index, riser in run.risers {
+      steps = steps_to(cells, run.times, cell, riser.neck) else continue
+      offers.push((steps * job.cell_mm, -volume(riser.size), riser.seat.y, riser.seat.x, index))
+    }
+
+    (away_mm, _, _, _, index) = offers.sorted().first() else continue
+    if away_mm > limits.distance_mm {
+      shares.too_far.push((away_mm, cell))
+    } else {
+      shares.zones[index].push(away_mm)
+      if shares.zones[index].size > metal_for(job, limits, run.risers[index].size) {
+        shares.short += 1
+      }
+    }
+  }
+
+  shares
+}
+
+// Adds up the cells that are cut off, too far and short. It's none if a riser misses its margin.
+pub fn fault_count(job: Job, cells: [Cell], run: Run) -> Int? {
+  missed = try cut_off(job, cells, run.risers, run.times)
+  shares = shares_of(job, job.feeding else return missed.size, cells, run)
+  missed.size + shares.too_far.size + shares.short
+}
+
+pub fn plan_report(job: Job, cells: [Cell], plan: Run) -> Text {
+  report = "Plan: every cell is fed, by {plan.risers.size.with_noun("riser", "risers")}.\n"
+    + riser_lines(job, cells, plan)
+  if job.feeding is none { return report }
+  part = cell_volume(job) * cells.size
+  poured = part + plan.risers.sum(riser => volume(riser.size))
+  "{report}Yield: {(part * 200 + poured) / (poured * 2)}%.\n"
 }
 
 pub fn no_plan_report(job: Job, cells: [Cell], runs: [Run], has_swept: Bool) -> Text {
@@ -176,9 +244,12 @@ pub fn no_plan_report(job: Job, cells: [Cell], runs: [Run], has_swept: Bool) -> 
   }
 
   judged = runs.filter_map(run => (run, try cut_off(job, cells, run.risers, run.times)))
-  (best, best_cut_off) = judged.sorted_by(((run, missed)) => (missed.size, run.risers.size))[0]
+  ranks = judged.map(
+    ((run, _)) => (fault_count(job, cells, run) else panic("it's judged"), run.risers.size)
+  )
+  (best, best_cut_off) = judged[ranks.find(ranks.sorted()[0]) else panic("it's there")]
   report.add("The best layout has {best.risers.size.with_noun("riser", "risers")}.\n")
-  report.add(riser_lines(cells, best))
+  report.add(riser_lines(job, cells, best))
 
   var left = copy best_cut_off, unreached = "", reached = ""
   while not left.is_empty() {
@@ -200,10 +271,21 @@ pub fn no_plan_report(job: Job, cells: [Cell], runs: [Run], has_swept: Bool) -> 
     report.add("Hot spots that were fed only by giving up other cells:\n{reached}")
   }
 
+  shares = shares_of(job, job.feeding else return report, cells, best)
+  farthest_first = shares.too_far.sorted_by(((mm, cell)) => (-mm, cell.z, cell.y, cell.x))
+  if farthest_first.first() is some((mm, cell)) {
+    report.add("Too far from a riser: {farthest_first.size.with_noun("cell", "cells")}. ")
+    report.add("The farthest is cell [{cell.x}, {cell.y}, {cell.z}], at {mm} mm.\n")
+  }
+
+  if shares.short > 0 {
+    report.add("Short of metal: {shares.short.with_noun("cell", "cells")}.\n")
+  }
+
   report
 }
 
-fn riser_lines(cells: [Cell], run: Run) -> Text {
+fn riser_lines(job: Job, cells: [Cell], run: Run) -> Text {
   var lines = ""
   for index, riser in run.risers {
     (seat, size, seconds) = (riser.seat, riser.size, run.times.risers[index])
@@ -224,6 +306,12 @@ fn riser_lines(cells: [Cell], run: Run) -> Text {
     }
 
     lines.add("\n")
+    limits = job.feeding else continue
+    zone = shares_of(job, limits, cells, run).zones[index].sorted()
+    lines.add(
+      "    zone: {zone.size.with_noun("cell", "cells")}, up to {zone[zone.size - 1]} mm away, "
+    )
+    lines.add("with metal for {metal_for(job, limits, size).with_noun("cell", "cells")}\n")
   }
 
   lines

@@ -621,7 +621,31 @@ test "the report and the exit code follow from the simulations that were run" (
   levels: [Level; 7],
   quarters_unswept: Quarters,
 ) {
-  (job, model) = (toy.job(), ToyModel { levels })
+  check_toy_run(toy.job(), levels, quarters_unswept)
+}
+
+type Distance = Int where 0 <= it <= 49
+type Tenths = Int where 0 <= it <= 60
+
+// The smallest riser has metal for 0 to 10 cells.
+test "with feeding limits too, the report and the exit code follow from the simulations" (
+  toy: ToyJob,
+  levels: [Level; 7],
+  quarters_unswept: Quarters,
+  less_mm: Distance,
+  more_shrinkage: Tenths,
+) {
+  feeding = Feeding {
+    distance_mm: 50 - less_mm,
+    shrinkage_percent: F64(10 + more_shrinkage) / 10.0,
+    usable_percent: 14.0,
+  }
+
+  check_toy_run(Job { ..toy.job(), feeding }, levels, quarters_unswept)
+}
+
+fn check_toy_run(job: Job, levels: [Level; 7], quarters_unswept: Quarters) {
+  model = ToyModel { levels }
   cells = casting_of(job).cells.keys()
   layouts = by_hand.all_layouts(job, cells)
   sweep = (layouts.size - 1) * (4 - quarters_unswept) / 4
@@ -634,10 +658,10 @@ test "the report and the exit code follow from the simulations that were run" (
   }
 
   runs = tried.map(risers => by_hand.Run { risers, times: model.times(job.grid(), risers) })
-  plans = runs.filter(run => by_hand.cut_off(job, cells, run.risers, run.times) == some([]))
+  plans = runs.filter(run => by_hand.fault_count(job, cells, run) == 0)
   if exit_code == 0 {
     expect plans == runs.last_items(1)
-    expect Stdout.out == by_hand.plan_report(cells, plans[0])
+    expect Stdout.out == by_hand.plan_report(job, cells, plans[0])
     return
   }
 
