@@ -25,7 +25,7 @@ None.
 - A riser "feeds" every cell that has a path to it, even if another riser feeds that cell too. So its margin counts those cells, whether or not they're in its zone.
 - A riser "sits on" the allowed cell that it's centered on, and its neck touches just the allowed cells under it at that height. Its body may overhang other cells, or the part's edge, with sand between.
 - Cells are "neighbouring" if they share a face. An edge or a corner passes no metal.
-- No candidate is left when no change of one riser improves the best layout, and `--sweep` more layouts have been tried. The search may miss a plan, so long as the report says that it didn't try every layout.
+- No candidate is left when no change of one riser improves the best layout, nor with `feeding` does spreading its risers out, and `--sweep` more layouts have been tried. The search may miss a plan, so long as the report says that it didn't try every layout.
 - Exactly the margin is enough. With a margin of 0, a riser still has to freeze strictly later.
 - A layout in which any riser misses its margin counts as feeding nothing, and is never shown as the best.
 - The best layout is the one with the lowest sum of cells cut off, too far and short, and then the fewest risers. Without `feeding`, no cell is too far or short.

@@ -1,6 +1,6 @@
 import ./by_hand
 import ./grid { Cell }
-import ./job { RiserSize, Shape }
+import ./job { Feeding, Patch, RiserSize, Shape }
 import ./samples { box, casting_of, job_of, mesh_of }
 
 fn outcome_of(job: Job, sweep_limit: Size = 0) -> Outcome {
@@ -20,6 +20,32 @@ test "a riser is moved aside to let in one for the next boss" {
   :planned(trial) = outcome_of(job) else panic("there's no plan")
   layouts = by_hand.all_layouts(job, casting_of(job).cells.keys())
   expect layouts.any(layout => by_hand.are_same_risers(layout, trial.risers))
+}
+
+// Steel of 20 mm cells, with its whole top allowed, on which a riser feeds 180 mm.
+fn limited_job(to_mm: [Int; 3], diameter_mm: Int, max_risers: Size) -> Job {
+  Job {
+    ..job_of([box([0, 0, 0], [to_mm[0], to_mm[1], to_mm[2]])]),
+    cell_mm: 20,
+    allowed: [Patch { from: [0, 0], to: [to_mm[0] / 20 - 1, to_mm[1] / 20 - 1] }],
+    riser_sizes: [RiserSize { diameter_mm, height_mm: diameter_mm * 3 / 2 }],
+    max_risers,
+    margin_seconds: 10.0,
+    feeding: Feeding { distance_mm: 180, shrinkage_percent: 3.0, usable_percent: 14.0 },
+  }
+}
+
+// Changes of one riser at a time take from 150 to 2,000 simulations and more for these.
+test "risers are spread out in a few simulations, even with none to spare" {
+  set_time_limit(120s)
+  job = each(
+    limited_job([1000, 40, 40], 80, max_risers: 3),
+    limited_job([40, 2000, 40], 80, max_risers: 6),
+    limited_job([500, 500, 40], 120, max_risers: 4),
+  )
+
+  :planned(trial) = outcome_of(job) else panic("there's no plan")
+  expect trial.risers.size == job.max_risers and Thermal.simulate.calls.size < 100
 }
 
 fn is_plan(job: Job, cells: [Cell], mesh: Mesh, risers: [Riser]) -> Bool {

@@ -10,6 +10,7 @@ import ./job { Job }
 import ./riser {
   Riser, are_clear, candidates, clear_each_other, has_all_that_fit, is_allowed_layout, missed_top,
 }
+import ./spread { spread_over }
 import ./trial { Trial }
 
 // Positions in the list of candidates, in rising order.
@@ -286,10 +287,11 @@ pub fn Search.has_reached(self, spot: HotSpot) -> Bool {
   @fed_masks.any(is_fed => every index, is_in in is_in_spot { is_fed[index] or not is_in })
 }
 
-// First each riser is dropped, in case a later one has made it needless. Then each candidate goes
-// in place of the risers that it clashes with, and again with those moved aside. Where that would
-// make one riser too many, each of the others gives way in turn. Last, each candidate goes alone,
-// since a riser that misses its margin in company hides what the others feed.
+// First each riser is dropped, in case a later one has made it needless. With feeding limits,
+// the risers are next spread out. Then each candidate goes in place of the risers that it clashes
+// with, and again with those moved aside. Where that would make one riser too many, each of the
+// others gives way in turn. Last, each candidate goes alone, since a riser that misses its margin
+// in company hides what the others feed.
 fn Search.changes_to_best(self) -> List<Layout> {
   claim are_within(result, @max_risers)
   claim are_all_clear(@candidates, @cell_mm, result)
@@ -299,6 +301,8 @@ fn Search.changes_to_best(self) -> List<Layout> {
 
   placed = @best_layout
   var changes = without_each(placed)
+  if @best.supply is not none and @spread_out(placed) is some(layout) { changes.push(layout) }
+
   order = @nearest_first()
   for added in order {
     invariant are_within(changes, @max_risers), are_all_clear(@candidates, @cell_mm, changes)
@@ -366,18 +370,34 @@ fn Search.squeeze_in(self, added: Size, others: Layout) -> Layout? {
   for index in in_the_way {
     invariant is_clear(@candidates, @cell_mm, layout)
 
-    moved = @candidates[index]
-    free = @indexes().filter(place => {
-      riser = @candidates[place]
-      riser.size == moved.size
-        and riser.seat.z == moved.seat.z
-        and not layout.any(other => @clash(other, place))
-    })
-
-    layout.push(try free.min_by(place => squared_distance(@candidates[place].seat, moved.seat)))
+    layout.push(try @free_place(layout, index, @candidates[index].seat))
   }
 
   layout.sorted()
+}
+
+// Moves all of the risers at once, to share the part evenly. Changes of one riser are slow to do
+// that, since a cell that one gains is often lost at its other side. Returns none if one has no
+// seat.
+fn Search.spread_out(self, placed: Layout) -> Layout? {
+  targets = spread_over(@cells, placed.map(index => @candidates[index].seat))
+  var layout = Layout()
+  for at, index in placed { layout.push(try @free_place(layout, index, targets[at])) }
+  layout.sorted()
+}
+
+// Finds the candidate that's nearest to the target and can join the layout, of those with the same
+// size and height as the one at `index`.
+fn Search.free_place(self, layout: Layout, index: Size, target: Cell) -> Size? {
+  moved = @candidates[index]
+  free = @indexes().filter(place => {
+    riser = @candidates[place]
+    riser.size == moved.size
+      and riser.seat.z == moved.seat.z
+      and not layout.any(other => @clash(other, place))
+  })
+
+  free.min_by(place => squared_distance(@candidates[place].seat, target))
 }
 
 fn Search.clash(self, a: Size, b: Size) -> Bool {

@@ -30,6 +30,13 @@ expect_exit 1 job.json
 expect_text out 'No plan: every allowed layout was tried'
 expect_text out 'cell [17, 3, 1] freezes at'
 
+# A plate needs its risers spread out, and has to get its plan within two minutes.
+started=$(date +%s)
+expect_exit 0 "$(dirname "$0")/../examples/plate.json"
+[ $(($(date +%s) - started)) -lt 120 ] || { echo "the plate took over two minutes"; exit 1; }
+expect_text out 'Plan: every cell is fed, by 6 risers.'
+expect_text out 'Yield: 51%.'
+
 expect_exit 2 missing.json
 expect_text err 'no such file or folder'
 
@@ -58,6 +65,13 @@ END
 expect_exit 0 job.json
 expect_text out 'on cell [498, 198, 99]: 50 mm wide and 75 mm high'
 expect_text out 'on cell [1, 1, 2]: 50 mm wide and 970 mm high'
+
+# The same with feeding limits, at the longest distance.
+limits='"feeding": {"distance_mm": 100000, "shrinkage_percent": 0.1, "usable_percent": 100}'
+sed "s/\"max_risers\"/$limits, &/" job.json > limited.json
+expect_exit 0 limited.json
+expect_text out 'zone: 27 cells, up to 20 mm away, with metal for 1,902,685 cells'
+expect_text out 'Yield: 3%.'
 
 # The largest grid again, with a lost cell in its very last corner.
 cat > job.json <<'END'
