@@ -1,4 +1,6 @@
 // Which cells can draw molten metal from which.
+part proofs/feeding
+
 import ./grid { Cell, are_neighbors }
 import ./thermal { Times, time_of }
 
@@ -117,27 +119,90 @@ proof fn none_is_missed(metal: Set<Cell>, times: Times, fed: Set<Cell>, cell: Ce
   }
 }
 
+pub spec fn has_path_within(
+  metal: Set<Cell>,
+  times: Times,
+  cell: Cell,
+  ends: [Cell],
+  steps: Int,
+) -> Bool {
+  any route: Route {
+    path = route.cells
+    is_feed_path(metal, times, path)
+      and path[0] == cell
+      and ends.has(path[path.size - 1])
+      and path.size - 1 <= steps
+  }
+}
+
+// Says whether `found` has just the cells that have a path, each with the fewest steps on one.
+pub spec fn are_fewest_steps(
+  metal: Set<Cell>,
+  times: Times,
+  ends: [Cell],
+  found: Map<Cell, Int>,
+) -> Bool {
+  (every cell: Cell { found.has(cell) == has_path(metal, times, cell, ends) })
+    and every cell: Cell {
+      every steps: Int {
+        has_path_within(metal, times, cell, ends, steps) == is_found_within(found, cell, steps)
+      }
+    }
+}
+
+pub spec fn is_found_within(found: Map<Cell, Int>, cell: Cell, steps: Int) -> Bool {
+  found.get(cell) is some(fewest) and fewest <= steps
+}
+
 // Returns the fewest steps on a feed path to one of the sources, for each cell that has one.
 pub fn steps_from(metal: Set<Cell>, times: Times, sources: [Cell]) -> Map<Cell, Int> {
+  claim are_fewest_steps(metal, times, sources, result)
+
   var found = Map<Cell, Int>(), steps = 0
   var ring = Set.of(sources.filter(cell => metal.has(cell)))
+  proof first_ring(metal, times, sources, found, ring)
   while not ring.is_empty() {
-    for cell in ring { found[cell] = steps }
-    ring = drawing_from(metal, times, ring)
-    ring.retain(cell => not found.has(cell))
+    invariant is_counted_to(metal, times, sources, found, ring, steps)
+
+    spec before = found
+    for cell in ring {
+      invariant every other: Cell {
+        is_done = ring.has(other) and not _rest.has(other)
+        found.get(other) == if is_done { some(steps) } else { before.get(other) }
+      }
+
+      found[cell] = steps
+    }
+
+    var next = drawing_from(metal, times, ring)
+    next.retain(cell => not found.has(cell))
+    proof next_ring(metal, times, sources, before, ring, steps, found, next)
+    ring = next
     steps += 1
   }
 
+  proof none_is_shorter(metal, times, sources, found, ring, steps)
   found
 }
 
 // Returns the cells that draw from one of the feeders.
 fn drawing_from(metal: Set<Cell>, times: Times, feeders: Set<Cell>) -> Set<Cell> {
+  claim every cell: Cell {
+    result.has(cell)
+      == (metal.has(cell) and any feeder in feeders { draws_from(times, cell, feeder) })
+  }
+
   var cells = Set<Cell>()
   for feeder in feeders {
-    for cell in feeder.neighbors() {
-      if metal.has(cell) and times.at(cell) <= times.at(feeder) { cells.add(cell) }
+    invariant every cell: Cell {
+      cells.has(cell)
+        == (metal.has(cell)
+          and any other in feeders { not _rest.has(other) and draws_from(times, cell, other) })
     }
+
+    cells.extend(
+      feeder.neighbors().filter(cell => metal.has(cell) and times.at(cell) <= times.at(feeder))
+    )
   }
 
   cells
