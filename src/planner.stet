@@ -8,7 +8,7 @@ import ./riser {
 }
 import ./search { Search, is_region, names, sweep_has_it }
 import ./thermal { Mesh, Thermal, Times, time_of }
-import ./trial { Trial, feeds, feeds_all, is_accurate, keeps_margin }
+import ./trial { Trial, feeds, feeds_all, has_true_supply, is_accurate, keeps_limits, keeps_margin }
 
 const progress_interval = 100
 
@@ -24,9 +24,10 @@ spec fn was_tried(wanted: [Riser]) -> Bool {
   any Thermal.simulate(_, _, risers) returned _ { are_alike(risers, wanted) }
 }
 
-spec fn is_plan(job: Job, casting: Casting, risers: [Riser], times: Times) -> Bool {
+spec fn is_plan(job: Job, casting: Casting, risers: List<Riser>, times: Times) -> Bool {
   keeps_margin(casting.cells, times, risers, job.margin_seconds)
     and feeds_all(casting.cells, times, risers, casting.cells)
+    and keeps_limits(job, casting.cells, times, risers)
 }
 
 // Says whether one simulation fed all of these cells, with each of its risers keeping the margin.
@@ -56,6 +57,13 @@ pub fn plan(job: Job, casting: Casting, mesh: Mesh, sweep_limit: Size) -> Outcom
   claim if result is :planned(trial) {
     keeps_margin(casting.cells, trial.times, trial.risers, job.margin_seconds)
   }
+
+  // With feeding limits, each cell is in just one zone and within the distance, and none is short.
+  claim if result is :planned(trial) { keeps_limits(job, casting.cells, trial.times, trial.risers) }
+
+  // The zones that the report is given, and the cells that are too far, are the true ones.
+  claim if result is :planned(trial) { has_true_supply(job, casting.cells, trial) }
+  claim if result is :stuck(search) { has_true_supply(job, casting.cells, search.best) }
 
   // The last metal to freeze is never in the casting, where it would leave a cavity.
   claim if result is :planned(trial) {
@@ -107,7 +115,7 @@ pub fn plan(job: Job, casting: Casting, mesh: Mesh, sweep_limit: Size) -> Outcom
       and was_simulated(search.best)
   }
 
-  claim if result is :stuck(search) { not search.best.cut_off.is_empty() }
+  claim if result is :stuck(search) { not search.best.has_no_fault() }
 
   // The search never passes over a plan, and after a sweep it has simulated every allowed layout.
   claim if result is :stuck(_) {
@@ -162,7 +170,8 @@ pub fn plan(job: Job, casting: Casting, mesh: Mesh, sweep_limit: Size) -> Outcom
       and was_simulated(search.best)
 
     // Saying what it leaves cut off keeps the proof quick.
-    invariant is_accurate(casting.cells, search.best), not search.best.cut_off.is_empty()
+    invariant is_accurate(casting.cells, search.best), not search.best.has_no_fault()
+    invariant has_true_supply(job, casting.cells, search.best)
 
     invariant search.overlooks_none()
     invariant knows_what_was_fed(job, casting, search)

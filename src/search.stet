@@ -380,15 +380,25 @@ fn Search.squeeze_in(self, added: Size, others: Layout) -> Layout? {
 // that, since a cell that one gains is often lost at its other side. Returns none if one has no
 // seat.
 fn Search.spread_out(self, placed: Layout) -> Layout? {
+  claim if result is some(layout) { layout.size == placed.size }
+  claim if result is some(layout) { is_clear(@candidates, @cell_mm, layout) }
+
   targets = spread_over(@cells, placed.map(index => @candidates[index].seat))
   var layout = Layout()
-  for at, index in placed { layout.push(try @free_place(layout, index, targets[at])) }
+  for at, index in placed {
+    invariant layout.size == at, is_clear(@candidates, @cell_mm, layout)
+
+    layout.push(try @free_place(layout, index, targets[at]))
+  }
+
   layout.sorted()
 }
 
 // Finds the candidate that's nearest to the target and can join the layout, of those with the same
 // size and height as the one at `index`.
 fn Search.free_place(self, layout: Layout, index: Size, target: Cell) -> Size? {
+  claim if result is some(place) { can_join(@candidates, @cell_mm, layout, place) }
+
   moved = @candidates[index]
   free = @indexes().filter(place => {
     riser = @candidates[place]

@@ -2,6 +2,7 @@
 import ./feeding { fed_from, has_path }
 import ./grid { Cell }
 import ./job { Job }
+import ./pour { Pour }
 import ./riser { Riser }
 import ./supply { Supply }
 import ./thermal { Times, time_of }
@@ -28,6 +29,13 @@ pub spec fn keeps_margin(metal: Set<Cell>, times: Times, risers: [Riser], margin
   }
 }
 
+// Says whether the layout keeps the job's feeding limits, if it has any.
+pub spec fn keeps_limits(job: Job, metal: Set<Cell>, times: Times, risers: List<Riser>) -> Bool {
+  opaque
+  limits = job.feeding else return true
+  Pour { cell_mm: job.cell_mm, metal, risers, times }.keeps(limits)
+}
+
 pub data Trial {
   risers: List<Riser>,
   times: Times,
@@ -35,8 +43,15 @@ pub data Trial {
   supply: Supply? = none,  // This is none if the job has no feeding limits.
 }
 
+pub spec fn Trial.has_no_fault(self) -> Bool {
+  opaque
+  @cut_off.is_empty() and if @supply is some(supply) { supply.has_no_fault() }
+}
+
 // Adds up the cells that are cut off, too far and short. A plan has none.
 pub fn Trial.fault_count(self) -> Int {
+  claim (result == 0) == @has_no_fault()
+
   supply = @supply else return @cut_off.size
   @cut_off.size + supply.too_far.size + supply.short_count()
 }
@@ -52,6 +67,14 @@ pub spec fn is_accurate(metal: Set<Cell>, trial: Trial) -> Bool {
       == (metal.has(cell)
         and not any riser in trial.risers { feeds(metal, trial.times, riser, cell) })
   }
+}
+
+// Says whether the trial has zones just if the job has feeding limits, and they're the true ones.
+pub spec fn has_true_supply(job: Job, metal: Set<Cell>, trial: Trial) -> Bool {
+  opaque
+  limits = job.feeding else return trial.supply is none
+  pour = Pour { cell_mm: job.cell_mm, metal, risers: trial.risers, times: trial.times }
+  trial.supply is some(supply) and supply.is_true_of(pour, limits)
 }
 
 // Returns none if a riser freezes too early. Such a riser would draw metal from the casting, so
@@ -72,6 +95,12 @@ pub fn Trial.judge(job: Job, metal: Set<Cell>, risers: [Riser], times: Times) ->
 
   claim if result is some(trial) {
     trial.cut_off.is_empty() == feeds_all(metal, times, risers, metal)
+  }
+
+  claim if result is some(trial) { has_true_supply(job, metal, trial) }
+  claim if result is some(trial) {
+    trial.has_no_fault()
+      == (feeds_all(metal, times, risers, metal) and keeps_limits(job, metal, times, risers))
   }
 
   margin = job.margin_seconds
