@@ -1,6 +1,8 @@
 // The rules of a job's feeding limits, as terms for claims. None of this is run.
+part proofs/pour
+
 import math { pi }
-import ./feeding { has_path, has_path_within }
+import ./feeding { Route, has_path, has_path_within, is_feed_path }
 import ./grid { Cell }
 import ./job { Feeding, Length, RiserSize }
 import ./riser { Riser }
@@ -68,8 +70,9 @@ pub spec fn metal_for(limits: Feeding, cell_mm: Length, size: RiserSize) -> Int 
 // Says whether the cell is in exactly one riser's zone, and within the distance of that riser.
 pub spec fn Pour.is_supplied(self, limits: Feeding, cell: Cell) -> Bool {
   any index, riser in @risers {
-    @is_within(cell, riser, limits.distance_mm)
-      and every other: Int { @is_in_zone(limits, cell, other) == (other == index) }
+    @is_in_zone(limits, cell, index)
+      and @is_within(cell, riser, limits.distance_mm)
+      and every other: Int { other == index or not @is_in_zone(limits, cell, other) }
   }
 }
 
@@ -78,4 +81,40 @@ pub spec fn Pour.keeps(self, limits: Feeding) -> Bool {
   (every cell in @metal { @is_supplied(limits, cell) }) and every index, riser in @risers {
     @zone_size(limits, index) <= metal_for(limits, @cell_mm, riser.size)
   }
+}
+
+// Whatever the times are, a layout that keeps the limits leaves no metal out of a riser's reach.
+pub proof fn no_cell_is_remote(pour: Pour, limits: Feeding, cell: Cell) {
+  require pour.keeps(limits), pour.metal.has(cell)
+  claim any riser in pour.risers {
+    any end in riser.neck { steps_apart(cell, end) * pour.cell_mm <= limits.distance_mm }
+  }
+
+  prove every route: Route {
+    path = route.cells
+    if is_feed_path(pour.metal, pour.times, path) {
+      steps_apart(path[0], path[path.size - 1]) <= path.size - 1
+    }
+  }
+}
+
+spec fn steps_apart(a: Cell, b: Cell) -> Int {
+  (a.x - b.x).abs() + (a.y - b.y).abs() + (a.z - b.z).abs()
+}
+
+// However the zones fall, its risers together have metal for the whole casting.
+pub proof fn has_metal_for_all(pour: Pour, limits: Feeding) {
+  require pour.keeps(limits)
+  claim pour.metal.size <= pour.risers.sum(riser => metal_for(limits, pour.cell_mm, riser.size))
+
+  first_zones_have_metal(pour, limits, pour.risers.size)
+  prove every cell in pour.metal { pour.is_in_zone_before(limits, cell, pour.risers.size) } by {
+    prove pour.is_supplied(limits, cell)
+  }
+
+  count_same(
+    pour.metal.keys(),
+    cell => pour.is_in_zone_before(limits, cell, pour.risers.size),
+    _ => true,
+  )
 }

@@ -74,6 +74,9 @@ fn no_plan(search: Search) -> Text {
     }
   }
 
+  // The report ends with the best layout's own shortfalls.
+  claim if search.best.supply is some(supply) { result.ends_with(list_shortfalls(supply)) }
+
   best = search.best
   runs = search.tried_count().with_noun("simulation", "simulations")
   var lines = if search.has_swept {
@@ -99,6 +102,14 @@ fn no_plan(search: Search) -> Text {
 }
 
 fn list_shortfalls(supply: Supply) -> Text {
+  claim result.starts_with("Too far") == not supply.too_far.is_empty()
+  claim if supply.farthest() is some(link) {
+    result.starts_with(
+      "Too far from a riser: {supply.too_far.size.with_noun("cell")}. "
+        + "The farthest is cell [{link.cell.x}, {link.cell.y}, {link.cell.z}], at {link.distance_mm} mm.\n"
+    )
+  }
+
   var lines = ""
   if supply.farthest() is some(link) {
     lines.add("Too far from a riser: {supply.too_far.size.with_noun("cell")}. ")

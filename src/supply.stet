@@ -153,5 +153,10 @@ pub fn Supply.short_count(self) -> Int {
 
 // Returns the farthest of the cells that are too far. A tie goes to the lowest z, then y, then x.
 pub fn Supply.farthest(self) -> Link? {
+  claim (result is none) == @too_far.is_empty()
+  claim if result is some(link) {
+    @too_far.has(link) and every other in @too_far { other.distance_mm <= link.distance_mm }
+  }
+
   @too_far.min_by(link => (-link.distance_mm, link.cell.z, link.cell.y, link.cell.x))
 }
