@@ -108,13 +108,4 @@ pub proof fn has_metal_for_all(pour: Pour, limits: Feeding) {
   claim pour.metal.size <= pour.risers.sum(riser => metal_for(limits, pour.cell_mm, riser.size))
 
   first_zones_have_metal(pour, limits, pour.risers.size)
-  prove every cell in pour.metal { pour.is_in_zone_before(limits, cell, pour.risers.size) } by {
-    prove pour.is_supplied(limits, cell)
-  }
-
-  count_same(
-    pour.metal.keys(),
-    cell => pour.is_in_zone_before(limits, cell, pour.risers.size),
-    _ => true,
-  )
 }

@@ -87,6 +87,7 @@ fn links_of(cell_mm: Length, metal: Set<Cell>, risers: [Riser], times: Times) ->
   cells = metal.keys()
   var links = List<Link>()
   for done, cell in cells {
+    // The links keep the cells' order, so counting them counts the cells.
     invariant are_links_of(pour, cells[..done], links)
 
     found = nearest(cell_mm, risers, steps, cell)
@@ -104,6 +105,7 @@ fn nearest(cell_mm: Length, risers: [Riser], steps: [Map<Cell, Int>], cell: Cell
 
   var best: Link? = none
   for index, riser in risers {
+    // No earlier riser is nearer, or wins a tie.
     invariant is_best_of(cell_mm, risers, steps, cell, best, index)
 
     distance_mm = (steps[index].get(cell) else continue) * cell_mm

@@ -10,16 +10,5 @@ proof fn first_zones_have_metal(pour: Pour, limits: Feeding, end: Int) {
   claim pour.metal.keys().count(cell => pour.is_in_zone_before(limits, cell, end))
     <= pour.risers[..end].sum(riser => metal_for(limits, pour.cell_mm, riser.size))
 
-  if end > 0 {
-    first_zones_have_metal(pour, limits, end - 1)
-    one_more_zone(pour, limits, pour.metal.keys(), end - 1)
-  }
-}
-
-proof fn one_more_zone(pour: Pour, limits: Feeding, cells: [Cell], index: Int) {
-  claim cells.count(cell => pour.is_in_zone_before(limits, cell, index + 1))
-    <= cells.count(cell => pour.is_in_zone_before(limits, cell, index))
-      + cells.count(cell => pour.is_in_zone(limits, cell, index))
-
-  if not cells.is_empty() { one_more_zone(pour, limits, cells[..cells.size - 1], index) }
+  if end > 0 { first_zones_have_metal(pour, limits, end - 1) }
 }

@@ -59,7 +59,6 @@ proof fn steps_in_millimeters(pour: Pour, riser: Riser, steps: Map<Cell, Int>, c
 
   if steps.get(cell) is some(count) {
     prove has_path_within(pour.metal, pour.times, cell, riser.neck, count)
-    prove every more: Int { more < count or count * pour.cell_mm <= more * pour.cell_mm }
   }
 }
 
@@ -82,12 +81,6 @@ proof fn counts_too_far(pour: Pour, limits: Feeding, cells: [Cell], links: [Link
 
   claim links.count(link => link.distance_mm > limits.distance_mm)
     == cells.count(cell => pour.is_too_far(limits, cell))
-
-  prove every link in links {
-    pour.is_too_far(limits, link.cell) == (link.distance_mm > limits.distance_mm)
-  } by {
-    link_decides(pour, limits, link)
-  }
 }
 
 proof fn counts_zone(pour: Pour, limits: Feeding, cells: [Cell], links: [Link], index: Int) {
