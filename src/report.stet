@@ -45,6 +45,10 @@ pub fn text(outcome: Outcome) -> Text {
     result.starts_with("No plan: every allowed layout was tried") == search.has_swept
   }
 
+  claim if outcome is :stuck(search) and search.best.supply is some(supply) {
+    result.ends_with(list_shortfalls(supply))
+  }
+
   match outcome {
     :planned(trial) => {
       "Plan: every cell is fed, by {count_risers(trial)}.\n{list_risers(trial)}{yield_line(trial)}"
@@ -73,9 +77,6 @@ fn no_plan(search: Search) -> Text {
       any spot in spots { spot.cells.has(cell) }
     }
   }
-
-  // The report ends with the best layout's own shortfalls.
-  claim if search.best.supply is some(supply) { result.ends_with(list_shortfalls(supply)) }
 
   best = search.best
   runs = search.tried_count().with_noun("simulation", "simulations")

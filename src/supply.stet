@@ -24,15 +24,25 @@ pub spec fn Supply.is_true_of(self, pour: Pour, limits: Feeding) -> Bool {
     and (every index, zone in @zones { zone.is_true_of(pour, limits, index) })
     and (every link in @too_far { link.is_true_of(pour) and pour.is_too_far(limits, link.cell) })
     and @too_far.size == pour.metal.keys().count(cell => pour.is_too_far(limits, cell))
+    and every cell in pour.metal {
+      not pour.is_too_far(limits, cell) or has_cell(@too_far, cell)
+    }
 }
 
 spec fn Zone.is_true_of(self, pour: Pour, limits: Feeding, index: Int) -> Bool {
   0 <= index < pour.risers.size
     and @capacity == metal_for(limits, pour.cell_mm, pour.risers[index].size)
     and @links.size == pour.zone_size(limits, index)
+    and (every cell in pour.metal {
+      not pour.is_in_zone(limits, cell, index) or has_cell(@links, cell)
+    })
     and every link in @links {
       link.riser == index and link.is_true_of(pour) and link.distance_mm <= limits.distance_mm
     }
+}
+
+spec fn has_cell(links: [Link], cell: Cell) -> Bool {
+  any link in links { link.cell == cell }
 }
 
 pub spec fn Link.is_true_of(self, pour: Pour) -> Bool {
@@ -68,11 +78,19 @@ pub fn Supply.of(
       capacity: capacity_of(limits, cell_mm, riser.size),
     }
 
+    prove every link in links {
+      if pour.is_in_zone(limits, link.cell, index) { zone.links.has(link) }
+    }
+
     prove zone.is_true_of(pour, limits, index)
     zones.push(zone)
   }
 
   too_far = links.filter(link => link.distance_mm > limits.distance_mm)
+  prove every link in links {
+    if pour.is_too_far(limits, link.cell) { too_far.has(link) }
+  }
+
   supply = Supply { zones, too_far, yield_percent: yield_percent(cell_mm, metal.size, risers) }
   proof no_fault_keeps_limits(pour, limits, links, supply)
   supply

@@ -79,12 +79,18 @@ proof fn counts_too_far(pour: Pour, limits: Feeding, cells: [Cell], links: [Link
     pour.is_too_far(limits, link.cell) == (link.distance_mm > limits.distance_mm)
   }
 
+  claim every cell in cells { not pour.has_path(cell) or has_cell(links, cell) }
   claim links.count(link => link.distance_mm > limits.distance_mm)
     == cells.count(cell => pour.is_too_far(limits, cell))
 }
 
 proof fn counts_zone(pour: Pour, limits: Feeding, cells: [Cell], links: [Link], index: Int) {
   require are_links_of(pour, cells, links)
+  claim every link in links {
+    pour.is_in_zone(limits, link.cell, index)
+      == (link.riser == index and link.distance_mm <= limits.distance_mm)
+  }
+
   claim links.count(link => link.riser == index and link.distance_mm <= limits.distance_mm)
     == cells.count(cell => pour.is_in_zone(limits, cell, index))
 
