@@ -1,5 +1,5 @@
 # Riser planner
-Places risers on a sand casting so that every region freezes toward one. It proposes positions and sizes, and has a thermal model in Python simulate each layout, until one feeds every cell or no candidate is left. Then it prints the plan, or the hot spots that remain.
+Places risers on a sand casting so that every region freezes toward one. It proposes positions and sizes, and has a thermal model in Python simulate each layout, until one feeds every cell, within any feeding limits, or no candidate is left. Then it prints the plan, or the hot spots that remain.
 
 ## Running it
 Building needs Python 3.11 or later and a C compiler. Keep the folder main.foreign beside the program.
@@ -17,7 +17,7 @@ That prints:
 
 A riser's neck is the allowed cells under it, and it touches no others. Progress goes to standard error. The exit code is 0 for a plan, 1 if none was found, 2 for a bad job or a failed read or write, and 101 if the model breaks or its answer is refused.
 
-The search adds, moves, resizes or drops a riser at a time, and stops at the first plan, which may not be the cheapest. When no such change helps, it tries each riser by itself, and then sweeps through the other layouts, with the fewest risers first. It tries up to 1,000 of those, or the number given by `--sweep N`. If there are more, it can miss a plan, and its report says that it didn't try them all. The report separates hot spots that no allowed riser reached from those that were fed only by giving up other cells. It also says if any riser was left out only because it doesn't reach the top of the part.
+The search adds, moves, resizes or drops a riser at a time, and stops at the first plan, which may not be the cheapest. With feeding limits, it also spreads the risers of each new best layout evenly over the part. When no such change helps, it tries each riser by itself, and then sweeps through the other layouts, with the fewest risers first. It tries up to 1,000 of those, or the number given by `--sweep N`. If there are more, it can miss a plan, and its report says that it didn't try them all. The report separates hot spots that no allowed riser reached from those that were fed only by giving up other cells. It also says if any riser was left out only because it doesn't reach the top of the part.
 
 ## The job file
 It's JSON, like [examples/link.json](examples/link.json). Lengths are whole millimeters, and z points up. Cells count from 0 at the origin, so with 10 mm cells, cell `[3, 0, 0]` runs from x = 30 to 40.
@@ -31,13 +31,34 @@ It's JSON, like [examples/link.json](examples/link.json). Lengths are whole mill
 | `riser_sizes` | The cylinders to choose from, by `diameter_mm` and `height_mm`. An open riser can't lift metal, so each is only tried on cells from which it reaches the top of the part |
 | `max_risers` | How many risers are allowed |
 | `margin_seconds` | How much later a riser has to freeze than every cell it feeds |
+| `feeding` | Optional limits on how far a riser feeds, and how much metal it has. See below |
 
 A job is refused if the mesh would lose a wall. Each cell is tested at 125 points, at 1/10, 3/10, 5/10, 7/10 and 9/10 of its side along each axis. It's lost if one of those is in the part, and neither it nor any of the 26 cells around it is metal. The message names the first lost cell, by lowest z, then y, then x, and advises a smaller `cell_mm`. A wall thinner than a fifth of a cell, or one that stays within a cell of meshed metal, can still go unnoticed.
 
-## The model
-src/thermal.py conducts heat between cells, with latent heat, and loses it to the sand as Chvorinov's rule assumes. Each riser is one lump. It leaves out filling, gravity, cores that heat through, and the volume of metal that shrinkage draws.
+## Feeding limits
+A job without `feeding` is checked for neither limit, so one small riser may be said to feed a bar of any length. [examples/plate.json](examples/plate.json) has both:
 
-A simulation of 2,400 cells of steel takes about a quarter of a second, and halving the cell makes that about 30 times as long. A plan often takes under a hundred simulations, but giving up takes a few for each allowed cell and size, and then the sweep.
+    "feeding": {"distance_mm": 180, "shrinkage_percent": 3, "usable_percent": 14}
+
+All three are needed. The distance is a whole number from 1 to 100,000. The percentages are from 0.1 to 100, and `usable_percent`, the share of its metal that a riser can give up, has to be above `shrinkage_percent`.
+
+- **Distance.** A cell's distance from a riser is `cell_mm` times the fewest steps on a path to its neck whose freezing times never decrease. Steps go along the grid, up and down too, so a diagonal counts long, which errs on the safe side. A cell is too far if its nearest riser is over `distance_mm` away. Otherwise it's in that riser's zone.
+- **Metal.** A riser has metal for its volume × (usable − shrinkage) ÷ shrinkage, in whole cells. A larger zone is short, and no riser makes up for another.
+
+A plan has no cell too far and no zone short. Each riser gets a line after its neck, and the plan ends with the casting's share of all the metal:
+
+        zone: 13 cells, up to 120 mm away, with metal for 116 cells
+    Yield: 28%.
+
+With no plan, the best layout is the one with the lowest sum of cells cut off, too far and short, and the report ends with whichever of these apply:
+
+    Too far from a riser: 8 cells. The farthest is cell [9, 0, 0], at 140 mm.
+    Short of metal: 6 cells.
+
+## The model
+src/thermal.py conducts heat between cells, with latent heat, and loses it to the sand as Chvorinov's rule assumes. Each riser is one lump. It leaves out filling, gravity, cores that heat through, and the volume of metal that shrinkage draws, which only the feeding limits account for.
+
+A simulation of 2,400 cells of steel takes about a quarter of a second, and halving the cell makes that about 30 times as long. A plan often takes under a hundred simulations, but giving up takes a few for each allowed cell and size, and then the sweep. The example plate gets its plan in about 3 seconds, but with too few risers allowed, its search runs for many minutes.
 
 ## What's proved
 These hold for any metal and any times that the model returns, in a run that doesn't panic. None of them shows that those are true of a real casting.
@@ -59,6 +80,11 @@ These hold for any metal and any times that the model returns, in a run that doe
 - Each riser freezes later than every cell that has such a path to it, by at least the margin.
 - The times are those of the model's latest simulation, which was given just those risers.
 
+**With `feeding`**
+- Every cell of a plan is in exactly one riser's zone and within the distance of it, and no zone has more cells than its riser has metal for. So no cell is over `distance_mm` along the grid from a neck, and the risers together have metal for the whole casting.
+- In a plan or a best layout, the zones, the distances and the count of cells that are too far are those that the rules give, ties included. A riser's metal is the formula's in floating point, and that this agrees with exact arithmetic is only tested.
+- With no plan, the line "Too far from a riser" has that count, and names a cell that is too far, with its true distance. None is farther.
+
 **With no plan**
 - No layout that was simulated was a plan.
 - "Every allowed layout was tried" means that each layout that keeps the rules above on number, size, place, height and clearance was simulated. Without those words, there were more simulations than the N of `--sweep`. Either way, each riser that fits was simulated by itself, unless the limit is 0.
@@ -74,6 +100,6 @@ These hold for any metal and any times that the model returns, in a run that doe
 **Only tested**
 - Reading the job's JSON, and that a good job is accepted and a bad one refused, with the right message.
 - All of the Python. The mesh is compared with exact geometry, the times with a slow model of a bar, and the physics with Chvorinov's rule, but not with real castings.
-- That the search ends, that the sweep takes the fewest risers first and stops at its limit, and that it finds plans without a sweep.
+- That the search ends, that the sweep takes the fewest risers first and stops at its limit, and that it finds plans without a sweep, spreading the risers out where it has to.
 - That the best layout is the best of those simulated, and how its cut-off cells are divided among hot spots.
-- The rest of the report, such as its times, its necks and the lines for low risers, a best layout and its hot spots. On generated jobs with a toy model, the whole text is compared with one that src/by_hand.tests works out from the rules.
+- The rest of the report, such as its times, its necks, the yield, which of two cells is named as the farthest, and the lines for zones, short metal, low risers, a best layout and its hot spots. On generated jobs with a toy model, the whole text is compared with one that src/by_hand.tests works out from the rules.
