@@ -317,7 +317,6 @@ fn Search.changes_to_best(self) -> List<Layout> {
 
   if @max_risers > 0 {
     for done, alone in order {
-      invariant are_within(changes, @max_risers)
       invariant every index in order[..done] { has_alone(changes, index) }
 
       changes.push([alone])

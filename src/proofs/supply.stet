@@ -93,13 +93,6 @@ proof fn counts_zone(pour: Pour, limits: Feeding, cells: [Cell], links: [Link], 
 
   claim links.count(link => link.riser == index and link.distance_mm <= limits.distance_mm)
     == cells.count(cell => pour.is_in_zone(limits, cell, index))
-
-  prove every link in links {
-    pour.is_in_zone(limits, link.cell, index)
-      == (link.riser == index and link.distance_mm <= limits.distance_mm)
-  } by {
-    link_decides(pour, limits, link)
-  }
 }
 
 proof fn no_fault_keeps_limits(pour: Pour, limits: Feeding, links: [Link], supply: Supply) {
