@@ -1,7 +1,7 @@
 # Notes
 
 ## Open questions about the spec
-None.
+- Should an existing riser that the job doesn't allow be tried anyway? The ticket says to try the layout "just as it is", but a plan with it would break rule 3, 4, 8 or 12, and none of the report's three lines would be true of it. So for now it's a list that "can't be used", and the job is bad. The engineer can add its size or its cell to the job, or raise `max_risers`.
 
 ## Rules that must always hold
 1. In a plan, no cell is cut off: each has a path through neighbouring casting cells whose freezing times never decrease, ending at a riser.
@@ -20,6 +20,9 @@ None.
 14. A job with a lost cell never gets a plan or a report of hot spots.
 15. With `feeding`, every cell of a plan is in exactly one riser's zone, within the distance, and no zone has more cells than its riser has metal for.
 16. A cell is reported as too far only if it is.
+17. Existing risers that make a plan are never moved, resized, dropped or added to.
+18. The report says that the existing risers are kept only if the plan is just those risers.
+19. A job without existing risers gets the answer that it would if there were no such field, and as quickly.
 
 ## Other rules
 - A riser "feeds" every cell that has a path to it, even if another riser feeds that cell too. So its margin counts those cells, whether or not they're in its zone.
@@ -36,14 +39,18 @@ None.
 - With `feeding`, each riser in a report has a line for its zone, and a plan ends with its yield: the metal cells' share of their volume and the risers', to the nearest percent.
 - A report of no plan ends with the best layout's cells that are too far, and then those that are short, each only if there are any. A tie for the farthest cell goes to the lowest z, then y, then x. Counts have commas, and millimeters don't.
 - `feeding` needs all three of its fields, and can't be null.
+- Existing risers make a bad job if there are more than `max_risers`, if two are too close or in one column, or if one has no metal under it, isn't on an allowed cell, isn't one of `riser_sizes`, is too low or doesn't clear the part. The message gives the first such fault. `existing_risers` can be empty, but not null.
+- The existing risers are simulated before any other layout, and only once. They count among the simulations, but not toward `--sweep`. If they make no plan, the search goes on from them for as long as they're the best layout, and they win a tie with a later one.
+- A report's second line is on the existing risers, just if the job has some. A missed margin is given in place of any cells unfed, which are the sum of those cut off, too far and short.
+- Risers are listed with the smallest volume first, then in the order of `riser_sizes`, and then by lowest z, y and x.
 - A riser is open to the top of the mold, so it doesn't fit where a higher cell's center is less than a cell from its side. Two risers need a cell's width between them, even at different heights.
-- The top of the part is the upper face of its highest metal cell, after all cuts. A riser's top is the upper face of the cell that it's centered on, plus its height. Level is enough. A riser that's too low is never simulated, and doesn't make the job bad.
+- The top of the part is the upper face of its highest metal cell, after all cuts. A riser's top is the upper face of the cell that it's centered on, plus its height. Level is enough. A riser that's too low is never simulated, and doesn't make the job bad unless it's an existing one.
 - A report of no plan gives the part's height if a riser would fit on some allowed cell but for being too low, even with a limit of 0 risers. A plan's report never does.
 - A hot spot is named by its last cell to freeze, and the latest is listed first. A cell that freezes toward several is counted in the first. A hot spot was "reached" if one layout gave all of its cells a path, however far or short of metal.
 - A cell whose center is exactly on a shape's surface is in the shape, unless it's on a side of the shape's box at `to_mm`. The same goes for each of a cell's 125 points.
 - A cell or a riser that freezes and melts again has the time at which it last freezes.
 - The model rounds its times to seven digits, so that cells that freeze together tie.
 - A job is refused if it has an unknown field, a shape or a cut that covers no cell's center, no metal, a patch that's off the grid or has no metal, or a riser that's narrower or lower than a cell.
-- A job with a lost cell exits with 2, and prints nothing on standard output. If a shape also covers no cell's center, the message gives both faults. A lost cell is named in place of "no metal" in the part or under a patch, and any other fault in the file is named in place of a lost cell.
-- A job with no allowed cells, no sizes or a limit of 0 isn't an error. It gets a report of the bare casting's hot spots.
+- A job with a lost cell exits with 2, and prints nothing on standard output. If a shape also covers no cell's center, the message gives both faults. A lost cell is named in place of "no metal" in the part or under a patch, and of existing risers that the job doesn't allow, and any other fault in the file is named in place of a lost cell.
+- A job with no allowed cells, no sizes or a limit of 0 isn't an error, unless it has existing risers. It gets a report of the bare casting's hot spots.
 - Lengths go up to 100,000 mm, and the grid up to 10,000,000 cells. These limits only catch slips in the units.
