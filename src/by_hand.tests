@@ -114,6 +114,23 @@ pub fn all_layouts(job: Job, cells: [Cell]) -> List<List<Riser>> {
   layouts
 }
 
+// Returns the job's existing risers in a report's order, or none if the job doesn't allow them.
+pub fn existing_layout(job: Job, cells: [Cell]) -> List<Riser>? {
+  layout = try all_layouts(job, cells).first_where(layout => {
+    layout.size == job.existing_risers.size and layout.all(riser => {
+      job.existing_risers.any(given => {
+        (given.at[0], given.at[1], given.diameter_mm, given.height_mm)
+          == (riser.seat.x, riser.seat.y, riser.size.diameter_mm, riser.size.height_mm)
+      })
+    })
+  })
+
+  layout.sorted_by(riser => {
+    listed = job.riser_sizes.find(riser.size) else panic("it's one of the job's sizes")
+    (volume(riser.size), listed, riser.seat.z, riser.seat.y, riser.seat.x)
+  })
+}
+
 pub fn are_same_risers(a: [Riser], b: [Riser]) -> Bool {
   a.size == b.size and a.all(riser => b.has(riser)) and b.all(riser => a.has(riser))
 }

@@ -1,6 +1,6 @@
 // The job file: the part to cast, and the risers that it may have.
 import json { Json }
-import ./grid { Grid }
+import ./grid { Cell, Grid }
 
 // These limits are far beyond any casting, and beyond what the model can simulate in a day. They
 // turn a slip in the units into a message, where it would otherwise exhaust the memory.
@@ -30,6 +30,9 @@ pub data Patch { from: [Position; 2], to: [Position; 2] }
 // A riser is an upright cylinder.
 pub data RiserSize { diameter_mm: Length, height_mm: Length }
 
+// A riser that's already on the pattern, centered on the highest cell of the column at [x, y].
+pub data ExistingRiser { at: [Position; 2], diameter_mm: Length, height_mm: Length }
+
 // How far a riser feeds, how much the metal shrinks as it freezes, and how much of its own volume
 // a riser can give up.
 pub data Feeding { distance_mm: Length, shrinkage_percent: Percent, usable_percent: Percent }
@@ -44,6 +47,7 @@ pub data Job {
   max_risers: Size,
   margin_seconds: Margin,
   feeding: Feeding? = none,
+  existing_risers: List<ExistingRiser> = [],
 }
 
 // A null is refused, since taking it for no limits would pass a plan that nothing has checked.
@@ -109,4 +113,10 @@ pub fn Job.allows(self, x: Int, y: Int) -> Bool { @allowed.any(patch => patch.co
 
 pub fn Patch.covers(self, x: Int, y: Int) -> Bool {
   @from[0] <= x <= @to[0] and @from[1] <= y <= @to[1]
+}
+
+pub fn ExistingRiser.is_over(self, cell: Cell) -> Bool { cell.x == @at[0] and cell.y == @at[1] }
+
+pub fn ExistingRiser.size(self) -> RiserSize {
+  RiserSize { diameter_mm: @diameter_mm, height_mm: @height_mm }
 }

@@ -84,3 +84,28 @@ test feeding_complaint {
   limits, "180"                  => `"feeding": must be an object`
   limits, "[180, 3, 14]"         => `"feeding": must be an object`
 }
+
+const risers = `[{"at": [3, 1], "diameter_mm": 40, "height_mm": 60}]`
+
+// Returns the message for the sample with those existing risers, and one thing changed in them.
+fn existing_complaint(before: Str, after: Str) -> Text {
+  complaint("7.5", `7.5, "existing_risers": ` + risers.replace(before, after))
+}
+
+test existing_complaint {
+  "40", "40"                  => "accepted"
+  risers, "[]"                => "accepted"
+  risers, "null"              => `"existing_risers": is null`
+  risers, "[null]"            => `"existing_risers[0]": is null`
+  risers, "3"                 => `"existing_risers": must be a list`
+  `"at": [3, 1], `, ""        => `"existing_risers[0].at": is needed`
+  `"diameter_mm": 40, `, ""   => `"existing_risers[0].diameter_mm": is needed`
+  `, "height_mm": 60`, ""     => `"existing_risers[0].height_mm": is needed`
+  "[3, 1]", "[3]"             => `"existing_risers[0].at": has the wrong number of items`
+  "[3, 1]", "[3, 1, 1]"       => `"existing_risers[0].at[2]": has the wrong number of items`
+  "[3, 1]", "[-1, 1]"         => `"existing_risers[0].at[0]": must be 0 to 100000`
+  "40", "0"                   => `"existing_risers[0].diameter_mm": must be 1 to 100000`
+  "60", "60.5"                => `"existing_risers[0].height_mm": must be a whole number`
+  "60", `60, "color": 1`      => `"existing_risers[0]": line 11: the name at column 97 isn't allowed here`
+  "60", `60, "height_mm": 60` => `"existing_risers[0].height_mm": appears twice`
+}

@@ -5,6 +5,7 @@ import cli
 import io
 import system
 import ./casting { Casting, is_casting_of }
+import ./existing { existing_layout }
 import ./job { BadJob, Job }
 import ./lost { first_lost_cell, loses_no_cell }
 import ./planner
@@ -86,6 +87,7 @@ fn run(options: Options) -> u8 {
 
   if too_thin is some(message) { fail BadJob { message } }
   casting = Casting.of(job, mesh.metal(job.grid()))
+  _ = existing_layout(job, casting)
   outcome = planner.plan(job, casting, mesh, options.sweep)
   io.write_stdout(report.text(outcome))
   if outcome is :planned(_) { 0 } else { 1 }

@@ -5,7 +5,7 @@ import ./by_hand
 import ./grid { Cell, Grid }
 import ./job { Alloy, Feeding, Form, Patch, Position, RiserSize, Shape }
 import ./riser { Riser }
-import ./samples { Terrain, box, casting_of, job_of }
+import ./samples { Terrain, box, casting_of, existing, job_of }
 import ./thermal { Mesh, Times }
 
 const link: [u8] = embed "../examples/link.json"
@@ -426,6 +426,46 @@ test "counts of cells have commas, and distances don't" {
     Too far from a riser: 1,200 cells. The farthest is cell [1200, 0, 0], at 24000 mm.
 
     """)
+}
+
+// A steel part of 20 mm cells with no feeding limits. Risers may go on these runs of its first row.
+// Each existing riser is given as its x and its width, and all are half again as high as wide.
+fn pattern_job(
+  shapes: List<Shape>,
+  runs: List<(Int, Int)>,
+  widths: List<Int>,
+  max_risers: Size,
+  given: List<(Int, Int)>,
+) -> Job {
+  Job {
+    alloy: :steel,
+    cell_mm: 20,
+    shapes,
+    allowed: runs.map(((from, to)) => Patch { from: [from, 0], to: [to, 0] }),
+    riser_sizes: widths.map(width => RiserSize { diameter_mm: width, height_mm: width * 3 / 2 }),
+    max_risers,
+    margin_seconds: 10.0,
+    existing_risers: given.map(((x, width)) => existing([x, 0], width, width * 3 / 2)),
+  }
+}
+
+fn rod(length_mm: Int) -> List<Shape> { [box([0, 0, 0], [length_mm, 20, 20])] }
+
+test "an existing riser with a missing field makes a bad job" {
+  job = pattern_job(rod(200), [(4, 4)], [60], 1, [(4, 60)])
+  Fs.files["job.json"] = json.encode(job).trim_suffix(`,"height_mm":90}]}`).bytes + "}]}".bytes
+  Env.arguments = ["job.json"]
+  expect main() == 2 and Stdout.out == ""
+  expect Log.lines == [`risers: "existing_risers[0].height_mm": is needed`]
+}
+
+// Each of these would feed the rod.
+test "existing risers that the job doesn't allow make a bad job, and are never simulated" {
+  given: List<(Int, Int)> =
+    each([(8, 60)], [(4, 80)], [(3, 60), (4, 60)], [(0, 40), (3, 40), (6, 40)])
+  expect run_job(pattern_job(rod(200), [(0, 7)], [40, 60], 2, given)) == 2 and Stdout.out == ""
+  expect Log.lines.size == 1 and Log.lines[0].starts_with("risers: existing_risers")
+  expect Thermal.simulate never called
 }
 
 test "with no risers allowed, each boss is a hot spot" {

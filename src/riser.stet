@@ -124,7 +124,7 @@ fn is_within(a: Cell, b: Cell, diameter_mm: Int, cell_mm: Int) -> Bool {
 }
 
 // A riser is open to the top of the mold, so higher metal has to be a cell away from its side.
-fn is_blocked(job: Job, casting: Casting, seat: Cell, size: RiserSize) -> Bool {
+pub fn is_blocked(job: Job, casting: Casting, seat: Cell, size: RiserSize) -> Bool {
   claim result == not clears_part(job, casting, seat, size)
 
   reach_mm = size.diameter_mm + 2 * job.cell_mm

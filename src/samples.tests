@@ -1,11 +1,15 @@
 // Jobs for the tests of several modules.
 import ./casting { Casting }
 import ./grid { Cell }
-import ./job { Job, Patch, Position, RiserSize, Shape }
+import ./job { ExistingRiser, Job, Length, Patch, Position, RiserSize, Shape }
 import ./thermal { Mesh, Thermal, Times }
 
 pub fn box(from_mm: [Position; 3], to_mm: [Position; 3]) -> Shape {
   Shape { form: :box, from_mm, to_mm }
+}
+
+pub fn existing(at: [Position; 2], diameter_mm: Length, height_mm: Length) -> ExistingRiser {
+  ExistingRiser { at, diameter_mm, height_mm }
 }
 
 // A steel part on a 10 mm grid, which may have one riser, anywhere on its top.

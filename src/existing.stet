@@ -1,0 +1,46 @@
+// The risers that are already on the pattern.
+import ./casting { Casting }
+import ./job { BadJob, ExistingRiser, Job }
+import ./riser { Riser, candidates, is_blocked }
+
+// Returns the job's existing risers, in the order of the candidates. No plan may have a layout that
+// the job doesn't allow, so such a list can't be used.
+pub fn existing_layout(job: Job, casting: Casting) -> List<Riser> {
+  if job.existing_risers.is_empty() { return [] }
+  if job.existing_risers.size > job.max_risers {
+    fail BadJob { message: "existing_risers has more risers than max_risers allows" }
+  }
+
+  fitting = candidates(job, casting)
+  var places = List<Size>()
+  for index, given in job.existing_risers {
+    place = fitting.find_where(riser => is_as_given(riser, given))
+      else fail BadJob { message: "existing_risers[{index}] {misfit(job, casting, given)}" }
+
+    if places.find_where(other => fitting[other].clashes_with(fitting[place], job.cell_mm))
+        is some(earlier) {
+      fail BadJob {
+        message: "existing_risers[{index}] is less than a cell from existing_risers[{earlier}]",
+      }
+    }
+
+    places.push(place)
+  }
+
+  places.sorted().map(place => fitting[place])
+}
+
+fn is_as_given(riser: Riser, given: ExistingRiser) -> Bool {
+  given.is_over(riser.seat) and riser.size == given.size()
+}
+
+// Says why a riser is none of the candidates.
+fn misfit(job: Job, casting: Casting, given: ExistingRiser) -> Str {
+  if not casting.cells.any(cell => given.is_over(cell)) { return "has no metal under it" }
+  seat =
+    casting.allowed.first_where(cell => given.is_over(cell)) else return "isn't on an allowed cell"
+
+  if not job.riser_sizes.has(given.size()) { return "has a size that isn't in riser_sizes" }
+  if is_blocked(job, casting, seat, given.size()) { return "is too close to higher metal" }
+  "doesn't reach the top of the part"
+}
