@@ -1,6 +1,6 @@
 import ./by_hand
 import ./job { Patch, RiserSize }
-import ./samples { Terrain, box, casting_of, existing, job_of }
+import ./samples { Terrain, box, casting_of, job_of, riser_at }
 
 // A bar with a post at x = 0 and a gap at x = 9. Its last column, at x = 12, isn't allowed.
 fn post_job(given: List<(Int, Int, Int)>) -> Job {
@@ -17,7 +17,7 @@ fn post_job(given: List<(Int, Int, Int)>) -> Job {
       RiserSize { diameter_mm, height_mm }
     }),
     max_risers: 4,
-    existing_risers: given.map(((x, width, height)) => existing([x, 0], width, height)),
+    existing_risers: given.map(((x, width, height)) => riser_at([x, 0], width, height)),
   }
 }
 
@@ -65,7 +65,7 @@ test "a list is accepted just if it's a layout that the job allows" (
 
   for count in 1..=3 {
     given = picks.first_items(count).map(((column, choice)) => {
-      existing([column % 5, column / 5], sizes[choice].diameter_mm, sizes[choice].height_mm)
+      riser_at([column % 5, column / 5], sizes[choice].diameter_mm, sizes[choice].height_mm)
     })
 
     job = Job {

@@ -38,19 +38,19 @@ claim before Thermal.mesh(shapes, grid, cell_mm, alloy) {
 }
 
 // The planner gets that job, --sweep, that mesh, and a casting that's the mesh's own.
-claim before planner.plan(job, _, _, _) {
+claim before planner.plan(job, _, _, _, _) {
   last Job.parse returned parsed and identical(job, parsed)
 }
 
-claim before planner.plan(_, _, _, sweep_limit) {
+claim before planner.plan(_, _, _, sweep_limit, _) {
   last cli.read<Options>(_, _, _, _, _) returned options and sweep_limit == options.sweep
 }
 
-claim before planner.plan(_, _, mesh, _) {
+claim before planner.plan(_, _, mesh, _, _) {
   any Thermal.mesh returned meshed { identical(mesh, meshed) }
 }
 
-claim before planner.plan(job, casting, mesh, _) {
+claim before planner.plan(job, casting, mesh, _, _) {
   casting.grid == job.grid()
     and any Thermal.metal(asked, grid) returned metal {
       identical(asked, mesh) and grid == job.grid() and is_casting_of(job, metal, casting)
@@ -58,7 +58,7 @@ claim before planner.plan(job, casting, mesh, _) {
 }
 
 // No part is planned or reported on if its mesh would lose a wall.
-claim before planner.plan(job, _, _, _) { loses_no_cell(job) }
+claim before planner.plan(job, _, _, _, _) { loses_no_cell(job) }
 
 // Only the planner simulates, so its latest simulation is the model's latest.
 claim never uses Thermal.simulate except [planner.plan]
@@ -87,8 +87,7 @@ fn run(options: Options) -> u8 {
 
   if too_thin is some(message) { fail BadJob { message } }
   casting = Casting.of(job, mesh.metal(job.grid()))
-  _ = existing_layout(job, casting)
-  outcome = planner.plan(job, casting, mesh, options.sweep)
+  outcome = planner.plan(job, casting, mesh, options.sweep, existing_layout(job, casting))
   io.write_stdout(report.text(outcome))
   if outcome is :planned(_) { 0 } else { 1 }
 }

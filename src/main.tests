@@ -5,7 +5,7 @@ import ./by_hand
 import ./grid { Cell, Grid }
 import ./job { Alloy, Feeding, Form, Patch, Position, RiserSize, Shape }
 import ./riser { Riser }
-import ./samples { Terrain, box, casting_of, existing, job_of }
+import ./samples { Terrain, box, casting_of, job_of, riser_at }
 import ./thermal { Mesh, Times }
 
 const link: [u8] = embed "../examples/link.json"
@@ -445,7 +445,7 @@ fn pattern_job(
     riser_sizes: widths.map(width => RiserSize { diameter_mm: width, height_mm: width * 3 / 2 }),
     max_risers,
     margin_seconds: 10.0,
-    existing_risers: given.map(((x, width)) => existing([x, 0], width, width * 3 / 2)),
+    existing_risers: given.map(((x, width)) => riser_at([x, 0], width, width * 3 / 2)),
   }
 }
 

@@ -1,4 +1,5 @@
-// Simulates each layout that the search proposes, until one feeds the whole casting.
+// Simulates any existing risers, and then each layout that the search proposes, until one feeds the
+// whole casting.
 import ./casting { Casting }
 import ./grid { Cell }
 import ./job { Job }
@@ -46,7 +47,13 @@ spec fn knows_what_was_fed(job: Job, casting: Casting, search: Search) -> Bool {
   }
 }
 
-pub fn plan(job: Job, casting: Casting, mesh: Mesh, sweep_limit: Size) -> Outcome {
+pub fn plan(
+  job: Job,
+  casting: Casting,
+  mesh: Mesh,
+  sweep_limit: Size,
+  existing: [Riser],
+) -> Outcome {
   // No cell is cut off, and each riser outlasts all that it feeds by the margin.
   claim if result is :planned(trial) {
     every cell in casting.cells {
@@ -152,11 +159,17 @@ pub fn plan(job: Job, casting: Casting, mesh: Mesh, sweep_limit: Size) -> Outcom
   // A hot spot counts as reached just if some simulation fed it.
   claim if result is :stuck(search) { knows_what_was_fed(job, casting, search) }
 
+  as_given = if existing.is_empty() { none } else { simulate(job, casting, mesh, existing) }
+  if as_given is some(trial) and trial.fault_count() == 0 { return :planned(trial) }
+
   bare = simulate(job, casting, mesh, []) else panic("with no risers, none can freeze too early")
 
   // With no risers, any one cell is cut off.
   prove bare.cut_off.has(casting.cells.keys()[0])
   var search = Search.new(job, casting, sweep_limit, bare)
+  if not existing.is_empty() { search.count_as_proposed(existing) }
+  if as_given is some(trial) and search.learn(trial) { log_progress(search) }
+
   while search.propose() is some(risers) {
     invariant every layout in search.tried {
       any Thermal.simulate(_, _, simulated) returned _ {

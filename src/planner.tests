@@ -1,10 +1,12 @@
 import ./by_hand
+import ./existing { existing_layout }
 import ./grid { Cell }
 import ./job { Feeding, Patch, RiserSize, Shape }
-import ./samples { box, casting_of, job_of, mesh_of }
+import ./samples { box, casting_of, job_of, mesh_of, riser_at }
 
 fn outcome_of(job: Job, sweep_limit: Size = 0) -> Outcome {
-  plan(job, casting_of(job), mesh_of(job), sweep_limit)
+  casting = casting_of(job)
+  plan(job, casting, mesh_of(job), sweep_limit, existing_layout(job, casting))
 }
 
 test "a riser is moved aside to let in one for the next boss" {
@@ -46,6 +48,26 @@ test "risers are spread out in a few simulations, even with none to spare" {
 
   :planned(trial) = outcome_of(job) else panic("there's no plan")
   expect trial.risers.size == job.max_risers and Thermal.simulate.calls.size < 100
+}
+
+fn bar_with_risers(length_mm: Int, xs: List<Int>) -> Job {
+  Job {
+    ..limited_job([length_mm, 40, 40], 80, max_risers: 3),
+    existing_risers: xs.map(x => riser_at([x, 1], 80, 120)),
+  }
+}
+
+test "existing risers that make a plan take just one simulation" {
+  :planned(trial) = outcome_of(bar_with_risers(1020, [41, 8, 24])) else panic("there's no plan")
+  expect trial.risers.map(riser => riser.seat.x) == [8, 24, 41]
+  expect Thermal.simulate.calls.size == 1
+}
+
+test "existing risers that make no plan are tried first, and soon mended" {
+  xs: List<Int> = each([8, 24, 39], [0, 5, 10], [25])
+  :planned(trial) = outcome_of(bar_with_risers(1020, xs)) else panic("there's no plan")
+  expect Thermal.simulate.calls[0].args.risers.map(riser => riser.seat.x) == xs
+  expect trial.risers.size == 3 and Thermal.simulate.calls.size < 100
 }
 
 fn is_plan(job: Job, cells: [Cell], mesh: Mesh, risers: [Riser]) -> Bool {

@@ -8,7 +8,7 @@ pub fn box(from_mm: [Position; 3], to_mm: [Position; 3]) -> Shape {
   Shape { form: :box, from_mm, to_mm }
 }
 
-pub fn existing(at: [Position; 2], diameter_mm: Length, height_mm: Length) -> ExistingRiser {
+pub fn riser_at(at: [Position; 2], diameter_mm: Length, height_mm: Length) -> ExistingRiser {
   ExistingRiser { at, diameter_mm, height_mm }
 }
 

@@ -170,6 +170,13 @@ pub fn Search.propose(edit self) -> List<Riser>? {
   @proposed.map(index => @candidates[index])
 }
 
+// Makes these risers the latest proposal, so that they aren't proposed again. They have to be in
+// the order of the candidates.
+pub fn Search.count_as_proposed(edit self, risers: [Riser]) {
+  @proposed = risers.map(riser => @candidates.find(riser) else panic("each one is a candidate"))
+  @tried.add(@proposed)
+}
+
 // Marks the sweep's next layout as tried. Returns none if there's none, or the limit is reached.
 fn Search.next_in_sweep(edit self) -> Layout? {
   claim if result is some(layout) { layout.size <= @max_risers }

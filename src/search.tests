@@ -74,6 +74,14 @@ test "a sweep proposes each layout that fits exactly once" {
   expect proposals(edit search).sorted() == expected.sorted() and search.has_swept
 }
 
+test "a layout that counts as proposed isn't proposed again, even by a sweep" {
+  xs: List<Int> = each([3], [0, 6])
+  var usual = bar_search(2, sweep_limit: 99), search = bar_search(2, sweep_limit: 99)
+  search.count_as_proposed(xs.map(x => search.candidates[x]))
+  expect proposals(edit search) == proposals(edit usual).filter(layout => layout != xs)
+  expect search.has_swept and search.tried_count() == usual.tried_count()
+}
+
 // After the 7 single risers, there are 15 layouts of two, 10 of three and 1 of four.
 test "a sweep goes as far as its limit, with the fewest risers first" {
   sweep_limit = each(0..=27)
