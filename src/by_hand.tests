@@ -232,8 +232,21 @@ pub fn fault_count(job: Job, cells: [Cell], run: Run) -> Int? {
   missed.size + shares.too_far.size + shares.short
 }
 
-pub fn plan_report(job: Job, cells: [Cell], plan: Run) -> Text {
+// Returns the report's second line, if the job has existing risers.
+fn existing_line(job: Job, cells: [Cell], runs: [Run]) -> Text {
+  if job.existing_risers.is_empty() { return "" }
+  layout = existing_layout(job, cells) else panic("the job is bad")
+  run = runs.first_where(run => run.risers == layout) else panic("they weren't tried")
+  unfed = fault_count(job, cells, run) else return "The existing risers miss the margin.\n"
+  if unfed == 0 { return "The existing risers are kept.\n" }
+  "The existing risers leave {unfed.with_noun("cell", "cells")} unfed.\n"
+}
+
+// The last run is the plan.
+pub fn plan_report(job: Job, cells: [Cell], runs: [Run]) -> Text {
+  plan = runs[runs.size - 1]
   report = "Plan: every cell is fed, by {plan.risers.size.with_noun("riser", "risers")}.\n"
+    + existing_line(job, cells, runs)
     + riser_lines(job, cells, plan)
   if job.feeding is none { return report }
   part = cell_volume(job) * cells.size
@@ -248,6 +261,7 @@ pub fn no_plan_report(job: Job, cells: [Cell], runs: [Run], has_swept: Bool) -> 
     report = "No plan: every allowed layout was tried, in {count}.\n"
   }
 
+  report.add(existing_line(job, cells, runs))
   if all_risers(job, cells).is_empty() { report.add("No riser fits on an allowed cell.\n") }
 
   // A riser was left out just for its height if it would fit when it's as tall as the whole part.

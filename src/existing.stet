@@ -2,6 +2,16 @@
 import ./casting { Casting }
 import ./job { BadJob, ExistingRiser, Job }
 import ./riser { Riser, candidates, is_blocked }
+import ./trial { Trial }
+
+// How the existing risers did. The count is of cells that are cut off, too far and short.
+pub type Verdict = kept | missed_margin | unfed(Int)
+
+// There's no trial if a riser missed its margin.
+pub fn Verdict.on(trial: Trial?) -> Verdict {
+  count = trial?.fault_count() else return :missed_margin
+  if count == 0 { :kept } else { :unfed(count) }
+}
 
 // Returns the job's existing risers, in the order of the candidates. No plan may have a layout that
 // the job doesn't allow, so such a list can't be used.

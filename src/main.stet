@@ -63,11 +63,11 @@ claim before planner.plan(job, _, _, _, _) { loses_no_cell(job) }
 // Only the planner simulates, so its latest simulation is the model's latest.
 claim never uses Thermal.simulate except [planner.plan]
 
-// All that's printed, apart from the help, is the report of the planner's outcome.
+// All that's printed, apart from the help, is the report of the planner's answer.
 claim before io.write_stdout(printed) {
   not io.write_stdout called
-    and last planner.plan returned outcome
-    and printed == report.text(outcome).bytes
+    and last planner.plan returned answer
+    and printed == report.text(answer).bytes
 }
 
 claim never uses Stdout except [io.write_stdout, cli.read, cli.report]
@@ -87,9 +87,9 @@ fn run(options: Options) -> u8 {
 
   if too_thin is some(message) { fail BadJob { message } }
   casting = Casting.of(job, mesh.metal(job.grid()))
-  outcome = planner.plan(job, casting, mesh, options.sweep, existing_layout(job, casting))
-  io.write_stdout(report.text(outcome))
-  if outcome is :planned(_) { 0 } else { 1 }
+  answer = planner.plan(job, casting, mesh, options.sweep, existing_layout(job, casting))
+  io.write_stdout(report.text(answer))
+  if answer.outcome is :planned(_) { 0 } else { 1 }
 }
 
 fn report_error(exit_code: u8, message: Str) -> u8 {
@@ -101,10 +101,16 @@ fn main() -> u8 {
 
   // Once the command line has been read, 0 and 1 each mean just that their report was written.
   claim cli.read<Options> failed _
-    or (result == 0) == (last planner.plan returned :planned(_) and io.write_stdout returned _)
+    or (result == 0)
+      == (last planner.plan returned answer
+        and answer.outcome is :planned(_)
+        and io.write_stdout returned _)
 
   claim cli.read<Options> failed _
-    or (result == 1) == (last planner.plan returned :stuck(_) and io.write_stdout returned _)
+    or (result == 1)
+      == (last planner.plan returned answer
+        and answer.outcome is :stuck(_)
+        and io.write_stdout returned _)
 
   options = cli.read<Options>("risers") catch e { return cli.report(e) }
   run(options) catch e {

@@ -451,6 +451,125 @@ fn pattern_job(
 
 fn rod(length_mm: Int) -> List<Shape> { [box([0, 0, 0], [length_mm, 20, 20])] }
 
+fn with_limits(job: Job, distance_mm: Int) -> Job {
+  Job { ..job, feeding: Feeding { distance_mm, shrinkage_percent: 3.0, usable_percent: 14.0 } }
+}
+
+test "a bar that's 20 mm longer keeps its three risers" {
+  bar = Job {
+    ..pattern_job([box([0, 0, 0], [1020, 40, 40])], [], [80], 3, []),
+    allowed: [Patch { from: [0, 0], to: [50, 1] }],
+    existing_risers: [41, 8, 24].map(x => riser_at([x, 1], 80, 120)),
+  }
+
+  job = with_limits(bar, 180)
+  expect run_job(job) == 0
+  expect Stdout.out == """
+    Plan: every cell is fed, by 3 risers.
+    The existing risers are kept.
+      on cell [8, 1, 1]: 80 mm wide and 120 mm high, freezes at 439.2 s, 118.3 s after the last cell it feeds
+        neck: [7-9, 0] [7-9, 1]
+        zone: 68 cells, up to 160 mm away, with metal for 276 cells
+      on cell [24, 1, 1]: 80 mm wide and 120 mm high, freezes at 439.3 s, 118.4 s after the last cell it feeds
+        neck: [23-25, 0] [23-25, 1]
+        zone: 64 cells, up to 160 mm away, with metal for 276 cells
+      on cell [41, 1, 1]: 80 mm wide and 120 mm high, freezes at 439.3 s, 118.4 s after the last cell it feeds
+        neck: [40-42, 0] [40-42, 1]
+        zone: 72 cells, up to 180 mm away, with metal for 276 cells
+    Yield: 47%.
+
+    """
+}
+
+test "existing risers are kept even where fewer would do, and the smaller is listed first" {
+  job = pattern_job(rod(200), [(0, 9)], [40, 60], 2, [(2, 60), (7, 40)])
+  expect run_job(job) == 0
+  expect Stdout.out == """
+    Plan: every cell is fed, by 2 risers.
+    The existing risers are kept.
+      on cell [7, 0, 0]: 40 mm wide and 60 mm high, freezes at 105.9 s, 38.8 s after the last cell it feeds
+        neck: [7, 0]
+      on cell [2, 0, 0]: 60 mm wide and 90 mm high, freezes at 222.9 s, 141.3 s after the last cell it feeds
+        neck: [1-3, 0]
+
+    """
+}
+
+test "existing risers that leave a boss cut off are added to" {
+  shapes = rod(300) + [box([0, 0, 0], [60, 20, 40]), box([240, 0, 0], [300, 20, 40])]
+  job = pattern_job(shapes, [(1, 1), (13, 13)], [60], 2, [(1, 60)])
+  expect run_job(job) == 0
+  expect Stdout.out == """
+    Plan: every cell is fed, by 2 risers.
+    The existing risers leave 9 cells unfed.
+      on cell [1, 0, 1]: 60 mm wide and 90 mm high, freezes at 225.2 s, 132.4 s after the last cell it feeds
+        neck: [1, 0]
+      on cell [13, 0, 1]: 60 mm wide and 90 mm high, freezes at 225.2 s, 132.4 s after the last cell it feeds
+        neck: [13, 0]
+
+    """
+}
+
+test "an existing riser that misses the margin is resized" {
+  job = Job { ..pattern_job(rod(200), [(4, 4)], [30, 60], 1, [(4, 30)]), margin_seconds: 40.0 }
+  expect run_job(job) == 0
+  expect Stdout.out == """
+    Plan: every cell is fed, by 1 riser.
+    The existing risers miss the margin.
+      on cell [4, 0, 0]: 60 mm wide and 90 mm high, freezes at 222.3 s, 152.9 s after the last cell it feeds
+        neck: [4, 0]
+
+    """
+}
+
+test "an existing riser that leaves a cell too far is moved" {
+  job = with_limits(pattern_job(rod(260), [(3, 3), (6, 6)], [60], 1, [(3, 60)]), 160)
+  expect run_job(job) == 0
+  expect Stdout.out == """
+    Plan: every cell is fed, by 1 riser.
+    The existing risers leave 1 cell unfed.
+      on cell [6, 0, 0]: 60 mm wide and 90 mm high, freezes at 222.4 s, 153.1 s after the last cell it feeds
+        neck: [6, 0]
+        zone: 13 cells, up to 120 mm away, with metal for 116 cells
+    Yield: 29%.
+
+    """
+}
+
+test "existing risers count as one simulation, and may be the best layout" {
+  job = with_limits(pattern_job(rod(400), [(3, 3), (9, 9)], [60], 1, [(9, 60)]), 120)
+  expect run_job(job) == 1
+  expect Stdout.out == """
+    No plan: every allowed layout was tried, in 3 simulations.
+    The existing risers leave 7 cells unfed.
+    The best layout has 1 riser.
+      on cell [9, 0, 0]: 60 mm wide and 90 mm high, freezes at 222.4 s, 153.1 s after the last cell it feeds
+        neck: [9, 0]
+        zone: 13 cells, up to 120 mm away, with metal for 116 cells
+    Too far from a riser: 7 cells. The farthest is cell [19, 0, 0], at 200 mm.
+
+    """
+}
+
+test "an empty list of existing risers is the same as none" {
+  job = with_limits(pattern_job(rod(260), [(3, 3), (6, 6)], [60], 1, []), 120)
+  expect json.encode(job).contains(`"existing_risers":[]`)
+  expect run_job(job) == 0
+  expect Stdout.out == """
+    Plan: every cell is fed, by 1 riser.
+      on cell [6, 0, 0]: 60 mm wide and 90 mm high, freezes at 222.4 s, 153.1 s after the last cell it feeds
+        neck: [6, 0]
+        zone: 13 cells, up to 120 mm away, with metal for 116 cells
+    Yield: 29%.
+
+    """
+}
+
+test "the count of cells unfed has commas" {
+  expect run_job(with_limits(pattern_job(rod(24_020), [(0, 0)], [60], 1, [(0, 60)]), 1)) == 1
+  expect Stdout.out.utf8_lossy().lines()[1] == "The existing risers leave 1,200 cells unfed."
+}
+
 test "an existing riser with a missing field makes a bad job" {
   job = pattern_job(rod(200), [(4, 4)], [60], 1, [(4, 60)])
   Fs.files["job.json"] = json.encode(job).trim_suffix(`,"height_mm":90}]}`).bytes + "}]}".bytes
@@ -668,6 +787,14 @@ type Distance = Int where 0 <= it <= 49
 type Tenths = Int where 0 <= it <= 60
 
 // The smallest riser has metal for 0 to 10 cells.
+fn toy_limits(less_mm: Distance, more_shrinkage: Tenths) -> Feeding {
+  Feeding {
+    distance_mm: 50 - less_mm,
+    shrinkage_percent: F64(10 + more_shrinkage) / 10.0,
+    usable_percent: 14.0,
+  }
+}
+
 test "with feeding limits too, the report and the exit code follow from the simulations" (
   toy: ToyJob,
   levels: [Level; 7],
@@ -675,13 +802,28 @@ test "with feeding limits too, the report and the exit code follow from the simu
   less_mm: Distance,
   more_shrinkage: Tenths,
 ) {
-  feeding = Feeding {
-    distance_mm: 50 - less_mm,
-    shrinkage_percent: F64(10 + more_shrinkage) / 10.0,
-    usable_percent: 14.0,
-  }
-
+  feeding = toy_limits(less_mm, more_shrinkage)
   check_toy_run(Job { ..toy.job(), feeding }, levels, quarters_unswept)
+}
+
+// The existing risers are any layout that the job allows, and are given in reverse or in order.
+test "with existing risers too, the report and the exit code follow from the simulations" (
+  toy: ToyJob,
+  levels: [Level; 7],
+  quarters_unswept: Quarters,
+  limits: (Distance, Tenths)?,
+  pick: u16,
+  is_reversed: Bool,
+) {
+  feeding = limits.map(((less_mm, more_shrinkage)) => toy_limits(less_mm, more_shrinkage))
+  job = Job { ..toy.job(), feeding }
+  layouts = by_hand.all_layouts(job, casting_of(job).cells.keys())
+  var given = layouts[layouts.size - 1 - Int(pick) % layouts.size].map(riser => {
+    riser_at([riser.seat.x, riser.seat.y], riser.size.diameter_mm, riser.size.height_mm)
+  })
+
+  if is_reversed { given.reverse() }
+  check_toy_run(Job { ..job, existing_risers: given }, levels, quarters_unswept)
 }
 
 fn check_toy_run(job: Job, levels: [Level; 7], quarters_unswept: Quarters) {
@@ -697,11 +839,13 @@ fn check_toy_run(job: Job, levels: [Level; 7], quarters_unswept: Quarters) {
     expect tried.count(other => by_hand.are_same_risers(other, risers)) == 1
   }
 
+  expect tried[0] == by_hand.existing_layout(job, cells)
+
   runs = tried.map(risers => by_hand.Run { risers, times: model.times(job.grid(), risers) })
   plans = runs.filter(run => by_hand.fault_count(job, cells, run) == 0)
   if exit_code == 0 {
     expect plans == runs.last_items(1)
-    expect Stdout.out == by_hand.plan_report(job, cells, plans[0])
+    expect Stdout.out == by_hand.plan_report(job, cells, runs)
     return
   }
 

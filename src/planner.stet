@@ -1,6 +1,7 @@
 // Simulates any existing risers, and then each layout that the search proposes, until one feeds the
 // whole casting.
 import ./casting { Casting }
+import ./existing { Verdict }
 import ./grid { Cell }
 import ./job { Job }
 import ./riser {
@@ -14,6 +15,9 @@ import ./trial { Trial, feeds, feeds_all, has_true_supply, is_accurate, keeps_li
 const progress_interval = 100
 
 pub type Outcome = planned(Trial) | stuck(Search)
+
+// There's a verdict just if the job has existing risers.
+pub data Answer { outcome: Outcome, verdict: Verdict? }
 
 spec fn was_simulated(trial: Trial) -> Bool {
   any Thermal.simulate(_, _, risers) returned times {
@@ -53,51 +57,53 @@ pub fn plan(
   mesh: Mesh,
   sweep_limit: Size,
   existing: [Riser],
-) -> Outcome {
+) -> Answer {
   // No cell is cut off, and each riser outlasts all that it feeds by the margin.
-  claim if result is :planned(trial) {
+  claim if result.outcome is :planned(trial) {
     every cell in casting.cells {
       any riser in trial.risers { feeds(casting.cells, trial.times, riser, cell) }
     }
   }
 
-  claim if result is :planned(trial) {
+  claim if result.outcome is :planned(trial) {
     keeps_margin(casting.cells, trial.times, trial.risers, job.margin_seconds)
   }
 
   // With feeding limits, each cell is in just one zone and within the distance, and none is short.
-  claim if result is :planned(trial) { keeps_limits(job, casting.cells, trial.times, trial.risers) }
+  claim if result.outcome is :planned(trial) {
+    keeps_limits(job, casting.cells, trial.times, trial.risers)
+  }
 
   // The zones that the report is given, and the cells that are too far, are the true ones.
-  claim if result is :planned(trial) { has_true_supply(job, casting.cells, trial) }
-  claim if result is :stuck(search) { has_true_supply(job, casting.cells, search.best) }
+  claim if result.outcome is :planned(trial) { has_true_supply(job, casting.cells, trial) }
+  claim if result.outcome is :stuck(search) { has_true_supply(job, casting.cells, search.best) }
 
   // The last metal to freeze is never in the casting, where it would leave a cavity.
-  claim if result is :planned(trial) {
+  claim if result.outcome is :planned(trial) {
     every cell in casting.cells {
       any seconds in trial.times.risers { seconds > time_of(trial.times, cell) }
     }
   }
 
   // The risers are within the limit, and touch only allowed cells.
-  claim if result is :planned(trial) { trial.risers.size <= job.max_risers }
-  claim if result is :planned(trial) {
+  claim if result.outcome is :planned(trial) { trial.risers.size <= job.max_risers }
+  claim if result.outcome is :planned(trial) {
     every riser in trial.risers { sits_on(casting.allowed, riser) }
   }
 
   // Each is one of the job's sizes and clears the part, and its neck is the cells right under it.
-  claim if result is :planned(trial) {
+  claim if result.outcome is :planned(trial) {
     every riser in trial.risers { fits(job, casting, riser) }
   }
 
-  claim if result is :planned(trial) { clear_each_other(trial.risers, job.cell_mm) }
+  claim if result.outcome is :planned(trial) { clear_each_other(trial.risers, job.cell_mm) }
 
   // No metal stands above a riser, where it would drain into it.
-  claim if result is :planned(trial) {
+  claim if result.outcome is :planned(trial) {
     every riser in trial.risers { reaches_top(job, casting, riser.seat, riser.size) }
   }
 
-  claim if result is :stuck(search) {
+  claim if result.outcome is :stuck(search) {
     every riser in search.best.risers { reaches_top(job, casting, riser.seat, riser.size) }
   }
 
@@ -107,60 +113,63 @@ pub fn plan(
   }
 
   // The times are those of the latest simulation, which had just these risers.
-  claim if result is :planned(trial) {
+  claim if result.outcome is :planned(trial) {
     last Thermal.simulate(_, _, risers) returned times
       and risers == trial.risers
       and identical(times, trial.times)
   }
 
-  claim if result is :stuck(search) { is_accurate(casting.cells, search.best) }
+  claim if result.outcome is :stuck(search) { is_accurate(casting.cells, search.best) }
 
   // With no plan, the best layout still keeps every rule but the first, on its own simulation.
-  claim if result is :stuck(search) {
+  claim if result.outcome is :stuck(search) {
     is_allowed_layout(job, casting, search.best.risers)
       and keeps_margin(casting.cells, search.best.times, search.best.risers, job.margin_seconds)
       and was_simulated(search.best)
   }
 
-  claim if result is :stuck(search) { not search.best.has_no_fault() }
+  claim if result.outcome is :stuck(search) { not search.best.has_no_fault() }
 
   // The search never passes over a plan, and after a sweep it has simulated every allowed layout.
-  claim if result is :stuck(_) {
+  claim if result.outcome is :stuck(_) {
     every Thermal.simulate(_, _, risers) returned times { not is_plan(job, casting, risers, times) }
   }
 
-  claim if result is :stuck(search) and search.has_swept {
+  claim if result.outcome is :stuck(search) and search.has_swept {
     every wanted: List<Riser> {
       if is_allowed_layout(job, casting, wanted) { was_tried(wanted) }
     }
   }
 
   // It doesn't give up on untried layouts until it has used all the simulations that it was given.
-  claim if result is :stuck(search) {
+  claim if result.outcome is :stuck(search) {
     search.has_swept or Thermal.simulate.calls.size > sweep_limit
   }
 
   // Even with no sweep, each riser that fits has been simulated by itself, where no other riser
   // could spoil what it feeds.
-  claim if result is :stuck(search) {
+  claim if result.outcome is :stuck(search) {
     has_all_that_fit(job, casting, search.candidates) and every riser in search.candidates {
       job.max_risers == 0 or any Thermal.simulate(_, _, risers) returned _ { risers == [riser] }
     }
   }
 
   // The report is told the part's height just if a riser was left out only for being too low.
-  claim if result is :stuck(search) {
+  claim if result.outcome is :stuck(search) {
     (search.missed_top_mm is not none) == has_low_riser(job, casting)
       and if search.missed_top_mm is some(top_mm) { is_top_of_part(job, casting, top_mm) }
   }
 
-  claim if result is :stuck(search) { search.tried_count() == Thermal.simulate.calls.size }
+  claim if result.outcome is :stuck(search) { search.tried_count() == Thermal.simulate.calls.size }
 
   // A hot spot counts as reached just if some simulation fed it.
-  claim if result is :stuck(search) { knows_what_was_fed(job, casting, search) }
+  claim if result.outcome is :stuck(search) { knows_what_was_fed(job, casting, search) }
 
   as_given = if existing.is_empty() { none } else { simulate(job, casting, mesh, existing) }
-  if as_given is some(trial) and trial.fault_count() == 0 { return :planned(trial) }
+  verdict = if existing.is_empty() { none } else { some(Verdict.on(as_given)) }
+  if as_given is some(trial) and verdict == :kept {
+    return Answer { outcome: :planned(trial), verdict }
+  }
 
   bare = simulate(job, casting, mesh, []) else panic("with no risers, none can freeze too early")
 
@@ -195,7 +204,7 @@ pub fn plan(
 
     var is_better = false
     if simulate(job, casting, mesh, risers) is some(trial) {
-      if trial.fault_count() == 0 { return :planned(trial) }
+      if trial.fault_count() == 0 { return Answer { outcome: :planned(trial), verdict } }
       is_better = search.learn(trial)
     }
 
@@ -208,7 +217,7 @@ pub fn plan(
     sweep_has_it(job, casting, search, wanted)
   }
 
-  :stuck(search)
+  Answer { outcome: :stuck(search), verdict }
 }
 
 fn log_progress(search: Search) {

@@ -6,7 +6,7 @@ import ./samples { box, casting_of, job_of, mesh_of, riser_at }
 
 fn outcome_of(job: Job, sweep_limit: Size = 0) -> Outcome {
   casting = casting_of(job)
-  plan(job, casting, mesh_of(job), sweep_limit, existing_layout(job, casting))
+  plan(job, casting, mesh_of(job), sweep_limit, existing_layout(job, casting)).outcome
 }
 
 test "a riser is moved aside to let in one for the next boss" {

@@ -1,7 +1,8 @@
 // Writes the outcome for the engineer.
+import ./existing { Verdict }
 import ./feeding { HotSpot, hot_spots }
 import ./grid { Cell }
-import ./planner { Outcome }
+import ./planner { Answer }
 import ./riser { Riser }
 import ./search { Search }
 import ./supply { Supply, Zone }
@@ -31,33 +32,44 @@ spec fn is_entry_for(entry: [u8], riser: Riser) -> Bool {
   )
 }
 
-pub fn text(outcome: Outcome) -> Text {
-  claim result.starts_with("Plan:") == (outcome is :planned(_))
-  claim if outcome is :planned(trial) {
+pub fn text(answer: Answer) -> Text {
+  claim result.starts_with("Plan:") == (answer.outcome is :planned(_))
+  claim if answer.outcome is :planned(trial) {
     heading = "Plan: every cell is fed, by {trial.risers.size.with_noun("riser")}.\n"
+      + verdict_line(answer.verdict)
     ending = yield_line(trial)
     result.starts_with(heading)
       and result.ends_with(ending)
       and lists_risers(result.bytes[heading.size..result.size - ending.size], trial)
   }
 
-  claim if outcome is :stuck(search) {
+  claim if answer.outcome is :stuck(search) {
     result.starts_with("No plan: every allowed layout was tried") == search.has_swept
   }
 
-  claim if outcome is :stuck(search) and search.best.supply is some(supply) {
+  claim if answer.outcome is :stuck(search) and search.best.supply is some(supply) {
     result.ends_with(list_shortfalls(supply))
   }
 
-  match outcome {
+  match answer.outcome {
     :planned(trial) => {
-      "Plan: every cell is fed, by {count_risers(trial)}.\n{list_risers(trial)}{yield_line(trial)}"
+      "Plan: every cell is fed, by {count_risers(trial)}.\n{verdict_line(answer.verdict)}"
+        + "{list_risers(trial)}{yield_line(trial)}"
     }
-    :stuck(search) => no_plan(search)
+    :stuck(search) => no_plan(search, answer.verdict)
   }
 }
 
-fn no_plan(search: Search) -> Text {
+fn verdict_line(verdict: Verdict?) -> Text {
+  known = verdict else return ""
+  match known {
+    :kept => "The existing risers are kept.\n"
+    :missed_margin => "The existing risers miss the margin.\n"
+    :unfed(count) => "The existing risers leave {count.with_noun("cell")} unfed.\n"
+  }
+}
+
+fn no_plan(search: Search, verdict: Verdict?) -> Text {
   claim result.starts_with(
     if search.has_swept { "No plan: every allowed layout was tried" } else { "No plan found" }
   )
@@ -86,6 +98,7 @@ fn no_plan(search: Search) -> Text {
     "No plan found in {runs}. A higher --sweep would try every layout.\n"
   }
 
+  lines.add(verdict_line(verdict))
   if search.candidates.is_empty() { lines.add("No riser fits on an allowed cell.\n") }
   if search.missed_top_mm is some(top_mm) {
     lines.add("Risers that don't reach the top of the part, at {top_mm} mm, were left out.\n")
