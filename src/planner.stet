@@ -1,7 +1,7 @@
 // Simulates any existing risers, and then each layout that the search proposes, until one feeds the
 // whole casting.
 import ./casting { Casting }
-import ./existing { Verdict }
+import ./existing { Verdict, are_existing }
 import ./grid { Cell }
 import ./job { Job }
 import ./riser {
@@ -51,6 +51,16 @@ spec fn knows_what_was_fed(job: Job, casting: Casting, search: Search) -> Bool {
   }
 }
 
+// Says whether the verdict is what a simulation of just these risers showed.
+spec fn is_true_verdict(job: Job, casting: Casting, existing: [Riser], verdict: Verdict) -> Bool {
+  any Thermal.simulate(_, _, risers) returned times {
+    risers == existing
+      and (verdict is :kept) == is_plan(job, casting, risers, times)
+      and (verdict is :missed_margin)
+        == not keeps_margin(casting.cells, times, risers, job.margin_seconds)
+  }
+}
+
 pub fn plan(
   job: Job,
   casting: Casting,
@@ -58,6 +68,28 @@ pub fn plan(
   sweep_limit: Size,
   existing: [Riser],
 ) -> Answer {
+  proved require are_existing(job, existing), is_allowed_layout(job, casting, existing)
+
+  // The existing risers are simulated first.
+  claim before Thermal.simulate(_, _, risers) {
+    Thermal.simulate.calls.size > 0 or are_existing(job, risers)
+  }
+
+  // No simulation follows one that shows a plan, so existing risers that make one are the answer.
+  claim before Thermal.simulate(_, _, _) {
+    every Thermal.simulate(_, _, risers) returned times { not is_plan(job, casting, risers, times) }
+  }
+
+  claim (result.verdict is none) == job.existing_risers.is_empty()
+  claim if result.verdict is some(verdict) { is_true_verdict(job, casting, existing, verdict) }
+  claim (result.verdict == :kept)
+    == (result.outcome is :planned(_) and Thermal.simulate.calls.size == 1)
+
+  // They're said to be kept only if the plan has none moved, resized, dropped or added.
+  claim if result.verdict == :kept {
+    result.outcome is :planned(trial) and are_existing(job, trial.risers)
+  }
+
   // No cell is cut off, and each riser outlasts all that it feeds by the margin.
   claim if result.outcome is :planned(trial) {
     every cell in casting.cells {

@@ -47,6 +47,10 @@ pub fn text(answer: Answer) -> Text {
     result.starts_with("No plan: every allowed layout was tried") == search.has_swept
   }
 
+  claim if answer.outcome is :stuck(search) {
+    result.starts_with(no_plan_line(search) + verdict_line(answer.verdict))
+  }
+
   claim if answer.outcome is :stuck(search) and search.best.supply is some(supply) {
     result.ends_with(list_shortfalls(supply))
   }
@@ -61,6 +65,10 @@ pub fn text(answer: Answer) -> Text {
 }
 
 fn verdict_line(verdict: Verdict?) -> Text {
+  claim result.is_empty() == (verdict is none)
+  claim (result == "The existing risers are kept.\n") == (verdict == :kept)
+  claim (result == "The existing risers miss the margin.\n") == (verdict == :missed_margin)
+
   known = verdict else return ""
   match known {
     :kept => "The existing risers are kept.\n"
@@ -69,10 +77,21 @@ fn verdict_line(verdict: Verdict?) -> Text {
   }
 }
 
+fn no_plan_line(search: Search) -> Text {
+  runs = search.tried_count().with_noun("simulation", "simulations")
+  if search.has_swept {
+    "No plan: every allowed layout was tried, in {runs}.\n"
+  } else {
+    "No plan found in {runs}. A higher --sweep would try every layout.\n"
+  }
+}
+
 fn no_plan(search: Search, verdict: Verdict?) -> Text {
   claim result.starts_with(
     if search.has_swept { "No plan: every allowed layout was tried" } else { "No plan found" }
   )
+
+  claim result.starts_with(no_plan_line(search) + verdict_line(verdict))
 
   // A hot spot has only cells that are cut off, and is out of reach just if no trial fed it.
   claim before list_spots(heading, spots, _) {
@@ -91,14 +110,7 @@ fn no_plan(search: Search, verdict: Verdict?) -> Text {
   }
 
   best = search.best
-  runs = search.tried_count().with_noun("simulation", "simulations")
-  var lines = if search.has_swept {
-    "No plan: every allowed layout was tried, in {runs}.\n"
-  } else {
-    "No plan found in {runs}. A higher --sweep would try every layout.\n"
-  }
-
-  lines.add(verdict_line(verdict))
+  var lines = no_plan_line(search) + verdict_line(verdict)
   if search.candidates.is_empty() { lines.add("No riser fits on an allowed cell.\n") }
   if search.missed_top_mm is some(top_mm) {
     lines.add("Risers that don't reach the top of the part, at {top_mm} mm, were left out.\n")

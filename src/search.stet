@@ -173,6 +173,16 @@ pub fn Search.propose(edit self) -> List<Riser>? {
 // Makes these risers the latest proposal, so that they aren't proposed again. They have to be in
 // the order of the candidates.
 pub fn Search.count_as_proposed(edit self, risers: [Riser]) {
+  proved require 0 < risers.size <= @max_risers, clear_each_other(risers, @cell_mm)
+  proved require every layout in @tried { layout.is_empty() }
+  claim @tried.size == old @tried.size + 1
+  claim every layout in @tried {
+    (old @tried).has(layout) or names(layout, @candidates, risers)
+  }
+
+  claim if (old self).overlooks_none() { @overlooks_none() }
+  claim every wanted: Set<Cell> { @has_fed(wanted) == (old self).has_fed(wanted) }
+
   @proposed = risers.map(riser => @candidates.find(riser) else panic("each one is a candidate"))
   @tried.add(@proposed)
 }
