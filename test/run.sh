@@ -73,6 +73,15 @@ expect_exit 0 limited.json
 expect_text out 'zone: 27 cells, up to 20 mm away, with metal for 1,902,685 cells'
 expect_text out 'Yield: 3%.'
 
+# The same with existing risers, one of which is taller than it has to be.
+low='{"at": [0, 1], "diameter_mm": 50, "height_mm": 970}'
+high='{"at": [498, 198], "diameter_mm": 50, "height_mm": 970}'
+sed "s/\"max_risers\"/\"existing_risers\": [$high, $low], &/" limited.json > existing.json
+expect_exit 0 existing.json
+expect_text out 'The existing risers are kept.'
+expect_text out 'on cell [0, 1, 2]: 50 mm wide and 970 mm high'
+expect_text out 'on cell [498, 198, 99]: 50 mm wide and 970 mm high'
+
 # The largest grid again, with a lost cell in its very last corner.
 cat > job.json <<'END'
 {
