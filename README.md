@@ -32,6 +32,7 @@ It's JSON, like [examples/link.json](examples/link.json). Lengths are whole mill
 | `max_risers` | How many risers are allowed |
 | `margin_seconds` | How much later a riser has to freeze than every cell it feeds |
 | `feeding` | Optional limits on how far a riser feeds, and how much metal it has. See below |
+| `existing_risers` | Optional risers that are already on the pattern, to keep if they make a plan. See below |
 
 A job is refused if the mesh would lose a wall. Each cell is tested at 125 points, at 1/10, 3/10, 5/10, 7/10 and 9/10 of its side along each axis. It's lost if one of those is in the part, and neither it nor any of the 26 cells around it is metal. The message names the first lost cell, by lowest z, then y, then x, and advises a smaller `cell_mm`. A wall thinner than a fifth of a cell, or one that stays within a cell of meshed metal, can still go unnoticed.
 
@@ -54,6 +55,21 @@ With no plan, the best layout is the one with the lowest sum of cells cut off, t
 
     Too far from a riser: 8 cells. The farthest is cell [9, 0, 0], at 140 mm.
     Short of metal: 6 cells.
+
+## Existing risers
+Moving a riser on a pattern costs money, so a job can say what's there already:
+
+    "existing_risers": [{"at": [8, 1], "diameter_mm": 80, "height_mm": 120}]
+
+`at` is the `[x, y]` of the column on whose highest cell the riser is centered. All three fields are needed, and an empty list is the same as no field. The layout has to keep the same rules as any other: within `max_risers`, on allowed cells, of sizes in `riser_sizes`, reaching the top of the part, and clear of higher metal and of each other. If it doesn't, the job is bad, and the message says why.
+
+That layout is simulated first. If it makes a plan, that's the answer, even where fewer or smaller risers would do. Otherwise it counts as one simulation and may be the best layout, and the search may move, resize or drop any of its risers. It doesn't look for the fewest changes. The report's second line is one of these:
+
+    The existing risers are kept.
+    The existing risers miss the margin.
+    The existing risers leave 12 cells unfed.
+
+The second is for when any of them misses its margin, whatever else is wrong. The third adds up their cells that are cut off, too far and short.
 
 ## The model
 src/thermal.py conducts heat between cells, with latent heat, and loses it to the sand as Chvorinov's rule assumes. Each riser is one lump. It leaves out filling, gravity, cores that heat through, and the volume of metal that shrinkage draws, which only the feeding limits account for.
@@ -85,6 +101,11 @@ These hold for any metal and any times that the model returns, in a run that doe
 - In a plan or a best layout, the zones, the distances and the count of cells that are too far are those that the rules give, ties included. A riser's metal is the formula's in floating point, and that this agrees with exact arithmetic is only tested.
 - With no plan, the line "Too far from a riser" has that count, and names a cell that is too far, with its true distance. None is farther.
 
+**With `existing_risers`**
+- The first simulation is of just the risers that the job lists, each in its column and with its size. If it shows a plan, nothing else is simulated, and the plan is just those risers.
+- The report's second line says that they're kept just if that happened, so never of a plan in which one was moved, resized, dropped or added. It says that they miss the margin just if their simulation showed that.
+- A job without them gets no such line.
+
 **With no plan**
 - No layout that was simulated was a plan.
 - "Every allowed layout was tried" means that each layout that keeps the rules above on number, size, place, height and clearance was simulated. Without those words, there were more simulations than the N of `--sweep`. Either way, each riser that fits was simulated by itself, unless the limit is 0.
@@ -99,6 +120,7 @@ These hold for any metal and any times that the model returns, in a run that doe
 
 **Only tested**
 - Reading the job's JSON, and that a good job is accepted and a bad one refused, with the right message.
+- That existing risers which the job allows are never refused, are listed in the usual order and are simulated only once, and the count of cells that they leave unfed.
 - All of the Python. The mesh is compared with exact geometry, the times with a slow model of a bar, and the physics with Chvorinov's rule, but not with real castings.
 - That the search ends, that the sweep takes the fewest risers first and stops at its limit, and that it finds plans without a sweep, spreading the risers out where it has to.
 - That the best layout is the best of those simulated, and how its cut-off cells are divided among hot spots.
