@@ -77,12 +77,12 @@ src/thermal.py conducts heat between cells, with latent heat, and loses it to th
 A simulation of 2,400 cells of steel takes about a quarter of a second, and halving the cell makes that about 30 times as long. A plan often takes under a hundred simulations, but giving up takes a few for each allowed cell and size, and then the sweep. The example plate gets its plan in about 3 seconds, but with too few risers allowed, its search runs for many minutes.
 
 ## What's proved
-These hold for any metal and any times that the model returns, in a run that doesn't panic. None of them shows that those are true of a real casting.
+These hold for any metal and any times that the model returns, in a run that doesn't panic. They're about the mesh, and don't show that it or its times are true of the real casting. Nor do they promise that a plan is found whenever there is one.
 
 **The part**
-- The job is read from the file that you name, and the model meshes that job's shapes, on a grid that covers all that add metal.
-- A job with a lost cell never gets a plan or a report of hot spots. The search for one finds the first, and finds none only if there's none. It works from the job's shapes, so two things are only tested: its formula for a curved surface, and that the model's mesh has the same metal.
-- The casting is just the cells that this mesh calls metal, and every simulation is of this mesh.
+- The job is read from the file that you name. The model is given that job's shapes, and a grid that covers every shape that adds metal.
+- A job with a lost cell never gets a plan or a report of hot spots. If there are lost cells, the check finds the first. It works from the job's shapes, so two things are only tested: its formula for a curved surface, and that the model's mesh has the same metal. It doesn't look for lost sand, so a gap narrower than a cell can be meshed as metal, and a plan may feed across it.
+- The casting is just the cells that the model's mesh calls metal, and every simulation is of that mesh.
 - The allowed cells are just the highest metal of each column that the job lists.
 
 **Every layout that's simulated,** and so a plan or a best layout
@@ -102,19 +102,20 @@ These hold for any metal and any times that the model returns, in a run that doe
 - With no plan, the line "Too far from a riser" has that count, and names a cell that is too far, with its true distance. None is farther.
 
 **With `existing_risers`**
-- The first simulation is of just the risers that the job lists, each in its column and with its size. If it shows a plan, nothing else is simulated, and the plan is just those risers.
-- The report's second line says that they're kept just if that happened, so never of a plan in which one was moved, resized, dropped or added. It says that they miss the margin just if their simulation showed that.
+- Unless the job is refused, the first simulation is of just the risers that it lists, each in its column and with its size. If it shows a plan, nothing else is simulated, and the plan is just those risers.
+- The report's second line then says that they're kept. It never says so otherwise, as when one was moved, resized, dropped or added.
+- It says that they miss the margin when their simulation showed that, and only then.
 - A job without them gets no such line.
 
 **With no plan**
 - No layout that was simulated was a plan.
 - "Every allowed layout was tried" means that each layout that keeps the rules above on number, size, place, height and clearance was simulated. Without those words, there were more simulations than the N of `--sweep`. Either way, each riser that fits was simulated by itself, unless the limit is 0.
 - The best layout keeps the margin, on the times of a simulation of just its risers. The cells that count as cut off are exactly those with no path to one of its risers, and the hot spots are made of just those cells.
-- A hot spot is put with those that "no allowed riser reached" just if no simulation fed all of its cells with every riser keeping the margin. So no riser does that by itself. Unless every layout was tried, several together still might.
+- "No allowed riser reached" a hot spot means that no simulation fed all of its cells while every riser kept the margin. So no single riser can feed it, but unless every layout was tried, several together still might. Each of the other hot spots was fed in some simulation.
 
 **The output**
-- Once the command line is accepted, the exit code is 0 just if a plan was accepted and its report was written, and 1 just if the report of no plan was. `--help` also exits with 0.
-- The report begins with "Plan:" just for an accepted plan. It then has an entry for each of that plan's risers, which begins with its cell and its size.
+- Apart from `--help` and a bad command line, the exit code is 0 exactly when a plan's report was written, and 1 exactly when a report of no plan was.
+- The report begins with "Plan:" for an accepted plan, and for nothing else. It then has an entry for each of that plan's risers, which begins with its cell and its size.
 
 **Checked on every answer from the model:** its grid has the requested size, both for the metal and for the times. It has a time for each riser, and every time is finite and positive.
 
@@ -122,6 +123,6 @@ These hold for any metal and any times that the model returns, in a run that doe
 - Reading the job's JSON, and that a good job is accepted and a bad one refused, with the right message.
 - That existing risers which the job allows are never refused, are listed in the usual order and are simulated only once, and the count of cells that they leave unfed.
 - All of the Python. The mesh is compared with exact geometry, the times with a slow model of a bar, and the physics with Chvorinov's rule, but not with real castings.
-- That the search ends, that the sweep takes the fewest risers first and stops at its limit, and that it finds plans without a sweep, spreading the risers out where it has to.
+- That the search ends, that the sweep takes the fewest risers first and stops at its limit, and that it finds the tests' plans without a sweep, spreading the risers out where it has to. It can miss a plan, and existing risers that fail can make it miss one that it finds without them.
 - That the best layout is the best of those simulated, and how its cut-off cells are divided among hot spots.
 - The rest of the report, such as its times, its necks, the yield, which of two cells is named as the farthest, and the lines for zones, short metal, low risers, a best layout and its hot spots. On generated jobs with a toy model, the whole text is compared with one that src/by_hand.tests works out from the rules.
