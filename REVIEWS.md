@@ -60,3 +60,62 @@ README.md or NOTES.md names each of these gaps.
 - **A wall thinner than a cell can give a false plan.** Two steel pads of 60 × 60 × 20 mm are joined by a web from `[60, 0, 4]` to `[100, 60, 12]`, and one may hold a 100 × 150 riser. With 20 mm cells the web is meshed 20 mm thick, and there's a plan, with no warning. With 10 mm cells the far pad is cut off. A wall 2 mm thick and 340 mm long, left by a cut, also went unnoticed with 20 mm cells, and the rest of the part got a plan.
 - **Without `feeding`,** one 40 × 60 riser near the end of a steel bar of 5,000 × 20 × 20 mm is a plan.
 - **Giving up is slow.** examples/plate.json took 466 s with `max_risers` 2. With 4, it was stopped at 560 s, and had printed no layout.
+
+## 2027-01-07, a second look, at meshing, round parts and large tops
+**Tried,** all through the built program:
+- 1,200 small generated parts of all five forms, with cuts, off the cells' boundaries, in all three alloys. 92 were refused, and weren't checked. A separate checker, which shared only the thermal model's heat flow, agreed with all 370 plans, with their necks, times and yields. For the 738 reports of no plan, it simulated every layout itself, and agreed on the count of simulations, the best layout, and each hot spot's cell, size and heading.
+- The same part at several cell sizes: rings, pipes, plates and webs. Some runs on finer cells were stopped at 100 to 150 s.
+- The feeding ticket's plate and bar with more sizes, and the plate turned, in other alloys and with other limits. All 12 got a plan within 50 s.
+- The command line, odd file names, an empty environment, a stray `PYTHONPATH`, and closed or full outputs. Nothing panicked.
+
+The first two bugs follow the rule that a cell is metal if its center is, and like Bug 1 above, they keep README.md's advice of a cell below the thinnest wall. Neither needs a narrow gap.
+
+### Bug 4: a wall thicker than a cell is meshed too thick or too thin, which gives a false plan
+Two pads, 40 mm thick, are joined by a web that's 30 mm thick. Only the left pad may hold a riser.
+
+    {"alloy": "steel", "cell_mm": 20,
+     "shapes": [{"form": "box", "from_mm": [0, 0, 0], "to_mm": [80, 80, 40]},
+                {"form": "box", "from_mm": [80, 0, 10], "to_mm": [140, 80, 40]},
+                {"form": "box", "from_mm": [140, 0, 0], "to_mm": [220, 80, 40]}],
+     "allowed": [{"from": [0, 0], "to": [3, 3]}],
+     "riser_sizes": [{"diameter_mm": 100, "height_mm": 150}], "max_risers": 1, "margin_seconds": 10}
+
+- **Right answer:** no plan, or a warning or refusal that asks for a smaller cell. The web freezes before the right pad. With `cell_mm` 10, which fits the part exactly, and `allowed` to `[7, 7]`, the program itself says that no layout works, with 304 cells cut off.
+- **It did:** "Plan: every cell is fed, by 1 riser", with exit code 0 and no warning.
+
+It also passes a riser that has too little metal:
+
+    {"alloy": "steel", "cell_mm": 20,
+     "shapes": [{"form": "box", "from_mm": [0, 0, 0], "to_mm": [300, 200, 30]}],
+     "allowed": [{"from": [0, 0], "to": [14, 9]}],
+     "riser_sizes": [{"diameter_mm": 70, "height_mm": 90}], "max_risers": 1, "margin_seconds": 10,
+     "feeding": {"distance_mm": 400, "shrinkage_percent": 3, "usable_percent": 14}}
+
+- **Right answer:** no plan, or a warning or refusal. By README.md's formula the riser has metal for 1,270 cm³, and the plate is 1,800 cm³. There's no plan with 10 mm cells, nor with 20 mm cells if the plate is drawn 10 mm higher.
+- **It did:** a plan, with "zone: 150 cells, up to 220 mm away, with metal for 158 cells". Those 150 cells are 1,200 cm³, so a third of the plate isn't counted.
+
+### Bug 5: a round wall thicker than a cell is meshed as separate pieces, which gives a false "No plan"
+A bushing has a 12 mm wall.
+
+    {"alloy": "aluminum", "cell_mm": 10,
+     "shapes": [{"form": "cylinder_z", "from_mm": [0, 0, 0], "to_mm": [120, 120, 40]},
+                {"form": "cylinder_z", "from_mm": [12, 12, 0], "to_mm": [108, 108, 40], "cut": true}],
+     "allowed": [{"from": [0, 0], "to": [11, 11]}],
+     "riser_sizes": [{"diameter_mm": 60, "height_mm": 90}], "max_risers": 2, "margin_seconds": 10}
+
+- **Right answer:** an answer about one ring, or a warning or refusal that asks for a smaller cell. With `cell_mm` 8 and `allowed` to `[14, 14]`, it gets a plan with 2 risers. (Runs with 6, 5 and 4 mm cells were stopped unfinished.)
+- **It did:** "No plan: every allowed layout was tried, in 411 simulations", with two hot spots, and no warning. Its mesh is eight pieces that share no face, so no metal or heat passes between them. With `max_risers` 0, it lists those eight as the hot spots of a ring that's the same all round.
+
+By the mesh's rule, 13 of the 23 rings with that wall and a diameter of 80, 90 and so on to 300 mm fall apart in 10 mm cells.
+
+### Bug 6: keeping the existing risers on a large allowed top takes minutes, for one simulation
+This is the least of the three, since it takes a very large plate. It's steel, 3,000 × 2,000 × 20 mm, with 10 mm cells, `allowed` from `[0, 0]` to `[299, 199]`, a 10 s margin, and `feeding` of 250 mm, 3% and 14%. The sizes are 40, 50, 60, 70, 80, 100, 120 and 150 mm wide, and half as high again. `max_risers` is 96, and there are 96 existing risers of 80 × 120, at `[12 + 25i, 12 + 25k]` for i below 12 and k below 8.
+
+- **Right answer:** "The existing risers are kept", in about the time of that one simulation. With only the 9 × 9 cells around each riser allowed, the very same report takes 21 s and 87 MB.
+- **It did:** that report, in 156 s and 1 GB, with the released program. One riser in the middle of a plate of 3,000 × 3,000 × 10 mm, with three sizes and no `feeding`, took 97 s, against 5 s.
+
+### For the owner to decide
+- **A plan's open risers can end at different heights.** In README.md's example, their tops are at 105 and 150 mm, and metal can't stand higher in one than in the other. Filled to 105 mm, so that the larger is 70 × 55, that layout misses the margin. With the smaller raised to 150 mm, it's still a plan. The report doesn't say to raise it.
+- **A ring's steps make hot spots, even where its mesh holds together.** A plain steel ring, 200 mm across, 40 high and with a 20 mm wall, gets "No plan found" with 10 mm cells and four 60 × 90 risers, and a list of hot spots that the real ring doesn't have.
+- **A thin core chills like open sand** (README.md names this gap). A 10 mm hole through a 90 mm steel cube brings its last freezing from 591 s down to 486 s, which flatters a riser's margin. It didn't turn "No plan" into a plan with the three sizes that I tried.
+- **A thin wall within a cell of meshed metal goes unnoticed** (also named). A block of 60 × 60 × 40 mm with a lip 4 mm thick and 10 high, left by a cut, gets a plan without its lip in 10 mm cells.
