@@ -1,7 +1,7 @@
 # Notes
 
 ## Open questions about the spec
-- Should an existing riser that the job doesn't allow be tried anyway? The ticket says to try the layout "just as it is", but a plan with it would break rule 3, 4, 8 or 12, and none of the report's three lines would be true of it. So for now it's a list that "can't be used", and the job is bad. The engineer can add its size or its cell to the job, or raise `max_risers`.
+None.
 
 ## Rules that must always hold
 1. In a plan, no cell is cut off: each has a path through neighbouring casting cells whose freezing times never decrease, ending at a riser.
