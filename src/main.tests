@@ -667,6 +667,77 @@ test "the slivers beside a curved surface are no reason to refuse" {
     Hot spots that no allowed riser reached:
       cell [4, 1, 1] freezes at 41.5 s, with 20 cells cut off
       cell [3, 5, 1] freezes at 38.2 s, with 18 cells cut off
+    Warning: the 14 mm from x = 0 to 14 is meshed as 10 mm.
+    Warning: the 34 mm from x = 14 to 48 is meshed as 40 mm.
+    Warning: the 34 mm from y = 19 to 53 is meshed as 30 mm.
+    Warning: the 17 mm from y = 53 to 70 is meshed as 20 mm.
+    Check this answer with a smaller cell_mm.
+
+    """
+}
+
+// A steel part of 20 mm cells, which may have one riser, anywhere from the origin to this column.
+fn coarse_job(shapes: List<Shape>, to: [Position; 2], diameter_mm: Int, height_mm: Int) -> Job {
+  Job {
+    ..job_of(shapes),
+    cell_mm: 20,
+    allowed: [Patch { from: [0, 0], to }],
+    riser_sizes: [RiserSize { diameter_mm, height_mm }],
+    margin_seconds: 10.0,
+  }
+}
+
+test "a web that's meshed too thick gets a warning" {
+  shapes = [
+    box([0, 0, 0], [80, 80, 40]),
+    box([80, 0, 10], [140, 80, 40]),
+    box([140, 0, 0], [220, 80, 40]),
+  ]
+
+  expect run_job(coarse_job(shapes, [3, 3], 100, 150)) == 0
+  expect Stdout.out == """
+    Plan: every cell is fed, by 1 riser.
+      on cell [3, 1, 1]: 100 mm wide and 150 mm high, freezes at 684.4 s, 174.1 s after the last cell it feeds
+        neck: [1-3, 0] [1-3, 1] [1-3, 2] [2-3, 3]
+    Warning: the 10 mm from z = 0 to 10 is meshed as 0 mm.
+    Warning: the 30 mm from z = 10 to 40 is meshed as 40 mm.
+    Check this answer with a smaller cell_mm.
+
+    """
+}
+
+test "a plate that's meshed too thin gets a warning, after the yield" {
+  job = coarse_job([box([0, 0, 0], [300, 200, 30])], [14, 9], 70, 90)
+  expect run_job(with_limits(job, 400)) == 0
+  expect Stdout.out == """
+    Plan: every cell is fed, by 1 riser.
+      on cell [6, 4, 0]: 70 mm wide and 90 mm high, freezes at 365.0 s, 27.3 s after the last cell it feeds
+        neck: [5-7, 3] [5-7, 4] [5-7, 5]
+        zone: 150 cells, up to 220 mm away, with metal for 158 cells
+    Yield: 78%.
+    Warning: the 30 mm from z = 0 to 30 is meshed as 20 mm.
+    Check this answer with a smaller cell_mm.
+
+    """
+}
+
+test "a gap that's filled in gets a warning" {
+  shapes = [
+    box([0, 0, 0], [72, 80, 80]),
+    box([88, 0, 0], [160, 80, 80]),
+    box([0, 0, 0], [160, 80, 24]),
+  ]
+
+  expect run_job(coarse_job(shapes, [3, 3], 140, 210)) == 0
+  expect Stdout.out == """
+    Plan: every cell is fed, by 1 riser.
+      on cell [3, 1, 3]: 140 mm wide and 210 mm high, freezes at 1291.3 s, 376.2 s after the last cell it feeds
+        neck: [0-3, 0] [0-3, 1] [0-3, 2] [1-3, 3]
+    Warning: the 72 mm from x = 0 to 72 is meshed as 80 mm.
+    Warning: the 16 mm from x = 72 to 88 is meshed as 0 mm.
+    Warning: the 72 mm from x = 88 to 160 is meshed as 80 mm.
+    Warning: the 24 mm from z = 0 to 24 is meshed as 20 mm.
+    Check this answer with a smaller cell_mm.
 
     """
 }
