@@ -60,6 +60,30 @@ pub fn first_lost_cell(job: Job) -> Cell? {
   lost.sorted_by(cell => (cell.z, cell.y, cell.x)).first()
 }
 
+// Returns a report's last lines, by walking along each axis a millimeter at a time.
+pub fn warnings(job: Job) -> Text {
+  var lines = ""
+  for axis, name in ["x", "y", "z"] {
+    values = job.shapes.map(shape => shape.from_mm[axis])
+      + job.shapes.map(shape => shape.to_mm[axis])
+    var start = values.sorted()[0], meshed = 0
+    for mm in start..values.sorted()[values.size - 1] {
+      if mm % job.cell_mm == job.cell_mm / 2 { meshed += job.cell_mm }
+      if not values.has(mm + 1) { continue }
+      length = mm + 1 - start
+      if meshed * 10 > length * 11 or meshed * 10 < length * 9 {
+        lines.add("Warning: the {length} mm from {name} = {start} to {mm + 1} ")
+        lines.add("is meshed as {meshed} mm.\n")
+      }
+
+      start = mm + 1
+      meshed = 0
+    }
+  }
+
+  if lines == "" { "" } else { "{lines}Check this answer with a smaller cell_mm.\n" }
+}
+
 // The distance between two cells' centers, seen from above. It's exact if it's a whole number, and
 // otherwise too far from any half of one for rounding to matter.
 fn distance_mm(job: Job, a: Cell, b: Cell) -> F64 {

@@ -782,6 +782,41 @@ test "a job is refused for its first lost cell, just if it has one" (
   }
 }
 
+// A block, with a notch in its top corner that may run on past the grid. Both cover a cell's
+// center.
+data Notched { start: [Start; 3], notch: [Wall; 3], end: [Start; 3], overrun: [Start; 3] }
+
+fn Notched.shapes(self) -> List<Shape> {
+  to: [Position; 3] = [40 + @end[0], 40 + @end[1], 40 + @end[2]]
+  [
+    box([@start[0], @start[1], @start[2]], to),
+    Shape {
+      form: :box,
+      from_mm: [30 - @notch[0], 30 - @notch[1], 30 - @notch[2]],
+      to_mm: [to[0] + 3 * @overrun[0], to[1] + 3 * @overrun[1], to[2] + 3 * @overrun[2]],
+      cut: true,
+    },
+  ]
+}
+
+test "any report ends by warning of just the spans that are over a tenth wrong" (
+  block: Notched,
+  shrink_mm: Shrink,
+  has_plan: Bool,
+) {
+  job = Job {
+    ..job_of(block.shapes()),
+    cell_mm: 10 - shrink_mm,
+    allowed: [Patch { from: [0, 0], to: [3, 3] }],
+    riser_sizes: [RiserSize { diameter_mm: 90, height_mm: 90 }],
+    max_risers: if has_plan { 1 } else { 0 },
+  }
+
+  expect run_job(job) == if has_plan { 0 } else { 1 }
+  before = Stdout.out.utf8_lossy().strip_suffix(by_hand.warnings(job))
+  expect before is some(text) and not text.contains("Warning") and not text.contains("Check")
+}
+
 test "a bad command line doesn't exit as a plan or a failed search does" {
   Env.arguments = each(["--sweep", "-1"], ["--sweeps", "1"], ["another.json"])
   expect run_link([]) == 2 and Stdout.out == ""
