@@ -23,6 +23,7 @@ None.
 17. Existing risers that make a plan are never moved, resized, dropped or added to.
 18. The report says that the existing risers are kept only if the plan is just those risers.
 19. A job without existing risers gets the answer that it would if there were no such field, and as quickly.
+20. A report warns of just the spans that are meshed over a tenth too long or too short.
 
 ## Other rules
 - A riser "feeds" every cell that has a path to it, even if another riser feeds that cell too. So its margin counts those cells, whether or not they're in its zone.
@@ -48,6 +49,7 @@ None.
 - A report of no plan gives the part's height if a riser would fit on some allowed cell but for being too low, even with a limit of 0 risers. A plan's report never does.
 - A hot spot is named by its last cell to freeze, and the latest is listed first. A cell that freezes toward several is counted in the first. A hot spot was "reached" if one layout gave all of its cells a path, however far or short of metal.
 - A cell whose center is exactly on a shape's surface is in the shape, unless it's on a side of the shape's box at `to_mm`. The same goes for each of a cell's 125 points.
+- Where a cut runs past the grid, its spans count the centers of cells as if the grid went on.
 - A cell or a riser that freezes and melts again has the time at which it last freezes.
 - The model rounds its times to seven digits, so that cells that freeze together tie.
 - A job is refused if it has an unknown field, a shape or a cut that covers no cell's center, no metal, a patch that's off the grid or has no metal, or a riser that's narrower or lower than a cell.

@@ -36,6 +36,14 @@ It's JSON, like [examples/link.json](examples/link.json). Lengths are whole mill
 
 A job is refused if the mesh would lose a wall. Each cell is tested at 125 points, at 1/10, 3/10, 5/10, 7/10 and 9/10 of its side along each axis. It's lost if one of those is in the part, and neither it nor any of the 26 cells around it is metal. The message names the first lost cell, by lowest z, then y, then x, and advises a smaller `cell_mm`. A wall thinner than a fifth of a cell, or one that stays within a cell of meshed metal, can still go unnoticed.
 
+### Warnings about the mesh
+Even a cell below the thinnest wall can make a wall too thick or too thin, or fill in a gap. Along each axis, a span runs from each value in the shapes' `from_mm` and `to_mm`, cuts included, to the next. Its meshed length is `cell_mm` times the number of cell centers, metal or not, at or above its start and below its end. Any report, plan or not, ends with a line for each span that's meshed more than a tenth too long or too short, by x, y, then z, lowest first:
+
+    Warning: the 30 mm from z = 0 to 30 is meshed as 20 mm.
+    Check this answer with a smaller cell_mm.
+
+The exit code stays the same, so read a plan to its end. A report with no warning can still be about the wrong part, since only the sides of the shapes' boxes are measured. That can't see the steps in a curved wall, which can make false hot spots, nor a wall or a gap along a curve, away from those sides. Nor can it see errors of up to a tenth, which can add up to over a quarter of the volume. It may also warn of a span between two sides that have no wall or gap between them.
+
 ## Feeding limits
 A job without `feeding` is checked for neither limit, so one small riser may be said to feed a bar of any length. [examples/plate.json](examples/plate.json) has both:
 
@@ -81,7 +89,7 @@ These hold for any metal and any times that the model returns, in a run that doe
 
 **The part**
 - The job is read from the file that you name. The model is given that job's shapes, and a grid that covers every shape that adds metal.
-- A job with a lost cell never gets a plan or a report of hot spots. If there are lost cells, the check finds the first. It works from the job's shapes, so two things are only tested: its formula for a curved surface, and that the model's mesh has the same metal. It doesn't look for lost sand, so a gap narrower than a cell can be meshed as metal, and a plan may feed across it.
+- A job with a lost cell never gets a plan or a report of hot spots. If there are lost cells, the check finds the first. It works from the job's shapes, so two things are only tested: its formula for a curved surface, and that the model's mesh has the same metal. It doesn't look for lost sand, so a gap narrower than a cell can be meshed as metal, and a plan may feed across it. That gets a warning at most.
 - The casting is just the cells that the model's mesh calls metal, and every simulation is of that mesh.
 - The allowed cells are just the highest metal of each column that the job lists.
 
@@ -116,6 +124,7 @@ These hold for any metal and any times that the model returns, in a run that doe
 **The output**
 - Apart from `--help` and a bad command line, the exit code is 0 exactly when a plan's report was written, and 1 exactly when a report of no plan was.
 - The report begins with "Plan:" for an accepted plan, and for nothing else. It then has an entry for each of that plan's risers, which begins with its cell and its size.
+- The spans that any report is given to warn of are just the job's that are over a tenth wrong, each with its true meshed length. The warnings' wording and order are only tested.
 
 **Checked on every answer from the model:** its grid has the requested size, both for the metal and for the times. It has a time for each riser, and every time is finite and positive.
 

@@ -64,8 +64,8 @@ pub fn first_lost_cell(job: Job) -> Cell? {
 pub fn warnings(job: Job) -> Text {
   var lines = ""
   for axis, name in ["x", "y", "z"] {
-    values = job.shapes.map(shape => shape.from_mm[axis])
-      + job.shapes.map(shape => shape.to_mm[axis])
+    values =
+      job.shapes.map(shape => shape.from_mm[axis]) + job.shapes.map(shape => shape.to_mm[axis])
     var start = values.sorted()[0], meshed = 0
     for mm in start..values.sorted()[values.size - 1] {
       if mm % job.cell_mm == job.cell_mm / 2 { meshed += job.cell_mm }

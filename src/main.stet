@@ -10,6 +10,7 @@ import ./job { BadJob, Job }
 import ./lost { first_lost_cell, loses_no_cell }
 import ./planner
 import ./report
+import ./spans { wrong_spans }
 import ./thermal { Thermal }
 
 // Places risers on a casting, so that every region freezes toward one.
@@ -63,11 +64,13 @@ claim before planner.plan(job, _, _, _, _) { loses_no_cell(job) }
 // Only the planner simulates, so its latest simulation is the model's latest.
 claim never uses Thermal.simulate except [planner.plan]
 
-// All that's printed, apart from the help, is the report of the planner's answer.
+// All that's printed, apart from the help, is the report of the planner's answer, and then the
+// warnings on that job's spans.
 claim before io.write_stdout(printed) {
   not io.write_stdout called
     and last planner.plan returned answer
-    and printed == report.text(answer).bytes
+    and last Job.parse returned job
+    and printed == (report.text(answer) + report.warnings(wrong_spans(job))).bytes
 }
 
 claim never uses Stdout except [io.write_stdout, cli.read, cli.report]
@@ -88,7 +91,7 @@ fn run(options: Options) -> u8 {
   if too_thin is some(message) { fail BadJob { message } }
   casting = Casting.of(job, mesh.metal(job.grid()))
   answer = planner.plan(job, casting, mesh, options.sweep, existing_layout(job, casting))
-  io.write_stdout(report.text(answer))
+  io.write_stdout(report.text(answer) + report.warnings(wrong_spans(job)))
   if answer.outcome is :planned(_) { 0 } else { 1 }
 }
 

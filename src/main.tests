@@ -799,11 +799,25 @@ fn Notched.shapes(self) -> List<Shape> {
   ]
 }
 
+// All of the metal freezes at once, so any riser feeds it.
+type EvenModel {}
+
+EvenModel is Thermal {
+  forward mesh, metal
+
+  fn simulate(self, _mesh: Mesh, grid: Grid, risers: [Riser]) -> Times {
+    Times {
+      cells: List.filled(grid.height, List.filled(grid.depth, List.filled(grid.width, 1.0))),
+      risers: risers.map(_ => 100.0),
+    }
+  }
+}
+
 test "any report ends by warning of just the spans that are over a tenth wrong" (
   block: Notched,
   shrink_mm: Shrink,
   has_plan: Bool,
-) {
+) with Thermal = EvenModel {} {
   job = Job {
     ..job_of(block.shapes()),
     cell_mm: 10 - shrink_mm,

@@ -5,6 +5,7 @@ import ./grid { Cell }
 import ./planner { Answer }
 import ./riser { Riser }
 import ./search { Search }
+import ./spans { Span }
 import ./supply { Supply, Zone }
 import ./trial { Trial }
 
@@ -62,6 +63,17 @@ pub fn text(answer: Answer) -> Text {
     }
     :stuck(search) => no_plan(search, answer.verdict)
   }
+}
+
+// These lines come last in any report.
+pub fn warnings(spans: [Span]) -> Text {
+  if spans.is_empty() { return "" }
+  lines = spans.map(span => {
+    "Warning: the {span.length_mm()} mm from {span.axis.name} = {span.from_mm} to {span.to_mm} "
+      + "is meshed as {span.meshed_mm} mm.\n"
+  })
+
+  lines.join("") + "Check this answer with a smaller cell_mm.\n"
 }
 
 fn verdict_line(verdict: Verdict?) -> Text {
