@@ -742,6 +742,60 @@ test "a gap that's filled in gets a warning" {
     """
 }
 
+fn bushing_job() -> Job {
+  Job {
+    ..job_of([
+      Shape { form: :cylinder_z, from_mm: [0, 0, 0], to_mm: [120, 120, 40] },
+      Shape { form: :cylinder_z, from_mm: [12, 12, 0], to_mm: [108, 108, 40], cut: true },
+    ]),
+    alloy: :aluminum,
+    riser_sizes: [RiserSize { diameter_mm: 60, height_mm: 90 }],
+    max_risers: 2,
+    margin_seconds: 10.0,
+  }
+}
+
+test "a ring that's meshed as pieces is refused" {
+  expect run_job(Job { ..bushing_job(), max_risers: each(0, 2) }) == 2 and Stdout.out == ""
+  expect Log.lines == [
+    "risers: cell [4, 0, 0] touches another piece of the mesh only at an edge or a corner, "
+      + "so use a smaller cell_mm",
+  ]
+}
+
+test "any other fault in the job is named before pieces that touch" {
+  ring = bushing_job()
+  (job, fault) = each(
+    (Job { ..ring, allowed: [Patch { from: [5, 5], to: [6, 6] }] }, "allowed[0] has no metal"),
+    (Job { ..ring, existing_risers: [riser_at([5, 0], 50, 75)] }, "existing_risers[0] has a size"),
+    (Job { ..ring, shapes: ring.shapes + [box([60, 60, 0], [62, 62, 2])] }, "is too thin to mesh"),
+  )
+
+  expect run_job(job) == 2 and Stdout.out == ""
+  expect Log.lines.size == 1 and Log.lines[0].contains(fault)
+}
+
+test "pieces that don't touch are planned together" {
+  job = Job {
+    ..job_of([box([0, 0, 0], [50, 45, 30]), box([120, 0, 0], [165, 45, 30])]),
+    cell_mm: 15,
+    allowed: [1, 9].map(x => Patch { from: [x, 1], to: [x, 1] }),
+    riser_sizes: [RiserSize { diameter_mm: 60, height_mm: 90 }],
+    max_risers: 2,
+    margin_seconds: 10.0,
+  }
+
+  expect run_job(job) == 0
+  expect Stdout.out == """
+    Plan: every cell is fed, by 2 risers.
+      on cell [1, 1, 1]: 60 mm wide and 90 mm high, freezes at 227.5 s, 111.7 s after the last cell it feeds
+        neck: [1, 1]
+      on cell [9, 1, 1]: 60 mm wide and 90 mm high, freezes at 227.5 s, 111.7 s after the last cell it feeds
+        neck: [9, 1]
+
+    """
+}
+
 type Start = Int where 0 <= it <= 12
 type Wall = Int where 0 <= it <= 7
 type Shrink = Int where 0 <= it <= 2
