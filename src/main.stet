@@ -8,6 +8,7 @@ import ./casting { Casting, is_casting_of }
 import ./existing { existing_layout }
 import ./job { BadJob, Job }
 import ./lost { first_lost_cell, loses_no_cell }
+import ./pieces { has_no_touching_pieces }
 import ./planner
 import ./report
 import ./spans { wrong_spans }
@@ -60,6 +61,9 @@ claim before planner.plan(job, casting, mesh, _, _) {
 
 // No part is planned or reported on if its mesh would lose a wall.
 claim before planner.plan(job, _, _, _, _) { loses_no_cell(job) }
+
+// Nor if the mesh has pieces that only touch, where the part may well have a wall.
+claim before planner.plan(_, casting, _, _, _) { has_no_touching_pieces(casting.cells) }
 
 // Only the planner simulates, so its latest simulation is the model's latest.
 claim never uses Thermal.simulate except [planner.plan]
