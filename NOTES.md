@@ -24,6 +24,7 @@ None.
 18. The report says that the existing risers are kept only if the plan is just those risers.
 19. A job without existing risers gets the answer that it would if there were no such field, and as quickly.
 20. A report warns of just the spans that are meshed over a tenth too long or too short.
+21. A mesh in which two pieces touch at an edge or a corner never gets a report.
 
 ## Other rules
 - A riser "feeds" every cell that has a path to it, even if another riser feeds that cell too. So its margin counts those cells, whether or not they're in its zone.

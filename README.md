@@ -36,6 +36,8 @@ It's JSON, like [examples/link.json](examples/link.json). Lengths are whole mill
 
 A job is refused if the mesh would lose a wall. Each cell is tested at 125 points, at 1/10, 3/10, 5/10, 7/10 and 9/10 of its side along each axis. It's lost if one of those is in the part, and neither it nor any of the 26 cells around it is metal. The message names the first lost cell, by lowest z, then y, then x, and advises a smaller `cell_mm`. A wall thinner than a fifth of a cell, or one that stays within a cell of meshed metal, can still go unnoticed.
 
+A job is also refused if its mesh falls apart, as a ring's can even with a cell below its wall. A piece is all the metal cells that are joined through faces, and no two pieces may touch at an edge or a corner. The message names the first cell that touches another piece, in the same order, and advises a smaller `cell_mm`. Any other fault in the job is named first. Pieces that don't touch are planned together.
+
 ### Warnings about the mesh
 Even a cell below the thinnest wall can make a wall too thick or too thin, or fill in a gap. Along each axis, a span runs from each value in the shapes' `from_mm` and `to_mm`, cuts included, to the next. Its meshed length is `cell_mm` times the number of cell centers, metal or not, at or above its start and below its end. Any report, plan or not, ends with a line for each span that's meshed more than a tenth too long or too short, by x, y, then z, lowest first:
 
@@ -90,6 +92,7 @@ These hold for any metal and any times that the model returns, in a run that doe
 **The part**
 - The job is read from the file that you name. The model is given that job's shapes, and a grid that covers every shape that adds metal.
 - A job with a lost cell never gets a plan or a report of hot spots. If there are lost cells, the check finds the first. It works from the job's shapes, so two things are only tested: its formula for a curved surface, and that the model's mesh has the same metal. It doesn't look for lost sand, so a gap narrower than a cell can be meshed as metal, and a plan may feed across it. That gets a warning at most.
+- A mesh in which two pieces touch never gets a report either. The check finds the first cell that touches another piece, and finds none if there's none.
 - The casting is just the cells that the model's mesh calls metal, and every simulation is of that mesh.
 - The allowed cells are just the highest metal of each column that the job lists.
 

@@ -60,6 +60,23 @@ pub fn first_lost_cell(job: Job) -> Cell? {
   lost.sorted_by(cell => (cell.z, cell.y, cell.x)).first()
 }
 
+// Each cell starts as a piece by itself, and two pieces become one wherever they share a face.
+pub fn first_touching_cell(cells: [Cell]) -> Cell? {
+  var pieces = List.filled_by(cells.size, index => index), touching = List<(Int, Int)>()
+  for i, a in cells {
+    for j, b in cells {
+      steps = [(a.x - b.x).abs(), (a.y - b.y).abs(), (a.z - b.z).abs()]
+      if steps.max() == 1 { touching.push((i, j)) }
+      if steps.sum() == 1 and pieces[i] != pieces[j] {
+        pieces = pieces.map(piece => if piece == pieces[j] { pieces[i] } else { piece })
+      }
+    }
+  }
+
+  apart = touching.filter(((i, j)) => pieces[i] != pieces[j]).map(((i, _)) => cells[i])
+  apart.sorted_by(cell => (cell.z, cell.y, cell.x)).first()
+}
+
 // Returns a report's last lines, by walking along each axis a millimeter at a time.
 pub fn warnings(job: Job) -> Text {
   var lines = ""

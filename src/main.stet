@@ -8,7 +8,7 @@ import ./casting { Casting, is_casting_of }
 import ./existing { existing_layout }
 import ./job { BadJob, Job }
 import ./lost { first_lost_cell, loses_no_cell }
-import ./pieces { has_no_touching_pieces }
+import ./pieces { first_touching_cell, has_no_touching_pieces }
 import ./planner
 import ./report
 import ./spans { wrong_spans }
@@ -94,7 +94,17 @@ fn run(options: Options) -> u8 {
 
   if too_thin is some(message) { fail BadJob { message } }
   casting = Casting.of(job, mesh.metal(job.grid()))
-  answer = planner.plan(job, casting, mesh, options.sweep, existing_layout(job, casting))
+  existing = existing_layout(job, casting)
+
+  // This comes last, since any other fault in the job is named first.
+  if first_touching_cell(casting.cells) is some(cell) {
+    fail BadJob {
+      message: "cell [{cell.x}, {cell.y}, {cell.z}] touches another piece of the mesh only at an "
+        + "edge or a corner, so use a smaller cell_mm",
+    }
+  }
+
+  answer = planner.plan(job, casting, mesh, options.sweep, existing)
   io.write_stdout(report.text(answer) + report.warnings(wrong_spans(job)))
   if answer.outcome is :planned(_) { 0 } else { 1 }
 }

@@ -822,7 +822,12 @@ fn Hollow.shapes(self) -> List<Shape> {
   ]
 }
 
-test "a job is refused for its first lost cell, just if it has one" (
+fn expect_touching_pieces(exit_code: u8, cell: Cell) {
+  expect exit_code == 2 and Stdout.out == "" and Log.lines.size == 1
+  expect Log.lines[0].contains("cell [{cell.x}, {cell.y}, {cell.z}] touches another piece")
+}
+
+test "a job is refused for its first lost cell or its touching pieces, just if it has any" (
   hollow: Hollow,
   shrink_mm: Shrink,
 ) {
@@ -831,6 +836,18 @@ test "a job is refused for its first lost cell, just if it has one" (
   if by_hand.first_lost_cell(job) is some(cell) {
     expect exit_code == 2 and Stdout.out == ""
     expect Log.lines.any(line => line.contains("cell [{cell.x}, {cell.y}, {cell.z}] is too thin"))
+  } else if by_hand.first_touching_cell(by_hand.metal(job, 7).keys()) is some(cell) {
+    expect_touching_pieces(exit_code, cell)
+  } else {
+    expect exit_code == 1
+  }
+}
+
+test "columns of metal are refused just if two pieces touch" (terrain: Terrain) {
+  job = Job { ..terrain.job(), max_risers: 0 }
+  exit_code = run_job(job)
+  if by_hand.first_touching_cell(by_hand.metal(job, 5).keys()) is some(cell) {
+    expect_touching_pieces(exit_code, cell)
   } else {
     expect exit_code == 1
   }
@@ -941,6 +958,12 @@ fn ToyJob.job(self) -> Job {
   tops = job.shapes.map(shape => (shape.from_mm[0] / 10, shape.from_mm[1] / 10))
   job.allowed =
     tops.filter(((x, _)) => x != @x_barred).map(((x, y)) => Patch { from: [x, y], to: [x, y] })
+
+  // Pieces that touch would be refused, so a floor joins them.
+  if by_hand.first_touching_cell(casting_of(job).cells.keys()) is not none {
+    job.shapes.push(box([0, 0, 0], [job.grid().width * 10, 20, 10]))
+  }
+
   sizes = [(30, 20), (10, 40), (10, 10)].map(((diameter_mm, height_mm)) => {
     RiserSize { diameter_mm, height_mm }
   })
