@@ -551,6 +551,28 @@ test "existing risers count as one simulation, and may be the best layout" {
     """
 }
 
+test "existing risers that lead the search astray don't cost the plan" {
+  job = Job {
+    ..pattern_job([box([0, 0, 0], [340, 40, 20])], [], [100], 3, []),
+    allowed: [2, 3, 5, 7, 9, 11, 14].map(x => Patch { from: [x, 1], to: [x, 1] }),
+    existing_risers: [2, 9].map(x => riser_at([x, 1], 100, 150)),
+  }
+
+  expect run_job(with_limits(job, 80), ["--sweep", "0"]) == 0
+  expect Stdout.out == """
+    Plan: every cell is fed, by 2 risers.
+    The existing risers leave 3 cells unfed.
+      on cell [5, 1, 0]: 100 mm wide and 150 mm high, freezes at 580.8 s, 456.5 s after the last cell it feeds
+        neck: [3, 1] [5, 1] [7, 1]
+        zone: 22 cells, up to 80 mm away, with metal for 539 cells
+      on cell [14, 1, 0]: 100 mm wide and 150 mm high, freezes at 608.1 s, 492.0 s after the last cell it feeds
+        neck: [14, 1]
+        zone: 12 cells, up to 80 mm away, with metal for 539 cells
+    Yield: 10%.
+
+    """
+}
+
 test "an empty list of existing risers is the same as none" {
   job = with_limits(pattern_job(rod(260), [(3, 3), (6, 6)], [60], 1, []), 120)
   expect json.encode(job).contains(`"existing_risers":[]`)
