@@ -3,7 +3,7 @@ import json
 import system { FakeDisk, FakeEnv, FakeLog, FakeStdout }
 import ./by_hand
 import ./grid { Cell, Grid }
-import ./job { Alloy, Feeding, Form, Patch, Position, RiserSize, Shape }
+import ./job { Alloy, ExistingRiser, Feeding, Form, Patch, Position, RiserSize, Shape }
 import ./riser { Riser }
 import ./samples { Terrain, box, casting_of, job_of, riser_at }
 import ./thermal { Mesh, Times }
@@ -1036,13 +1036,39 @@ test "with existing risers too, the report and the exit code follow from the sim
 ) {
   feeding = limits.map(((less_mm, more_shrinkage)) => toy_limits(less_mm, more_shrinkage))
   job = Job { ..toy.job(), feeding }
-  layouts = by_hand.all_layouts(job, casting_of(job).cells.keys())
-  var given = layouts[layouts.size - 1 - Int(pick) % layouts.size].map(riser => {
-    riser_at([riser.seat.x, riser.seat.y], riser.size.diameter_mm, riser.size.height_mm)
-  })
-
+  var given = picked_layout(job, pick)
   if is_reversed { given.reverse() }
   check_toy_run(Job { ..job, existing_risers: given }, levels, quarters_unswept)
+}
+
+fn picked_layout(job: Job, pick: u16) -> List<ExistingRiser> {
+  layouts = by_hand.all_layouts(job, casting_of(job).cells.keys())
+  layouts[layouts.size - 1 - Int(pick) % layouts.size].map(riser => {
+    riser_at([riser.seat.x, riser.seat.y], riser.size.diameter_mm, riser.size.height_mm)
+  })
+}
+
+// So whichever of those layouts is a plan, on any model, the existing risers can't cost it.
+test "a job with existing risers only gives up after every layout that's tried without them" (
+  toy: ToyJob,
+  levels: [Level; 7],
+  sweep: Start,
+  limits: (Distance, Tenths)?,
+  pick: u16,
+) {
+  feeding = limits.map(((less_mm, more_shrinkage)) => toy_limits(less_mm, more_shrinkage))
+  job = Job { ..toy.job(), feeding }
+  options: List<Text> = ["--sweep", "{sweep}"]
+  usual_exit_code = with Thermal = (ToyModel { levels }) { run_job(job, options) }
+  usual = Thermal.simulate.calls.map(call => call.args.risers)
+
+  listed = Job { ..job, existing_risers: picked_layout(job, pick) }
+  exit_code = with Thermal = (ToyModel { levels }) { run_job(listed, options) }
+  tried = Thermal.simulate.calls[usual.size..].map(call => call.args.risers)
+  if exit_code != 0 {
+    expect exit_code == 1 and usual_exit_code == 1
+    for risers in usual { expect tried.count(other => other == risers) == 1 }
+  }
 }
 
 fn check_toy_run(job: Job, levels: [Level; 7], quarters_unswept: Quarters) {
