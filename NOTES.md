@@ -25,12 +25,13 @@ None.
 19. A job without existing risers gets the answer that it would if there were no such field, and as quickly.
 20. A report warns of just the spans that are meshed over a tenth too long or too short.
 21. A mesh in which two pieces touch at an edge or a corner never gets a report.
+22. A job that gets a plan without its existing risers gets one with them, at the same `--sweep`.
 
 ## Other rules
 - A riser "feeds" every cell that has a path to it, even if another riser feeds that cell too. So its margin counts those cells, whether or not they're in its zone.
 - A riser "sits on" the allowed cell that it's centered on, and its neck touches just the allowed cells under it at that height. Its body may overhang other cells, or the part's edge, with sand between.
 - Cells are "neighbouring" if they share a face. An edge or a corner passes no metal.
-- No candidate is left when no change of one riser improves the best layout, nor with `feeding` does spreading its risers out, and `--sweep` more layouts have been tried. The search may miss a plan, so long as the report says that it didn't try every layout.
+- No candidate is left when no change of one riser improves the best layout, nor with `feeding` does spreading its risers out, and `--sweep` more layouts have been tried. With existing risers, the same then has to hold of a search without them. The search may miss a plan, so long as the report says that it didn't try every layout.
 - Exactly the margin is enough. With a margin of 0, a riser still has to freeze strictly later.
 - A layout in which any riser misses its margin counts as feeding nothing, and is never shown as the best.
 - The best layout is the one with the lowest sum of cells cut off, too far and short, and then the fewest risers. Without `feeding`, no cell is too far or short.
@@ -43,6 +44,7 @@ None.
 - `feeding` needs all three of its fields, and can't be null.
 - Existing risers make a bad job if there are more than `max_risers`, if two are too close or in one column, or if one has no metal under it, isn't on an allowed cell, isn't one of `riser_sizes`, is too low or doesn't clear the part. The message gives the first such fault. `existing_risers` can be empty, but not null.
 - The existing risers are simulated before any other layout, and only once. They count among the simulations, but not toward `--sweep`. If they make no plan, the search goes on from them for as long as they're the best layout, and they win a tie with a later one.
+- When the search starts over without the existing risers, a layout that was already simulated counts toward its new sweep, but not again among the simulations. The best layout, and the hot spots that were reached, come from both searches.
 - A report's second line is on the existing risers, just if the job has some. A missed margin is given in place of any cells unfed, which are the sum of those cut off, too far and short.
 - Risers are listed with the smallest volume first, then in the order of `riser_sizes`, and then by lowest z, y and x.
 - A riser is open to the top of the mold, so it doesn't fit where a higher cell's center is less than a cell from its side. Two risers need a cell's width between them, even at different heights.

@@ -73,7 +73,9 @@ Moving a riser on a pattern costs money, so a job can say what's there already:
 
 `at` is the `[x, y]` of the column on whose highest cell the riser is centered. All three fields are needed, and an empty list is the same as no field. The layout has to keep the same rules as any other: within `max_risers`, on allowed cells, of sizes in `riser_sizes`, reaching the top of the part, and clear of higher metal and of each other. If it doesn't, the job is bad, and the message says why.
 
-That layout is simulated first. If it makes a plan, that's the answer, even where fewer or smaller risers would do. Otherwise it counts as one simulation and may be the best layout, and the search may move, resize or drop any of its risers. It doesn't look for the fewest changes. The report's second line is one of these:
+That layout is simulated first. If it makes a plan, that's the answer, even where fewer or smaller risers would do. Otherwise it counts as one simulation and may be the best layout, and the search may move, resize or drop any of its risers. It doesn't look for the fewest changes. Before it gives up on untried layouts, it starts over as if the job had no such field, with a sweep of its own. So a job that gets a plan without existing risers gets one with them, at the same `--sweep`, though perhaps not the same plan. Giving up can take as long as both searches, but no layout is simulated or counted twice.
+
+The report's second line is one of these:
 
     The existing risers are kept.
     The existing risers miss the margin.
@@ -135,6 +137,7 @@ These hold for any metal and any times that the model returns, in a run that doe
 - Reading the job's JSON, and that a good job is accepted and a bad one refused, with the right message.
 - That existing risers which the job allows are never refused, are listed in the usual order and are simulated only once, and the count of cells that they leave unfed.
 - All of the Python. The mesh is compared with exact geometry, the times with a slow model of a bar, and the physics with Chvorinov's rule, but not with real castings.
-- That the search ends, that the sweep takes the fewest risers first and stops at its limit, and that it finds the tests' plans without a sweep, spreading the risers out where it has to. It can miss a plan, and existing risers that fail can make it miss one that it finds without them.
+- That the search ends, that the sweep takes the fewest risers first and stops at its limit, and that it finds the tests' plans without a sweep, spreading the risers out where it has to. It can miss a plan.
+- That existing risers never cost a job its plan. On generated jobs, a search with them only gives up after every layout that's tried without them.
 - That the best layout is the best of those simulated, and how its cut-off cells are divided among hot spots.
 - The rest of the report, such as its times, its necks, the yield, which of two cells is named as the farthest, and the lines for zones, short metal, low risers, a best layout and its hot spots. On generated jobs with a toy model, the whole text is compared with one that src/by_hand.tests works out from the rules.

@@ -1,6 +1,9 @@
 // Proposes layouts of risers. It keeps the layout that has had the fewest faults, and tries each
 // change of one riser to that, starting nearest to its faults, and then each riser alone. When
 // those run out, it sweeps through the other layouts, with the fewest risers first.
+//
+// Existing risers can lead it away from a plan. So before it gives up on a job that has some, it
+// starts over as if there were none, and replays the scores of the layouts that it has tried.
 part proofs/search
 
 import ./casting { Casting }
@@ -16,6 +19,23 @@ import ./trial { Trial }
 // Positions in the list of candidates, in rising order.
 pub type Layout = List<Size>
 
+// All that the search steers by in a trial. The fewest faults are best, and then the fewest risers.
+data Score { rank: (Int, Size), faults: List<Cell> }
+
+fn rank_of(trial: Trial) -> (Int, Size) { (trial.fault_count(), trial.risers.size) }
+
+fn Score.of(trial: Trial) -> Score {
+  var faults = hot_spots(trial.cut_off, trial.times).map(spot => spot.peak)
+  if trial.supply is some(supply) {
+    if supply.farthest() is some(link) { faults.push(link.cell) }
+    for index, zone in supply.zones {
+      if zone.short_count() > 0 { faults.push(trial.risers[index].seat) }
+    }
+  }
+
+  Score { rank: rank_of(trial), faults }
+}
+
 pub type Search {
   pub readonly candidates: List<Riser>,
   pub readonly missed_top_mm: Int?,  // The part's height, if a riser was left out just for that.
@@ -25,7 +45,12 @@ pub type Search {
   pub readonly sweep_limit: Size,
   pub readonly cells: List<Cell>,
   fed_masks: Set<List<Bool>> = Set(),  // Each says which of `cells` some trial fed.
-  best_layout: Layout = [],
+  lead: Layout = [],                   // The best layout since the search last started.
+  lead_score: Score,
+  bare_score: Score,
+  will_start_over: Bool = false,
+  scores: Map<Layout, Score> = Map(),  // Those of the trials from before it starts over.
+  to_replay: Set<Layout> = Set(),      // These were tried before that, and haven't come up since.
   proposed: Layout = [],
   pub readonly tried: Set<Layout>,
   changes: List<Layout> = [],  // The next to try is last.
@@ -36,12 +61,13 @@ pub type Search {
   pub readonly has_swept: Bool = false,
 }
   claim are_within(@changes, @max_risers), are_within(@sweep, @max_risers)
-  claim @best_layout.size <= @max_risers, @proposed.size <= @max_risers
+  claim @lead.size <= @max_risers, @proposed.size <= @max_risers
   claim are_all_clear(@candidates, @cell_mm, @changes), are_all_clear(@candidates, @cell_mm, @sweep)
-  claim is_clear(@candidates, @cell_mm, @best_layout), is_clear(@candidates, @cell_mm, @proposed)
-  claim @tried.has([]), @tried.has(@best_layout), @tried.has(@proposed)
+  claim is_clear(@candidates, @cell_mm, @lead), is_clear(@candidates, @cell_mm, @proposed)
+  claim @tried.has([]), @tried.has(@lead), @tried.has(@proposed)
   claim every mask in @fed_masks { mask.size == @cells.size }
-  claim @swept_count < @tried.size
+  claim @swept_count < @tried.size, @to_replay.is_empty() or @sweep_limit < @tried.size
+  claim every layout in @to_replay { @tried.has(layout) }
   claim @sweep.size > 0 and @sweep[0].is_empty(), @extended <= @passed <= @sweep.size
   claim every at in 0..@passed { @tried.has(@sweep[at]) }
   claim every at in 0..@extended {
@@ -126,6 +152,7 @@ pub fn Search.new(job: Job, casting: Casting, sweep_limit: Size, take bare: Tria
   claim every wanted: Set<Cell> { not result.has_fed(wanted) }
   claim result.overlooks_none()
 
+  score = Score.of(bare)
   var search = Search {
     candidates: candidates(job, casting),
     missed_top_mm: missed_top(job, casting),
@@ -134,10 +161,12 @@ pub fn Search.new(job: Job, casting: Casting, sweep_limit: Size, take bare: Tria
     cell_mm: job.cell_mm,
     sweep_limit,
     cells: casting.cells.keys(),
+    lead_score: score,
+    bare_score: score,
     tried: Set.of([Layout()]),
   }
 
-  search.changes = search.changes_to_best()
+  search.changes = search.changes_to_lead()
   search
 }
 
@@ -166,12 +195,50 @@ pub fn Search.propose(edit self) -> List<Riser>? {
 
   claim every wanted: Set<Cell> { @has_fed(wanted) == (old self).has_fed(wanted) }
 
-  @proposed = try_next(edit @changes, edit @tried) else try @next_in_sweep()
-  @proposed.map(index => @candidates[index])
+  loop {
+    invariant identical(@tried, old @tried)
+
+    if (try_next(edit @changes, edit @tried, @to_replay) else @next_in_sweep()) is some(layout) {
+      @proposed = layout
+      if not @to_replay.swap_remove(layout) { return layout.map(index => @candidates[index]) }
+
+      // A layout that missed its margin has no score.
+      if @scores.get(layout) is some(score) and score.rank < @lead_score.rank { @follow(score) }
+    } else if @will_start_over and not @has_swept {
+      @start_over()
+    } else {
+      return none
+    }
+  }
 }
 
-// Makes these risers the latest proposal, so that they aren't proposed again. They have to be in
-// the order of the candidates.
+// From here on, it comes to the same layouts, in the same order, as a new search would.
+fn Search.start_over(edit self) {
+  proved require @sweep_limit < @tried.size
+  claim @overlooks_none()
+
+  @will_start_over = false
+  @to_replay = @tried
+  @to_replay.swap_remove([])
+  @sweep = [[]]
+  @passed = 0
+  @extended = 0
+  @swept_count = 0
+  @proposed = []
+  @follow(@bare_score)
+}
+
+// Goes on from the latest proposal, which has this score.
+fn Search.follow(edit self, take score: Score) {
+  claim @overlooks_none()
+
+  @lead = @proposed
+  @lead_score = score
+  @changes = @changes_to_lead()
+}
+
+// Makes the existing risers the latest proposal, so that they aren't proposed again, and has the
+// search start over before it gives up. They have to be in the order of the candidates.
 pub fn Search.count_as_proposed(edit self, risers: [Riser]) {
   proved require 0 < risers.size <= @max_risers, clear_each_other(risers, @cell_mm)
   proved require every layout in @tried { layout.is_empty() }
@@ -185,6 +252,7 @@ pub fn Search.count_as_proposed(edit self, risers: [Riser]) {
 
   @proposed = risers.map(riser => @candidates.find(riser) else panic("each one is a candidate"))
   @tried.add(@proposed)
+  @will_start_over = true
 }
 
 // Marks the sweep's next layout as tried. Returns none if there's none, or the limit is reached.
@@ -193,6 +261,8 @@ fn Search.next_in_sweep(edit self) -> Layout? {
   claim if result is some(layout) { is_clear(@candidates, @cell_mm, layout) }
   claim every layout in old @tried { @tried.has(layout) }
 
+  // At the limit, all that's left to find out is whether any layout has never been tried.
+  if @swept_count >= @sweep_limit { @to_replay.clear() }
   @pass_tried()
   if @passed == @sweep.size {
     prove every layout: Layout {
@@ -211,11 +281,11 @@ fn Search.next_in_sweep(edit self) -> Layout? {
   @sweep[@passed]
 }
 
-// Moves the sweep on to a layout that hasn't been tried, or to its end. There may be billions, so
-// it lists more only when it has passed all that it has.
+// Moves the sweep on to a layout that's still to be tried or replayed, or to its end. There may be
+// billions, so it lists more only when it has passed all that it has.
 fn Search.pass_tried(edit self) {
   claim if @passed < @sweep.size {
-    not @tried.has(@sweep[@passed])
+    not @tried.has(@sweep[@passed]) or @to_replay.has(@sweep[@passed])
   } else {
     @extended == @sweep.size
   }
@@ -223,7 +293,7 @@ fn Search.pass_tried(edit self) {
   while @extended < @sweep.size {
     if @passed == @sweep.size {
       @extend_sweep()
-    } else if @tried.has(@sweep[@passed]) {
+    } else if @tried.has(@sweep[@passed]) and not @to_replay.has(@sweep[@passed]) {
       @passed += 1
     } else {
       return
@@ -249,8 +319,14 @@ fn Search.extend_sweep(edit self) {
   @extended += 1
 }
 
-// Takes layouts from the end of the list until one hasn't been tried, and marks that one as tried.
-fn try_next(edit waiting: List<Layout>, edit tried: Set<Layout>) -> Layout? {
+// Takes layouts from the end of the list until one is still to be tried or replayed, and marks that
+// one as tried.
+fn try_next(
+  edit waiting: List<Layout>,
+  edit tried: Set<Layout>,
+  to_replay: Set<Layout>,
+) -> Layout? {
+  proved require every layout in to_replay { tried.has(layout) }
   claim every layout: Layout {
     tried.has(layout) == ((old tried).has(layout) or result == layout)
   }
@@ -258,7 +334,12 @@ fn try_next(edit waiting: List<Layout>, edit tried: Set<Layout>) -> Layout? {
   claim every layout in old waiting { waiting.has(layout) or tried.has(layout) }
   claim every layout in waiting { (old waiting).has(layout) }
   claim if result is some(layout) {
-    (old waiting).has(layout) and tried.size == old tried.size + 1
+    (old waiting).has(layout)
+      and if to_replay.has(layout) {
+        identical(tried, old tried)
+      } else {
+        tried.size == old tried.size + 1
+      }
   } else {
     waiting.is_empty() and identical(tried, old tried)
   }
@@ -266,7 +347,7 @@ fn try_next(edit waiting: List<Layout>, edit tried: Set<Layout>) -> Layout? {
   while waiting.pop() is some(layout) {
     invariant every other in old waiting { waiting.has(other) or tried.has(other) }
 
-    if tried.add(layout) { return layout }
+    if to_replay.has(layout) or tried.add(layout) { return layout }
   }
 
   none
@@ -285,13 +366,10 @@ pub fn Search.learn(edit self, take trial: Trial) -> Bool {
   cut_off = Set.of(trial.cut_off)
   @fed_masks.add(@cells.map(cell => not cut_off.has(cell)))
 
-  if (trial.fault_count(), trial.risers.size) >= (@best.fault_count(), @best.risers.size) {
-    return false
-  }
-
+  if @will_start_over { @scores[@proposed] = Score.of(trial) }
+  if rank_of(trial) < @lead_score.rank { @follow(Score.of(trial)) }
+  if rank_of(trial) >= rank_of(@best) { return false }
   @best = trial
-  @best_layout = @proposed
-  @changes = @changes_to_best()
   true
 }
 
@@ -309,14 +387,14 @@ pub fn Search.has_reached(self, spot: HotSpot) -> Bool {
 // with, and again with those moved aside. Where that would make one riser too many, each of the
 // others gives way in turn. Last, each candidate goes alone, since a riser that misses its margin
 // in company hides what the others feed.
-fn Search.changes_to_best(self) -> List<Layout> {
+fn Search.changes_to_lead(self) -> List<Layout> {
   claim are_within(result, @max_risers)
   claim are_all_clear(@candidates, @cell_mm, result)
   claim if @max_risers > 0 {
     every index in 0..@candidates.size { has_alone(result, index) }
   }
 
-  placed = @best_layout
+  placed = @lead
   var changes = without_each(placed)
   if @best.supply is not none and @spread_out(placed) is some(layout) { changes.push(layout) }
 
@@ -434,16 +512,8 @@ fn Search.clash(self, a: Size, b: Size) -> Bool {
 fn Search.nearest_first(self) -> List<Size> {
   claim every index: Size { result.has(index) == (index < @candidates.size) }
 
-  var faults = hot_spots(@best.cut_off, @best.times).map(spot => spot.peak)
-  if @best.supply is some(supply) {
-    if supply.farthest() is some(link) { faults.push(link.cell) }
-    for index, zone in supply.zones {
-      if zone.short_count() > 0 { faults.push(@best.risers[index].seat) }
-    }
-  }
-
   distances = @candidates.map(riser => {
-    faults.map(fault => squared_distance(riser.seat, fault)).min()
+    @lead_score.faults.map(fault => squared_distance(riser.seat, fault)).min()
       else panic("a search only goes on while there's a fault")
   })
 

@@ -82,6 +82,14 @@ test "a layout that counts as proposed isn't proposed again, even by a sweep" {
   expect search.has_swept and search.tried_count() == usual.tried_count()
 }
 
+// The first layouts of two in a sweep are [0, 2], [0, 3] and [0, 4].
+test "after starting over, the layouts that were tried already count toward the sweep's limit" {
+  var search = bar_search(2, sweep_limit: 3)
+  search.count_as_proposed([search.candidates[0], search.candidates[6]])
+  expect proposals(edit search) == alone([6, 5, 4, 3, 2, 1, 0]) + [[0, 2], [0, 3], [0, 4]]
+  expect search.tried_count() == 12 and not search.has_swept
+}
+
 // After the 7 single risers, there are 15 layouts of two, 10 of three and 1 of four.
 test "a sweep goes as far as its limit, with the fewest risers first" {
   sweep_limit = each(0..=27)
