@@ -1,0 +1,40 @@
+#!/bin/sh
+# A part that's drawn far from the origin has to get its report about as soon as it would there.
+set -eu
+
+cat > job.json <<'END'
+{
+  "alloy": "steel",
+  "cell_mm": 10,
+  "shapes": [
+    {"form": "cylinder_z", "from_mm": [1900, 1900, 1900], "to_mm": [1970, 1970, 1950]},
+    {"form": "box", "from_mm": [1960, 1920, 1900], "to_mm": [2060, 1950, 1920]},
+    {"form": "cylinder_z", "from_mm": [2050, 1910, 1900], "to_mm": [2100, 1960, 1930]}
+  ],
+  "allowed": [{"from": [191, 191], "to": [195, 195]}, {"from": [206, 192], "to": [208, 194]}],
+  "riser_sizes": [{"diameter_mm": 70, "height_mm": 100}, {"diameter_mm": 40, "height_mm": 15}],
+  "max_risers": 1,
+  "margin_seconds": 10
+}
+END
+
+cat > expected <<'END'
+No plan: every allowed layout was tried, in 60 simulations.
+Risers that don't reach the top of the part, at 1950 mm, were left out.
+The best layout has 1 riser.
+  on cell [193, 193, 194]: 70 mm wide and 100 mm high, freezes at 335.9 s, 55.5 s after the last cell it feeds
+    neck: [191-195, 191] [191-195, 192] [191-195, 193] [191-195, 194] [191-195, 195]
+Hot spots that were fed only by giving up other cells:
+  cell [207, 193, 191] freezes at 111.1 s, with 81 cells cut off
+END
+
+# It takes a second at the origin. The limit leaves room for a slow and busy machine.
+expect_report() {
+  code=0
+  timeout 30 "$PROGRAM" "$1" > out 2> err || code=$?
+  [ "$code" != 124 ] || { echo "$1: took over 30 s"; exit 1; }
+  [ "$code" = 1 ] || { echo "$1: expected exit code 1, but got $code: $(cat err)"; exit 1; }
+  diff expected out
+}
+
+expect_report job.json
