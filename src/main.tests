@@ -1071,6 +1071,41 @@ test "a job with existing risers only gives up after every layout that's tried w
   }
 }
 
+// Moves the part by whole cells. It can also be drawn as what cuts leave of a block at the origin.
+fn moved(job: Job, cells: [Wall; 3], is_cut_out: Bool) -> Job {
+  (x, y, z) = (cells[0], cells[1], cells[2])
+  shapes = job.shapes.map(shape => {
+    (from, to) = (shape.from_mm, shape.to_mm)
+    box(
+      [from[0] + 10 * x, from[1] + 10 * y, from[2] + 10 * z],
+      [to[0] + 10 * x, to[1] + 10 * y, to[2] + 10 * z],
+    )
+  })
+
+  block = box([0; 3], [150; 3])
+  Job {
+    ..job,
+    shapes: if is_cut_out { [block, Shape { ..block, cut: true }] + shapes } else { shapes },
+    allowed: job.allowed.map(patch => Patch {
+      from: [patch.from[0] + x, patch.from[1] + y],
+      to: [patch.to[0] + x, patch.to[1] + y],
+    }),
+  }
+}
+
+test "wherever a part is drawn, the model does the same work and gives the same answers" (
+  toy: ToyJob,
+  cells: [Wall; 3],
+  is_cut_out: Bool,
+) {
+  job = Job { ..toy.job(), max_risers: 1 }
+  exit_code = run_job(job)
+  at_origin = Thermal.simulate.calls.map(call => (call.result?.cells, call.result?.risers))
+  expect run_job(moved(job, cells, is_cut_out)) == exit_code
+  expect Thermal.simulate.calls.map(call => (call.result?.cells, call.result?.risers))
+    == at_origin + at_origin
+}
+
 fn check_toy_run(job: Job, levels: [Level; 7], quarters_unswept: Quarters) {
   model = ToyModel { levels }
   cells = casting_of(job).cells.keys()
