@@ -58,4 +58,4 @@ None.
 - A job is refused if it has an unknown field, a shape or a cut that covers no cell's center, no metal, a patch that's off the grid or has no metal, or a riser that's narrower or lower than a cell.
 - A job with a lost cell exits with 2, and prints nothing on standard output. If a shape also covers no cell's center, the message gives both faults. A lost cell is named in place of "no metal" in the part or under a patch, and of existing risers that the job doesn't allow, and any other fault in the file is named in place of a lost cell.
 - A job with no allowed cells, no sizes or a limit of 0 isn't an error, unless it has existing risers. It gets a report of the bare casting's hot spots.
-- Lengths go up to 100,000 mm, and the grid up to 10,000,000 cells. These limits only catch slips in the units.
+- Lengths go up to 100,000 mm, and the grid up to 10,000,000 cells, counted from the origin. These limits only catch slips in the units.

@@ -86,7 +86,7 @@ The second is for when any of them misses its margin, whatever else is wrong. Th
 ## The model
 src/thermal.py conducts heat between cells, with latent heat, and loses it to the sand as Chvorinov's rule assumes. Each riser is one lump. It leaves out filling, gravity, cores that heat through, and the volume of metal that shrinkage draws, which only the feeding limits account for.
 
-A simulation of 2,400 cells of steel takes about a quarter of a second, and halving the cell makes that about 30 times as long. A plan often takes under a hundred simulations, but giving up takes a few for each allowed cell and size, and then the sweep. The example plate gets its plan in about 3 seconds, but with too few risers allowed, its search runs for many minutes.
+A simulation of 2,400 cells of steel takes about a quarter of a second, and halving the cell makes that about 30 times as long. Only the box around the metal is simulated, so a part that's drawn far from the origin takes at most a few seconds more in all. A plan often takes under a hundred simulations, but giving up takes a few for each allowed cell and size, and then the sweep. The example plate gets its plan in about 3 seconds, but with too few risers allowed, its search runs for many minutes.
 
 ## What's proved
 These hold for any metal and any times that the model returns, in a run that doesn't panic. They're about the mesh, and don't show that it or its times are true of the real casting. Nor do they promise that a plan is found whenever there is one.
@@ -95,7 +95,7 @@ These hold for any metal and any times that the model returns, in a run that doe
 - The job is read from the file that you name. The model is given that job's shapes, and a grid that covers every shape that adds metal.
 - A job with a lost cell never gets a plan or a report of hot spots. If there are lost cells, the check finds the first. It works from the job's shapes, so two things are only tested: its formula for a curved surface, and that the model's mesh has the same metal. It doesn't look for lost sand, so a gap narrower than a cell can be meshed as metal, and a plan may feed across it. That gets a warning at most.
 - A mesh in which two pieces touch never gets a report either. The check finds the first cell that touches another piece, and finds none if there's none.
-- The casting is just the cells that the model's mesh calls metal, and every simulation is of that mesh.
+- The casting is just the cells that the model's mesh calls metal, and every simulation is of that mesh, in a box that has all of them.
 - The allowed cells are just the highest metal of each column that the job lists.
 
 **Every layout that's simulated,** and so a plan or a best layout
@@ -131,12 +131,13 @@ These hold for any metal and any times that the model returns, in a run that doe
 - The report begins with "Plan:" for an accepted plan, and for nothing else. It then has an entry for each of that plan's risers, which begins with its cell and its size.
 - The spans that any report is given to warn of are just the job's that are over a tenth wrong, each with its true meshed length. The warnings' wording and order are only tested.
 
-**Checked on every answer from the model:** its grid has the requested size, both for the metal and for the times. It has a time for each riser, and every time is finite and positive.
+**Checked on every answer from the model:** its grid has the requested size, both for the metal and for the times, which also start at the requested cell. It has a time for each riser, and every time is finite and positive.
 
 **Only tested**
 - Reading the job's JSON, and that a good job is accepted and a bad one refused, with the right message.
 - That existing risers which the job allows are never refused, are listed in the usual order and are simulated only once, and the count of cells that they leave unfed.
 - All of the Python. The mesh is compared with exact geometry, the times with a slow model of a bar, and the physics with Chvorinov's rule, but not with real castings.
+- That the model's work and its times don't depend on where the part is drawn.
 - That the search ends, that the sweep takes the fewest risers first and stops at its limit, and that it finds the tests' plans without a sweep, spreading the risers out where it has to. It can miss a plan.
 - That existing risers never cost a job its plan. On generated jobs, a search with them only gives up after every layout that's tried without them.
 - That the best layout is the best of those simulated, and how its cut-off cells are divided among hot spots.

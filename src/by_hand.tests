@@ -176,7 +176,9 @@ pub fn are_same_risers(a: [Riser], b: [Riser]) -> Bool {
   a.size == b.size and a.all(riser => b.has(riser)) and b.all(riser => a.has(riser))
 }
 
-pub fn time_at(times: Times, cell: Cell) -> F64 { times.cells[cell.z][cell.y][cell.x] }
+pub fn time_at(times: Times, cell: Cell) -> F64 {
+  times.cells[cell.z - times.corner.z][cell.y - times.corner.y][cell.x - times.corner.x]
+}
 
 // Returns the cells that have a path to one of the ends, along which the times never decrease.
 pub fn region_of(cells: [Cell], times: Times, ends: [Cell]) -> List<Cell> {

@@ -1,14 +1,15 @@
 // The part as cells of metal, and which of those may hold a riser.
-import ./grid { Cell, Grid }
+import ./grid { Cell, Window }
 import ./job { BadJob, Job }
 
 pub type Casting {
-  pub readonly grid: Grid,
+  pub readonly window: Window,  // Only this is simulated, so the sand around it costs nothing.
   pub readonly cells: Set<Cell>,
   pub readonly allowed: List<Cell>,
 }
   claim not @cells.is_empty()
   claim every cell in @allowed { @cells.has(cell) }
+  claim every cell in @cells { @window.has(cell) }
 
 spec fn is_metal_at(metal: [List<List<Bool>>], cell: Cell) -> Bool {
   rows = metal.get(cell.z) else return false
@@ -35,9 +36,7 @@ pub spec fn is_casting_of(job: Job, metal: [List<List<Bool>>], casting: Casting)
 
 // `metal` says which of the grid's cells are metal, by z, y and x.
 pub fn Casting.of(job: Job, metal: [List<List<Bool>>]) -> Casting {
-  claim if succeeds {
-    is_casting_of(job, metal, result) and result.grid == job.grid()
-  }
+  claim if succeeds { is_casting_of(job, metal, result) }
 
   cells = metal_cells(metal)
   allowed = cells.keys().filter(cell => job.allows(cell.x, cell.y) and is_top(metal, cell))
@@ -48,7 +47,7 @@ pub fn Casting.of(job: Job, metal: [List<List<Bool>>]) -> Casting {
     }
   }
 
-  Casting { grid: job.grid(), cells, allowed }
+  Casting { window: Window.around(cells.keys()), cells, allowed }
 }
 
 fn is_top(metal: [List<List<Bool>>], cell: Cell) -> Bool {

@@ -53,10 +53,9 @@ claim before planner.plan(_, _, mesh, _, _) {
 }
 
 claim before planner.plan(job, casting, mesh, _, _) {
-  casting.grid == job.grid()
-    and any Thermal.metal(asked, grid) returned metal {
-      identical(asked, mesh) and grid == job.grid() and is_casting_of(job, metal, casting)
-    }
+  any Thermal.metal(asked, grid) returned metal {
+    identical(asked, mesh) and grid == job.grid() and is_casting_of(job, metal, casting)
+  }
 }
 
 // No part is planned or reported on if its mesh would lose a wall.

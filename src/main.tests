@@ -2,10 +2,10 @@
 import json
 import system { FakeDisk, FakeEnv, FakeLog, FakeStdout }
 import ./by_hand
-import ./grid { Cell, Grid }
+import ./grid { Cell, Window }
 import ./job { Alloy, ExistingRiser, Feeding, Form, Patch, Position, RiserSize, Shape }
 import ./riser { Riser }
-import ./samples { Terrain, box, casting_of, job_of, riser_at }
+import ./samples { Terrain, box, casting_of, job_of, riser_at, whole_grid }
 import ./thermal { Mesh, Times }
 
 const link: [u8] = embed "../examples/link.json"
@@ -898,8 +898,10 @@ type EvenModel {}
 EvenModel is Thermal {
   forward mesh, metal
 
-  fn simulate(self, _mesh: Mesh, grid: Grid, risers: [Riser]) -> Times {
+  fn simulate(self, _mesh: Mesh, window: Window, risers: [Riser]) -> Times {
+    grid = window.size
     Times {
+      corner: window.corner,
       cells: List.filled(grid.height, List.filled(grid.depth, List.filled(grid.width, 1.0))),
       risers: risers.map(_ => 100.0),
     }
@@ -937,13 +939,19 @@ type ToyModel { levels: [Level; 7] }
 ToyModel is Thermal {
   forward mesh, metal
 
-  fn simulate(self, _mesh: Mesh, grid: Grid, risers: [Riser]) -> Times { @times(grid, risers) }
+  fn simulate(self, _mesh: Mesh, window: Window, risers: [Riser]) -> Times {
+    @times(window, risers)
+  }
 }
 
-fn ToyModel.times(self, grid: Grid, risers: [Riser]) -> Times {
+fn ToyModel.times(self, window: Window, risers: [Riser]) -> Times {
+  (corner, grid) = (window.corner, window.size)
   Times {
+    corner,
     cells: List.filled_by(grid.height, z => List.filled_by(grid.depth, y => {
-      List.filled_by(grid.width, x => @cell_time(Cell { x, y, z }, risers))
+      List.filled_by(grid.width, x => {
+        @cell_time(Cell { x: corner.x + x, y: corner.y + y, z: corner.z + z }, risers)
+      })
     })),
     risers: risers.map(riser => {
       lead = @levels[(riser.seat.x + risers.size) % 7] - 1
@@ -998,8 +1006,9 @@ test "the report and the exit code follow from the simulations that were run" (
   toy: ToyJob,
   levels: [Level; 7],
   quarters_unswept: Quarters,
+  cells: [Wall; 3],
 ) {
-  check_toy_run(toy.job(), levels, quarters_unswept)
+  check_toy_run(moved(toy.job(), cells, is_cut_out: false), levels, quarters_unswept)
 }
 
 type Distance = Int where 0 <= it <= 49
@@ -1121,7 +1130,7 @@ fn check_toy_run(job: Job, levels: [Level; 7], quarters_unswept: Quarters) {
 
   expect tried[0] == by_hand.existing_layout(job, cells)
 
-  runs = tried.map(risers => by_hand.Run { risers, times: model.times(job.grid(), risers) })
+  runs = tried.map(risers => by_hand.Run { risers, times: model.times(whole_grid(job), risers) })
   plans = runs.filter(run => by_hand.fault_count(job, cells, run) == 0)
   if exit_code == 0 {
     expect plans == runs.last_items(1)

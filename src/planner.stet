@@ -140,8 +140,10 @@ pub fn plan(
   }
 
   // Each simulation is of this mesh, with a layout that the job allows.
-  claim before Thermal.simulate(simulated, grid, risers) {
-    identical(simulated, mesh) and grid == casting.grid and is_allowed_layout(job, casting, risers)
+  claim before Thermal.simulate(simulated, window, risers) {
+    identical(simulated, mesh)
+      and window == casting.window
+      and is_allowed_layout(job, casting, risers)
   }
 
   // The times are those of the latest simulation, which had just these risers.
@@ -262,5 +264,5 @@ fn log_progress(search: Search) {
 }
 
 fn simulate(job: Job, casting: Casting, mesh: Mesh, risers: [Riser]) -> Trial? {
-  Trial.judge(job, casting.cells, risers, mesh.simulate(casting.grid, risers))
+  Trial.judge(job, casting.cells, risers, mesh.simulate(casting.window, risers))
 }

@@ -2,7 +2,7 @@ import ./by_hand
 import ./existing { existing_layout }
 import ./grid { Cell }
 import ./job { Feeding, Patch, RiserSize, Shape }
-import ./samples { box, casting_of, job_of, mesh_of, riser_at }
+import ./samples { box, casting_of, job_of, mesh_of, riser_at, whole_grid }
 
 fn outcome_of(job: Job, sweep_limit: Size = 0) -> Outcome {
   casting = casting_of(job)
@@ -71,7 +71,7 @@ test "existing risers that make no plan are tried first, and soon mended" {
 }
 
 fn is_plan(job: Job, cells: [Cell], mesh: Mesh, risers: [Riser]) -> Bool {
-  by_hand.cut_off(job, cells, risers, mesh.simulate(job.grid(), risers)) == some([])
+  by_hand.cut_off(job, cells, risers, mesh.simulate(whole_grid(job), risers)) == some([])
 }
 
 type Height = Int where 1 <= it <= 3

@@ -1,6 +1,6 @@
 // Jobs for the tests of several modules.
 import ./casting { Casting }
-import ./grid { Cell }
+import ./grid { Cell, Window }
 import ./job { ExistingRiser, Job, Length, Patch, Position, RiserSize, Shape }
 import ./thermal { Mesh, Thermal, Times }
 
@@ -44,6 +44,10 @@ pub fn Terrain.job(self) -> Job {
   job_of(shapes)
 }
 
+pub const origin = Cell { x: 0, y: 0, z: 0 }
+
+pub fn whole_grid(job: Job) -> Window { Window { corner: origin, size: job.grid() } }
+
 pub fn mesh_of(job: Job) -> Mesh { Thermal.mesh(job.shapes, job.grid(), job.cell_mm, job.alloy) }
 
 pub fn casting_of(job: Job) -> Casting { Casting.of(job, mesh_of(job).metal(job.grid())) }
@@ -51,7 +55,7 @@ pub fn casting_of(job: Job) -> Casting { Casting.of(job, mesh_of(job).metal(job.
 // Reads a casting in which a digit is a cell's time and a dot is sand. A space starts the next row,
 // and a bar the next layer up.
 pub fn drawn(picture: Str) -> (Set<Cell>, Times) {
-  var metal = Set<Cell>(), times = Times { cells: [], risers: [] }
+  var metal = Set<Cell>(), times = Times { corner: origin, cells: [], risers: [] }
   for z, layer in picture.split('|').list() {
     times.cells.push([])
     for y, row in layer.words().list() {

@@ -7,11 +7,12 @@ is a single lump, which conducts to the cells of its neck. Units are SI, and deg
 """
 from __future__ import annotations
 
+from collections import defaultdict
 from itertools import product
 from math import pi, prod, sqrt
 from typing import NamedTuple
 
-from stet import Alloy, Form, Grid, Riser, Shape, Times, UnseenShape
+from stet import Alloy, Form, Grid, Riser, Shape, Times, UnseenShape, Window
 
 
 class Metal(NamedTuple):
@@ -70,12 +71,17 @@ def cells_inside(shape: Shape, grid: Grid, cell_mm: int) -> set[tuple[int, int, 
     }
 
 
-def layers(grid: Grid, value_at):
-    """Returns a value for each (x, y, z) of the grid, by z, y and x."""
-    return [
-        [[value_at((x, y, z)) for x in range(grid.width)] for y in range(grid.depth)]
-        for z in range(grid.height)
-    ]
+def layers(corner, grid: Grid, values, sand):
+    """Lays out pairs of a cell and its value, by z, y and x from the corner, with `sand` elsewhere."""
+    # There may be millions of rows that are all sand, so they share one list.
+    sand_row = [sand] * grid.width
+    rows = defaultdict(sand_row.copy)
+    for (x, y, z), value in values:
+        rows[y - corner[1], z - corner[2]][x - corner[0]] = value
+    laid_out = [[sand_row] * grid.depth for _ in range(grid.height)]
+    for (y, z), row in rows.items():
+        laid_out[z][y] = row
+    return laid_out
 
 
 class Lump(NamedTuple):
@@ -141,7 +147,7 @@ class Mesh:
         ]
 
     def metal(self, grid: Grid) -> list[list[list[bool]]]:
-        return layers(grid, lambda cell: cell in self.numbers)
+        return layers((0, 0, 0), grid, ((cell, True) for cell in self.numbers), False)
 
     def lump(self, riser: Riser) -> Lump:
         diameter = riser.size.diameter_mm / self.cell_mm
@@ -150,7 +156,7 @@ class Mesh:
         sand_faces = pi * diameter * height + end + max(end - len(riser.neck), 0)
         return Lump(end * height, sand_faces, [self.numbers[tuple(cell)] for cell in riser.neck])
 
-    def simulate(self, grid: Grid, risers: list[Riser]) -> Times:
+    def simulate(self, window: Window, risers: list[Riser]) -> Times:
         lumps = [self.lump(riser) for riser in risers]
         links = list(self.links)
         for node, lump in enumerate(lumps, len(links)):
@@ -159,9 +165,8 @@ class Mesh:
 
         times = freezing_times(self.alloy, self.cell_mm / 1000, links, lumps)
         # Sand is solid all along, so it's given the earliest time there is.
-        earliest = min(times)
-        cells = layers(grid, lambda cell: times[self.numbers[cell]] if cell in self.numbers else earliest)
-        return Times(cells, times[len(links) :])
+        cells = layers(window.corner, window.size, zip(self.numbers, times), min(times))
+        return Times(window.corner, cells, times[len(links) :])
 
 
 def mesh(shapes: list[Shape], grid: Grid, cell_mm: int, alloy: Alloy) -> Mesh:

@@ -1,6 +1,6 @@
 // The thermal model, which thermal.py implements. Nothing is proved about it, so each of its
 // answers is checked as it arrives.
-import ./grid { Cell, Grid }
+import ./grid { Cell, Grid, Window }
 import ./job { Alloy, Shape }
 import ./riser { Riser }
 
@@ -9,20 +9,21 @@ pub foreign type Mesh
 
 // The seconds from the end of the pour until each cell and each riser has frozen.
 pub data Times {
-  cells: List<List<List<F64>>>,  // This is by z, y and x. The times of sand's cells aren't used.
+  corner: Cell,
+  cells: List<List<List<F64>>>,  // This is by z, y and x from the corner. Sand's aren't used.
   risers: List<F64>,
 }
 
 pub spec fn time_of(times: Times, cell: Cell) -> F64 {
-  rows = times.cells.get(cell.z) else return 0.0
-  row = rows.get(cell.y) else return 0.0
-  row.get(cell.x) else 0.0
+  rows = times.cells.get(cell.z - times.corner.z) else return 0.0
+  row = rows.get(cell.y - times.corner.y) else return 0.0
+  row.get(cell.x - times.corner.x) else 0.0
 }
 
 pub fn Times.at(self, cell: Cell) -> F64 {
   claim identical(result, time_of(self, cell))
 
-  @cells[cell.z][cell.y][cell.x]
+  @cells[cell.z - @corner.z][cell.y - @corner.y][cell.x - @corner.x]
 }
 
 fn is_time(seconds: F64) -> Bool { seconds.is_finite() and seconds > 0.0 }
@@ -37,9 +38,10 @@ pub port Thermal {
   Mesh.metal(self, grid: Grid) readonly -> List<List<List<Bool>>>
     guarded claim grid.is_size_of(result)
 
-  // Pours the casting with just these risers on it.
-  Mesh.simulate(self, grid: Grid, risers: [Riser]) readonly -> Times
-    guarded claim grid.is_size_of(result.cells), result.risers.size == risers.size
+  // Pours the casting with just these risers on it, and gives the times within the window.
+  Mesh.simulate(self, window: Window, risers: [Riser]) readonly -> Times
+    guarded claim result.corner == window.corner, window.size.is_size_of(result.cells)
+    guarded claim result.risers.size == risers.size
     guarded claim result.cells.all(rows => rows.all(row => row.all(is_time)))
     guarded claim result.risers.all(is_time)
 }

@@ -3,7 +3,7 @@ import sim
 import tasks
 import ./job { Job, RiserSize }
 import ./riser
-import ./samples { box, casting_of, job_of, mesh_of }
+import ./samples { box, casting_of, job_of, mesh_of, origin, whole_grid }
 
 const center = Cell { x: 2, y: 2, z: 2 }
 
@@ -16,7 +16,7 @@ fn middle_riser(job: Job) -> Riser {
 
 test "a cube freezes from its corners to its center, the same on every side" {
   job = Job { ..cube(), alloy: each(Alloy.all) }
-  times = mesh_of(job).simulate(job.grid(), [])
+  times = mesh_of(job).simulate(whole_grid(job), [])
   for cell in casting_of(job).cells {
     expect cell == center or times.at(cell) < times.at(center)
     expect times.at(cell) >= times.at(Cell { x: 0, y: 0, z: 0 })
@@ -26,7 +26,7 @@ test "a cube freezes from its corners to its center, the same on every side" {
 
 test "the middle of a steel plate freezes when Chvorinov's rule says" {
   job = job_of([box([0, 0, 0], [300, 300, 20])])
-  seconds = mesh_of(job).simulate(job.grid(), []).at(Cell { x: 15, y: 15, z: 0 })
+  seconds = mesh_of(job).simulate(whole_grid(job), []).at(Cell { x: 15, y: 15, z: 0 })
 
   // The modulus is half the thickness, and the metal is at about 1,495 degrees as it freezes.
   heat = 7400.0 * (270e3 + 750.0 * (1570.0 - 1460.0))
@@ -43,7 +43,7 @@ test "a plate of each other alloy freezes within the bounds that Chvorinov's rul
   )
 
   job = Job { ..job_of([box([0, 0, 0], [200, 200, 20])]), alloy }
-  seconds = mesh_of(job).simulate(job.grid(), []).at(Cell { x: 10, y: 10, z: 0 })
+  seconds = mesh_of(job).simulate(whole_grid(job), []).at(Cell { x: 10, y: 10, z: 0 })
   endless = pi / 4.0 * (heat * 0.01 / (1170.0 * (degrees - 25.0))).powi(2)
   expect endless * F64(0.833).powi(2) < seconds < endless
 }
@@ -61,7 +61,7 @@ fn bar_times(placed: List<(Int, Int, Int)>, scale: Int = 1) -> Times {
     Riser { seat, size, neck: [seat] }
   })
 
-  mesh_of(job).simulate(job.grid(), risers)
+  mesh_of(job).simulate(whole_grid(job), risers)
 }
 
 test "a casting and a riser that are twice as large take four times as long" {
@@ -84,16 +84,16 @@ test "each riser gets its own time, and a wider or a higher one freezes later" {
 test "a large riser draws the last metal to freeze up to itself, and leaves no trace on the mesh" {
   job = Job { ..cube(), riser_sizes: [RiserSize { diameter_mm: 70, height_mm: 100 }] }
   mesh = mesh_of(job)
-  bare = mesh.simulate(job.grid(), [])
-  times = mesh.simulate(job.grid(), [middle_riser(job)])
+  bare = mesh.simulate(whole_grid(job), [])
+  times = mesh.simulate(whole_grid(job), [middle_riser(job)])
   top = Cell { ..center, z: 4 }
   expect bare.at(center) < times.at(center) < times.at(top) < times.risers[0]
-  expect mesh.simulate(job.grid(), []) == bare
+  expect mesh.simulate(whole_grid(job), []) == bare
 }
 
 test "the smallest riser freezes before the casting does" {
   job = Job { ..cube(), riser_sizes: [RiserSize { diameter_mm: 10, height_mm: 10 }] }
-  times = mesh_of(job).simulate(job.grid(), [middle_riser(job)])
+  times = mesh_of(job).simulate(whole_grid(job), [middle_riser(job)])
   expect times.risers[0] < times.at(center)
 }
 
@@ -161,7 +161,7 @@ test "each time is when the last liquid goes, even from a cell that melts again"
   placed = Riser { seat, size, neck: [seat] }
   alloy = Alloy.from_name(metal.name) else panic("each metal is named for an alloy")
   job = Job { ..job_of([box([0, 0, 0], [length * 10, 10, 10])]), alloy }
-  times = mesh_of(job).simulate(job.grid(), [placed])
+  times = mesh_of(job).simulate(whole_grid(job), [placed])
   seconds = times.cells[0][0] + times.risers
 
   // The model rounds to seven digits.
@@ -177,17 +177,17 @@ type FixedModel { times: Times }
 
 FixedModel is Thermal {
   forward mesh, metal
-  fn simulate(self, _mesh: Mesh, _grid: Grid, _risers: [Riser]) -> Times { @times }
+  fn simulate(self, _mesh: Mesh, _window: Window, _risers: [Riser]) -> Times { @times }
 }
 
 // Says whether this answer gets through, for a grid of 2 x 1 x 1 with one riser.
-fn is_let_through(cells: List<List<List<F64>>>, risers: List<F64>) -> Bool {
+fn is_let_through(cells: List<List<List<F64>>>, risers: List<F64>, corner: Cell = origin) -> Bool {
   sim.allow_panics(1)
   tasks.isolated(() => {
     job = job_of([box([0, 0, 0], [20, 10, 10])])
     placed = riser.candidates(job, casting_of(job))
-    with Thermal = FixedModel { times: Times { cells, risers } } {
-      _ = mesh_of(job).simulate(job.grid(), placed[..1])
+    with Thermal = FixedModel { times: Times { corner, cells, risers } } {
+      _ = mesh_of(job).simulate(whole_grid(job), placed[..1])
     }
   }) catch tasks.StopReport(_) {
     return false
@@ -205,6 +205,11 @@ test "an answer of the wrong size is stopped" {
   expect not is_let_through([[[1.0, 2.0]], [[1.0, 2.0]]], [3.0])
   expect not is_let_through([[[1.0, 2.0]]], [])
   expect not is_let_through([[[1.0, 2.0]]], [3.0, 3.0])
+}
+
+test "an answer for other cells is stopped" {
+  corner = each(Cell { ..origin, x: 1 }, Cell { ..origin, y: -1 }, Cell { ..origin, z: 1 })
+  expect not is_let_through([[[1.0, 2.0]]], [3.0], corner)
 }
 
 test "a time that isn't finite and positive is stopped" {
