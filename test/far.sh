@@ -38,3 +38,9 @@ expect_report() {
 }
 
 expect_report job.json
+
+# The same with cuts that reach back to the origin, and take out nothing.
+under='{"form": "box", "from_mm": [0, 0, 0], "to_mm": [2100, 1970, 1900], "cut": true}'
+beside='{"form": "cylinder_z", "from_mm": [0, 0, 0], "to_mm": [2100, 1900, 1950], "cut": true}'
+sed "s/\[2100, 1960, 1930\]}/&, $under, $beside/" job.json > cut.json
+expect_report cut.json
