@@ -92,6 +92,11 @@ test "a center that's exactly on a curved surface is inside" {
   expect casting_of(job).cells.size == by_hand.metal(job, width / 2 + 2).size
 }
 
+test "a cut between the origin and the part isn't refused, and takes out nothing" {
+  cut = Shape { form: each(Form.all), from_mm: [0, 0, 0], to_mm: [30, 30, 30], cut: true }
+  expect casting_of(job_of([box([40, 40, 40], [60, 60, 60]), cut])).cells.size == 8
+}
+
 test "a cut that misses the grid is refused" {
   cut = Shape { form: :sphere, from_mm: [10, 10, 10], to_mm: [90, 90, 90], cut: true }
   expect casting_of(job_of([box([0, 0, 0], [20, 20, 20]), cut])) fails UnseenShape { index: 1 }

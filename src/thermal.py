@@ -50,8 +50,11 @@ ROUND_AXES = {
 }
 
 
-def cells_inside(shape: Shape, grid: Grid, cell_mm: int) -> set[tuple[int, int, int]]:
-    """Returns the grid's cells whose centers are inside the shape."""
+def cells_inside(shape: Shape, grid: Grid, cell_mm: int, corner: list[int]) -> set[tuple[int, int, int]] | None:
+    """Returns the grid's cells from the corner up whose centers are inside the shape.
+
+    Returns None if the shape covers no center on the whole grid.
+    """
     round_axes = ROUND_AXES[shape.form]
     # On this scale the squared distances are whole numbers, so no center is rounded out of the shape.
     radius_squared = prod((shape.to_mm[axis] - shape.from_mm[axis]) ** 2 for axis in round_axes)
@@ -64,9 +67,12 @@ def cells_inside(shape: Shape, grid: Grid, cell_mm: int) -> set[tuple[int, int, 
         }
         for low, high, count in zip(shape.from_mm, shape.to_mm, grid)
     ]
+    if not all(squares) or sum(min(squares[axis].values()) for axis in round_axes) > radius_squared:
+        return None
+    indexes = [[index for index in along if index >= first] for along, first in zip(squares, corner)]
     return {
         cell
-        for cell in product(*squares)
+        for cell in product(*indexes)
         if sum(squares[axis][cell[axis]] for axis in round_axes) <= radius_squared
     }
 
@@ -170,11 +176,13 @@ class Mesh:
 
 
 def mesh(shapes: list[Shape], grid: Grid, cell_mm: int, alloy: Alloy) -> Mesh:
+    # There's no metal below this corner, however far a cut reaches toward the origin.
+    corner = [min(shape.from_mm[axis] for shape in shapes if not shape.cut) // cell_mm for axis in range(3)]
     cells = set()
     for index, shape in enumerate(shapes):
-        inside = cells_inside(shape, grid, cell_mm)
+        inside = cells_inside(shape, grid, cell_mm, corner)
         # Going on without the shape would give a plan for a different part.
-        if not inside:
+        if inside is None:
             raise UnseenShape(index)
         if shape.cut:
             cells -= inside
