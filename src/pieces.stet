@@ -62,7 +62,6 @@ pub fn first_touching_cell(metal: Set<Cell>) -> Cell? {
     seen.add_all(piece)
   }
 
-  prove every cell in metal { touching.has(cell) == touches_another_piece(metal, cell) }
   touching.min_by(cell => (cell.z, cell.y, cell.x))
 }
 

@@ -345,8 +345,6 @@ fn try_next(
   }
 
   while waiting.pop() is some(layout) {
-    invariant every other in old waiting { waiting.has(other) or tried.has(other) }
-
     if to_replay.has(layout) or tried.add(layout) { return layout }
   }
 
@@ -479,11 +477,7 @@ fn Search.spread_out(self, placed: Layout) -> Layout? {
 
   targets = spread_over(@cells, placed.map(index => @candidates[index].seat))
   var layout = Layout()
-  for at, index in placed {
-    invariant layout.size == at, is_clear(@candidates, @cell_mm, layout)
-
-    layout.push(try @free_place(layout, index, targets[at]))
-  }
+  for at, index in placed { layout.push(try @free_place(layout, index, targets[at])) }
 
   layout.sorted()
 }

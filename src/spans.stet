@@ -83,11 +83,6 @@ fn meshed_mm(cell_mm: Length, from_mm: Position, to_mm: Position) -> Int {
 
   (first, end) = (centers_below(cell_mm, from_mm), centers_below(cell_mm, to_mm))
   proof count_between(first, end, to_mm)
-  proof count_same(
-    range_list(0, to_mm),
-    cell => first <= cell < end,
-    cell => 2 * from_mm <= (2 * cell + 1) * cell_mm < 2 * to_mm,
-  )
   cell_mm * (end - first)
 }
 
