@@ -41,6 +41,7 @@ None.
 - A riser has metal for its cylinder's volume × (usable − shrinkage) ÷ shrinkage ÷ a cell's volume, rounded down to whole cells. A larger zone is short by the difference, and no riser makes up for another.
 - With `feeding`, each riser in a report has a line for its zone, and a plan ends with its yield: the metal cells' share of their volume and the risers', to the nearest percent.
 - A report of no plan ends with the best layout's cells that are too far, and then those that are short, each only if there are any. A tie for the farthest cell goes to the lowest z, then y, then x. Counts have commas, and millimeters don't.
+- Any warnings come after the lines that a report otherwise ends with.
 - `feeding` needs all three of its fields, and can't be null.
 - Existing risers make a bad job if there are more than `max_risers`, if two are too close or in one column, or if one has no metal under it, isn't on an allowed cell, isn't one of `riser_sizes`, is too low or doesn't clear the part. The message gives the first such fault. `existing_risers` can be empty, but not null.
 - The existing risers are simulated before any other layout, and only once. They count among the simulations, but not toward `--sweep`. If they make no plan, the search goes on from them for as long as they're the best layout, and they win a tie with a later one.

@@ -129,7 +129,7 @@ These hold for any metal and any times that the model returns, in a run that doe
 **The output**
 - Apart from `--help` and a bad command line, the exit code is 0 exactly when a plan's report was written, and 1 exactly when a report of no plan was.
 - The report begins with "Plan:" for an accepted plan, and for nothing else. It then has an entry for each of that plan's risers, which begins with its cell and its size.
-- The spans that any report is given to warn of are just the job's that are over a tenth wrong, each with its true meshed length. The warnings' wording and order are only tested.
+- Any report ends with warnings just if one of the job's spans is over a tenth wrong. They're written from a list of just those spans, each with its true meshed length. Their lines and their order are only tested.
 
 **Checked on every answer from the model:** its grid has the requested size, both for the metal and for the times, which also start at the requested cell. It has a time for each riser, and every time is finite and positive.
 

@@ -1,4 +1,5 @@
 # Reviews
+Bugs 1 to 5 have since been dealt with, and Bug 6 is still open.
 
 ## 2027-01-07, after the ticket on existing risers
 **Tried,** all through the built program:

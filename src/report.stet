@@ -67,6 +67,8 @@ pub fn text(answer: Answer) -> Text {
 
 // These lines come last in any report.
 pub fn warnings(spans: [Span]) -> Text {
+  claim result.is_empty() == spans.is_empty()
+
   if spans.is_empty() { return "" }
   lines = spans.map(span => {
     "Warning: the {span.length_mm()} mm from {span.axis.name} = {span.from_mm} to {span.to_mm} "
