@@ -62,6 +62,9 @@ pub fn existing_layout(job: Job, casting: Casting) -> List<Riser> {
     places.push(place)
   }
 
+  // Saying where each riser ends up keeps the proof quick.
+  prove every i, given in job.existing_risers { stands_as(fitting[places[i]], given) }
+  prove every i in 0..places.size { places.sorted().has(places[i]) }
   places.sorted().map(place => fitting[place])
 }
 
