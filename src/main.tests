@@ -125,6 +125,31 @@ test "allowing a third riser doesn't lose the plan that has two" {
   expect Stdout.out.starts_with("Plan: every cell is fed, by 2 risers.")
 }
 
+test "a ball and a drum, joined by a round bar, are each a hot spot" {
+  job = Job {
+    ..job_of([
+      Shape { form: :sphere, from_mm: [0, 0, 0], to_mm: [60, 60, 60] },
+      Shape { form: :cylinder_x, from_mm: [50, 20, 20], to_mm: [130, 40, 40] },
+      Shape { form: :cylinder_y, from_mm: [120, 0, 10], to_mm: [160, 60, 50] },
+    ]),
+    alloy: :bronze,
+    allowed: [Patch { from: [2, 2], to: [3, 3] }],
+    riser_sizes: [RiserSize { diameter_mm: 60, height_mm: 90 }],
+    max_risers: 0,
+    margin_seconds: 10.0,
+  }
+
+  expect run_job(job) == 1
+  expect Stdout.out == """
+    No plan: every allowed layout was tried, in 1 simulation.
+    The best layout has 0 risers.
+    Hot spots that no allowed riser reached:
+      cell [2, 2, 2] freezes at 240.2 s, with 152 cells cut off
+      cell [14, 2, 2] freezes at 176.1 s, with 80 cells cut off
+
+    """
+}
+
 // The neck is solid after 56 s, but the riser melts it again, and it only stays solid from 313 s.
 test "a riser's margin counts from when its neck freezes for good" {
   job = Job {
@@ -428,6 +453,22 @@ test "counts of cells have commas, and distances don't" {
     """)
 }
 
+test "a riser with metal to spare still feeds only as far as the distance" {
+  job = limited_job(:steel, [box([0, 0, 0], [3000, 200, 20])], [(2, 4)], [140], (100, 3.0, 14.0))
+  expect run_job(job) == 1
+  expect Stdout.out == """
+    No plan: every allowed layout was tried, in 2 simulations.
+    The best layout has 1 riser.
+      on cell [2, 4, 0]: 140 mm wide and 210 mm high, freezes at 1198.5 s, 977.5 s after the last cell it feeds
+        neck: [2, 4]
+        zone: 51 cells, up to 100 mm away, with metal for 1,481 cells
+    Too far from a riser: 1,449 cells. The farthest is cell [149, 9, 0], at 3040 mm.
+
+    """
+
+  expect Log.lines == ["simulation 2: 1449 of 1500 cells cut off, too far or short"]
+}
+
 // A steel part of 20 mm cells with no feeding limits. Risers may go on these runs of its first row.
 // Each existing riser is given as its x and its width, and all are half again as high as wide.
 fn pattern_job(
@@ -547,6 +588,53 @@ test "existing risers count as one simulation, and may be the best layout" {
         neck: [9, 0]
         zone: 13 cells, up to 120 mm away, with metal for 116 cells
     Too far from a riser: 7 cells. The farthest is cell [19, 0, 0], at 200 mm.
+
+    """
+}
+
+test "existing risers stay the best layout if a later one only ties with them" {
+  shapes = rod(300) + [box([0, 0, 0], [60, 20, 40]), box([240, 0, 0], [300, 20, 40])]
+  job = pattern_job(shapes, [(1, 1), (13, 13)], [60], 1, [(13, 60)])
+  expect run_job(Job { ..job, margin_seconds: 0.0 }) == 1
+  expect Stdout.out == """
+    No plan: every allowed layout was tried, in 3 simulations.
+    The existing risers leave 9 cells unfed.
+    The best layout has 1 riser.
+      on cell [13, 0, 1]: 60 mm wide and 90 mm high, freezes at 225.2 s, 132.4 s after the last cell it feeds
+        neck: [13, 0]
+    Hot spots that were fed only by giving up other cells:
+      cell [1, 0, 0] freezes at 70.9 s, with 9 cells cut off
+
+    """
+
+  expect Log.lines == ["simulation 2: 9 of 21 cells cut off"]
+}
+
+// No riser keeps this margin.
+fn hopeless_job(given: List<(Int, Int)>) -> Job {
+  runs = [1, 5, 9, 13].map(x => (x, x))
+  Job { ..pattern_job(rod(300), runs, [40], 2, given), margin_seconds: 200.0 }
+}
+
+test "the bare casting and each riser alone don't count toward --sweep" {
+  expect run_job(hopeless_job([]), ["--sweep", "2"]) == 1
+  expect Stdout.out == """
+    No plan found in 7 simulations. A higher --sweep would try every layout.
+    The best layout has 0 risers.
+    Hot spots that no allowed riser reached:
+      cell [4, 0, 0] freezes at 43.5 s, with 15 cells cut off
+
+    """
+}
+
+test "existing risers don't count toward --sweep either" {
+  expect run_job(hopeless_job([(13, 40), (9, 40)]), ["--sweep", "2"]) == 1
+  expect Stdout.out == """
+    No plan found in 8 simulations. A higher --sweep would try every layout.
+    The existing risers miss the margin.
+    The best layout has 0 risers.
+    Hot spots that no allowed riser reached:
+      cell [4, 0, 0] freezes at 43.5 s, with 15 cells cut off
 
     """
 }
@@ -762,6 +850,49 @@ test "a gap that's filled in gets a warning" {
     Check this answer with a smaller cell_mm.
 
     """
+}
+
+test "a cut's spans past the grid are measured as if the grid went on" {
+  job = Job {
+    ..job_of([
+      box([0, 0, 0], [60, 40, 20]),
+      Shape { ..box([40, 0, 10], [100, 40, 1004]), cut: true },
+      Shape { ..box([40, 0, 10], [104, 40, 1010]), cut: true },
+    ]),
+    allowed: [Patch { from: [1, 1], to: [1, 1] }],
+    riser_sizes: [RiserSize { diameter_mm: 60, height_mm: 90 }],
+    margin_seconds: 10.0,
+  }
+
+  expect run_job(job) == 0
+  expect Stdout.out == """
+    Plan: every cell is fed, by 1 riser.
+      on cell [1, 1, 1]: 60 mm wide and 90 mm high, freezes at 223.5 s, 153.2 s after the last cell it feeds
+        neck: [1, 1]
+    Warning: the 4 mm from x = 100 to 104 is meshed as 0 mm.
+    Warning: the 6 mm from z = 1004 to 1010 is meshed as 10 mm.
+    Check this answer with a smaller cell_mm.
+
+    """
+}
+
+// This is the example link, which has 296 cells of metal.
+test "the grid is counted from the origin, so a small part that's too far out is refused" {
+  job = Job {
+    ..Job.parse(link),
+    shapes: [
+      Shape { form: :cylinder_z, from_mm: [2200, 2200, 2200], to_mm: [2270, 2270, 2250] },
+      box([2260, 2220, 2200], [2360, 2250, 2220]),
+      Shape { form: :cylinder_z, from_mm: [2350, 2210, 2200], to_mm: [2400, 2260, 2230] },
+    ],
+    allowed: [
+      Patch { from: [220, 220], to: [226, 226] },
+      Patch { from: [235, 221], to: [239, 225] },
+    ],
+  }
+
+  expect run_job(job) == 2 and Stdout.out == ""
+  expect Log.lines == ["risers: the grid would have over 10,000,000 cells, so raise cell_mm"]
 }
 
 fn bushing_job() -> Job {
