@@ -2,19 +2,28 @@
 // whole casting.
 import ./casting { Casting }
 import ./existing { Verdict, are_existing }
+import ./findings { Findings, is_region }
 import ./grid { Cell }
 import ./job { Job }
 import ./riser {
-  Riser, are_alike, clear_each_other, fits, has_all_that_fit, has_low_riser, is_allowed_layout,
-  is_top_of_part, reaches_top, sits_on,
+  Riser, are_alike, clear_each_other, fits, has_low_riser, is_allowed_layout, is_top_of_part,
+  missed_top, reaches_top, sits_on,
 }
-import ./search { Search, is_region, names, sweep_has_it }
+import ./search { Search, names, sweep_has_it }
 import ./thermal { Mesh, Thermal, Times, time_of }
 import ./trial { Trial, feeds, feeds_all, has_true_supply, is_accurate, keeps_limits, keeps_margin }
 
 const progress_interval = 100
 
-pub type Outcome = planned(Trial) | stuck(Search)
+pub type Outcome = planned(Trial) | stuck(NoPlan)
+
+pub data NoPlan {
+  findings: Findings,
+  simulation_count: Size,
+  has_swept: Bool,       // Every allowed layout was tried.
+  has_candidates: Bool,  // Some riser fits on an allowed cell.
+  missed_top_mm: Int?,   // The part's height, if a riser was left out just for that.
+}
 
 // There's a verdict just if the job has existing risers.
 pub data Answer { outcome: Outcome, verdict: Verdict? }
@@ -43,10 +52,10 @@ spec fn was_fed(job: Job, casting: Casting, cells: Set<Cell>) -> Bool {
   }
 }
 
-spec fn knows_what_was_fed(job: Job, casting: Casting, search: Search) -> Bool {
+spec fn knows_what_was_fed(job: Job, casting: Casting, findings: Findings) -> Bool {
   every cells: Set<Cell> {
     if is_region(casting.cells.keys(), cells) {
-      search.has_fed(cells) == was_fed(job, casting, cells)
+      findings.has_fed(cells) == was_fed(job, casting, cells)
     }
   }
 }
@@ -108,7 +117,9 @@ pub fn plan(
 
   // The zones that the report is given, and the cells that are too far, are the true ones.
   claim if result.outcome is :planned(trial) { has_true_supply(job, casting.cells, trial) }
-  claim if result.outcome is :stuck(search) { has_true_supply(job, casting.cells, search.best) }
+  claim if result.outcome is :stuck(no_plan) {
+    has_true_supply(job, casting.cells, no_plan.findings.best)
+  }
 
   // The last metal to freeze is never in the casting, where it would leave a cavity.
   claim if result.outcome is :planned(trial) {
@@ -135,8 +146,10 @@ pub fn plan(
     every riser in trial.risers { reaches_top(job, casting, riser.seat, riser.size) }
   }
 
-  claim if result.outcome is :stuck(search) {
-    every riser in search.best.risers { reaches_top(job, casting, riser.seat, riser.size) }
+  claim if result.outcome is :stuck(no_plan) {
+    every riser in no_plan.findings.best.risers {
+      reaches_top(job, casting, riser.seat, riser.size)
+    }
   }
 
   // Each simulation is of this mesh, with a layout that the job allows.
@@ -153,51 +166,56 @@ pub fn plan(
       and identical(times, trial.times)
   }
 
-  claim if result.outcome is :stuck(search) { is_accurate(casting.cells, search.best) }
+  claim if result.outcome is :stuck(no_plan) { is_accurate(casting.cells, no_plan.findings.best) }
 
   // With no plan, the best layout still keeps every rule but the first, on its own simulation.
-  claim if result.outcome is :stuck(search) {
-    is_allowed_layout(job, casting, search.best.risers)
-      and keeps_margin(casting.cells, search.best.times, search.best.risers, job.margin_seconds)
-      and was_simulated(search.best)
+  claim if result.outcome is :stuck(no_plan) {
+    is_allowed_layout(job, casting, no_plan.findings.best.risers)
+      and keeps_margin(
+        casting.cells, no_plan.findings.best.times, no_plan.findings.best.risers,
+        job.margin_seconds,
+      )
+      and was_simulated(no_plan.findings.best)
   }
 
-  claim if result.outcome is :stuck(search) { not search.best.has_no_fault() }
+  claim if result.outcome is :stuck(no_plan) { not no_plan.findings.best.has_no_fault() }
 
   // The search never passes over a plan, and after a sweep it has simulated every allowed layout.
   claim if result.outcome is :stuck(_) {
     every Thermal.simulate(_, _, risers) returned times { not is_plan(job, casting, risers, times) }
   }
 
-  claim if result.outcome is :stuck(search) and search.has_swept {
+  claim if result.outcome is :stuck(no_plan) and no_plan.has_swept {
     every wanted: List<Riser> {
       if is_allowed_layout(job, casting, wanted) { was_tried(wanted) }
     }
   }
 
   // It doesn't give up on untried layouts until it has used all the simulations that it was given.
-  claim if result.outcome is :stuck(search) {
-    search.has_swept or Thermal.simulate.calls.size > sweep_limit
+  claim if result.outcome is :stuck(no_plan) {
+    no_plan.has_swept or Thermal.simulate.calls.size > sweep_limit
   }
 
   // Even with no sweep, each riser that fits has been simulated by itself, where no other riser
   // could spoil what it feeds.
-  claim if result.outcome is :stuck(search) {
-    has_all_that_fit(job, casting, search.candidates) and every riser in search.candidates {
-      job.max_risers == 0 or any Thermal.simulate(_, _, risers) returned _ { risers == [riser] }
+  claim if result.outcome is :stuck(no_plan) {
+    every wanted: List<Riser> {
+      if wanted.size == 1 and is_allowed_layout(job, casting, wanted) { was_tried(wanted) }
     }
   }
 
   // The report is told the part's height just if a riser was left out only for being too low.
-  claim if result.outcome is :stuck(search) {
-    (search.missed_top_mm is not none) == has_low_riser(job, casting)
-      and if search.missed_top_mm is some(top_mm) { is_top_of_part(job, casting, top_mm) }
+  claim if result.outcome is :stuck(no_plan) {
+    (no_plan.missed_top_mm is not none) == has_low_riser(job, casting)
+      and if no_plan.missed_top_mm is some(top_mm) { is_top_of_part(job, casting, top_mm) }
   }
 
-  claim if result.outcome is :stuck(search) { search.tried_count() == Thermal.simulate.calls.size }
+  claim if result.outcome is :stuck(no_plan) {
+    no_plan.simulation_count == Thermal.simulate.calls.size
+  }
 
   // A hot spot counts as reached just if some simulation fed it.
-  claim if result.outcome is :stuck(search) { knows_what_was_fed(job, casting, search) }
+  claim if result.outcome is :stuck(no_plan) { knows_what_was_fed(job, casting, no_plan.findings) }
 
   as_given = if existing.is_empty() { none } else { simulate(job, casting, mesh, existing) }
   verdict = if existing.is_empty() { none } else { some(Verdict.on(as_given)) }
@@ -210,8 +228,12 @@ pub fn plan(
   // With no risers, any one cell is cut off.
   prove bare.cut_off.has(casting.cells.keys()[0])
   var search = Search.new(job, casting, sweep_limit, bare)
+  var findings = Findings.new(casting.cells, bare)
   if not existing.is_empty() { search.count_as_proposed(existing) }
-  if as_given is some(trial) and search.learn(trial) { log_progress(search) }
+  if as_given is some(trial) {
+    search.learn(trial)
+    if findings.add(trial) { log_progress(job, search.tried_count(), findings) }
+  }
 
   while search.propose() is some(risers) {
     invariant every layout in search.tried {
@@ -221,16 +243,16 @@ pub fn plan(
     }
 
     // The best layout is always one that was simulated and judged.
-    invariant is_allowed_layout(job, casting, search.best.risers)
-      and keeps_margin(casting.cells, search.best.times, search.best.risers, job.margin_seconds)
-      and was_simulated(search.best)
+    invariant is_allowed_layout(job, casting, findings.best.risers)
+      and keeps_margin(casting.cells, findings.best.times, findings.best.risers, job.margin_seconds)
+      and was_simulated(findings.best)
 
     // Saying what it leaves cut off keeps the proof quick.
-    invariant is_accurate(casting.cells, search.best), not search.best.has_no_fault()
-    invariant has_true_supply(job, casting.cells, search.best)
+    invariant is_accurate(casting.cells, findings.best), not findings.best.has_no_fault()
+    invariant has_true_supply(job, casting.cells, findings.best)
 
     invariant search.overlooks_none()
-    invariant knows_what_was_fed(job, casting, search)
+    invariant knows_what_was_fed(job, casting, findings)
     invariant search.tried.size == Thermal.simulate.calls.size
     invariant every Thermal.simulate(_, _, simulated) returned times {
       not is_plan(job, casting, simulated, times)
@@ -239,10 +261,13 @@ pub fn plan(
     var is_better = false
     if simulate(job, casting, mesh, risers) is some(trial) {
       if trial.fault_count() == 0 { return Answer { outcome: :planned(trial), verdict } }
-      is_better = search.learn(trial)
+      search.learn(trial)
+      is_better = findings.add(trial)
     }
 
-    if is_better or search.tried_count() % progress_interval == 0 { log_progress(search) }
+    if is_better or search.tried_count() % progress_interval == 0 {
+      log_progress(job, search.tried_count(), findings)
+    }
   }
 
   prove every wanted: List<Riser> {
@@ -251,12 +276,20 @@ pub fn plan(
     sweep_has_it(job, casting, search, wanted)
   }
 
-  Answer { outcome: :stuck(search), verdict }
+  no_plan = NoPlan {
+    findings,
+    simulation_count: search.tried_count(),
+    has_swept: search.has_swept,
+    has_candidates: not search.candidates.is_empty(),
+    missed_top_mm: missed_top(job, casting),
+  }
+
+  Answer { outcome: :stuck(no_plan), verdict }
 }
 
-fn log_progress(search: Search) {
-  (runs, left, total) = (search.tried_count(), search.best.fault_count(), search.cells.size)
-  if search.best.supply is none {
+fn log_progress(job: Job, runs: Size, findings: Findings) {
+  (left, total) = (findings.best.fault_count(), findings.cells.size)
+  if job.feeding is none {
     Log.line("simulation {runs}: {left} of {total} cells cut off")
   } else {
     Log.line("simulation {runs}: {left} of {total} cells cut off, too far or short")

@@ -95,8 +95,8 @@ test "with a sweep, a plan is found just when there is one" (heights: [Height; 4
       expect layouts.any(layout => by_hand.are_same_risers(layout, trial.risers))
       expect is_plan(job, cells, mesh, trial.risers)
     }
-    :stuck(search) => {
-      expect search.has_swept and search.tried_count() == layouts.size
+    :stuck(no_plan) => {
+      expect no_plan.has_swept and no_plan.simulation_count == layouts.size
       for layout in layouts { expect not is_plan(job, cells, mesh, layout) }
     }
   }

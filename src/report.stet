@@ -2,9 +2,8 @@
 import ./existing { Verdict }
 import ./feeding { HotSpot, hot_spots }
 import ./grid { Cell }
-import ./planner { Answer }
+import ./planner { Answer, NoPlan }
 import ./riser { Riser }
-import ./search { Search }
 import ./spans { Span }
 import ./supply { Supply, Zone }
 import ./trial { Trial }
@@ -44,15 +43,15 @@ pub fn text(answer: Answer) -> Text {
       and lists_risers(result.bytes[heading.size..result.size - ending.size], trial)
   }
 
-  claim if answer.outcome is :stuck(search) {
-    result.starts_with("No plan: every allowed layout was tried") == search.has_swept
+  claim if answer.outcome is :stuck(no_plan) {
+    result.starts_with("No plan: every allowed layout was tried") == no_plan.has_swept
   }
 
-  claim if answer.outcome is :stuck(search) {
-    result.starts_with(no_plan_line(search) + verdict_line(answer.verdict))
+  claim if answer.outcome is :stuck(no_plan) {
+    result.starts_with(no_plan_line(no_plan) + verdict_line(answer.verdict))
   }
 
-  claim if answer.outcome is :stuck(search) and search.best.supply is some(supply) {
+  claim if answer.outcome is :stuck(no_plan) and no_plan.findings.best.supply is some(supply) {
     result.ends_with(list_shortfalls(supply))
   }
 
@@ -61,7 +60,7 @@ pub fn text(answer: Answer) -> Text {
       "Plan: every cell is fed, by {count_risers(trial)}.\n{verdict_line(answer.verdict)}"
         + "{list_risers(trial)}{yield_line(trial)}"
     }
-    :stuck(search) => no_plan(search, answer.verdict)
+    :stuck(no_plan) => no_plan_text(no_plan, answer.verdict)
   }
 }
 
@@ -91,50 +90,50 @@ fn verdict_line(verdict: Verdict?) -> Text {
   }
 }
 
-fn no_plan_line(search: Search) -> Text {
-  runs = search.tried_count().with_noun("simulation", "simulations")
-  if search.has_swept {
+fn no_plan_line(no_plan: NoPlan) -> Text {
+  runs = no_plan.simulation_count.with_noun("simulation", "simulations")
+  if no_plan.has_swept {
     "No plan: every allowed layout was tried, in {runs}.\n"
   } else {
     "No plan found in {runs}. A higher --sweep would try every layout.\n"
   }
 }
 
-fn no_plan(search: Search, verdict: Verdict?) -> Text {
+fn no_plan_text(no_plan: NoPlan, verdict: Verdict?) -> Text {
   claim result.starts_with(
-    if search.has_swept { "No plan: every allowed layout was tried" } else { "No plan found" }
+    if no_plan.has_swept { "No plan: every allowed layout was tried" } else { "No plan found" }
   )
 
-  claim result.starts_with(no_plan_line(search) + verdict_line(verdict))
+  claim result.starts_with(no_plan_line(no_plan) + verdict_line(verdict))
 
   // A hot spot has only cells that are cut off, and is out of reach just if no trial fed it.
   claim before list_spots(heading, spots, _) {
     every spot in spots {
-      spot.is_among(search.best.cut_off)
+      spot.is_among(no_plan.findings.best.cut_off)
         and (heading == "Hot spots that no allowed riser reached:")
-          == not search.has_fed(spot.cells)
+          == not no_plan.findings.has_fed(spot.cells)
     }
   }
 
   // No cell that's cut off is left out of the hot spots.
-  claim every cell in search.best.cut_off {
+  claim every cell in no_plan.findings.best.cut_off {
     any list_spots(_, spots, _) returned _ {
       any spot in spots { spot.cells.has(cell) }
     }
   }
 
-  best = search.best
-  var lines = no_plan_line(search) + verdict_line(verdict)
-  if search.candidates.is_empty() { lines.add("No riser fits on an allowed cell.\n") }
-  if search.missed_top_mm is some(top_mm) {
+  best = no_plan.findings.best
+  var lines = no_plan_line(no_plan) + verdict_line(verdict)
+  if not no_plan.has_candidates { lines.add("No riser fits on an allowed cell.\n") }
+  if no_plan.missed_top_mm is some(top_mm) {
     lines.add("Risers that don't reach the top of the part, at {top_mm} mm, were left out.\n")
   }
 
   lines.add("The best layout has {count_risers(best)}.\n{list_risers(best)}")
 
   spots = hot_spots(best.cut_off, best.times)
-  unreached = spots.filter(spot => not search.has_reached(spot))
-  reached = spots.filter(spot => search.has_reached(spot))
+  unreached = spots.filter(spot => not no_plan.findings.has_reached(spot))
+  reached = spots.filter(spot => no_plan.findings.has_reached(spot))
   lines.add(list_spots("Hot spots that no allowed riser reached:", unreached, best))
   lines.add(list_spots("Hot spots that were fed only by giving up other cells:", reached, best))
   if best.supply is some(supply) { lines.add(list_shortfalls(supply)) }

@@ -7,22 +7,20 @@
 part proofs/search
 
 import ./casting { Casting }
-import ./feeding { HotSpot, hot_spots }
+import ./feeding { hot_spots }
 import ./grid { Cell }
 import ./job { Job }
 import ./riser {
-  Riser, are_clear, candidates, clear_each_other, has_all_that_fit, is_allowed_layout, missed_top,
+  Riser, are_clear, candidates, clear_each_other, has_all_that_fit, is_allowed_layout,
 }
 import ./spread { spread_over }
-import ./trial { Trial }
+import ./trial { Rank, Trial }
 
 // Positions in the list of candidates, in rising order.
 pub type Layout = List<Size>
 
-// All that the search steers by in a trial. The fewest faults are best, and then the fewest risers.
-data Score { rank: (Int, Size), faults: List<Cell> }
-
-fn rank_of(trial: Trial) -> (Int, Size) { (trial.fault_count(), trial.risers.size) }
+// All that the search steers by in a trial.
+data Score { rank: Rank, faults: List<Cell> }
 
 fn Score.of(trial: Trial) -> Score {
   var faults = hot_spots(trial.cut_off, trial.times).map(spot => spot.peak)
@@ -33,19 +31,17 @@ fn Score.of(trial: Trial) -> Score {
     }
   }
 
-  Score { rank: rank_of(trial), faults }
+  Score { rank: trial.rank(), faults }
 }
 
 pub type Search {
   pub readonly candidates: List<Riser>,
-  pub readonly missed_top_mm: Int?,  // The part's height, if a riser was left out just for that.
-  pub readonly best: Trial,
   pub readonly max_risers: Size,
   pub readonly cell_mm: Int,
   pub readonly sweep_limit: Size,
-  pub readonly cells: List<Cell>,
-  fed_masks: Set<List<Bool>> = Set(),  // Each says which of `cells` some trial fed.
-  lead: Layout = [],                   // The best layout since the search last started.
+  cells: List<Cell>,
+  has_feeding_limits: Bool,
+  lead: Layout = [],  // The best layout since the search last started.
   lead_score: Score,
   bare_score: Score,
   will_start_over: Bool = false,
@@ -65,7 +61,6 @@ pub type Search {
   claim are_all_clear(@candidates, @cell_mm, @changes), are_all_clear(@candidates, @cell_mm, @sweep)
   claim is_clear(@candidates, @cell_mm, @lead), is_clear(@candidates, @cell_mm, @proposed)
   claim @tried.has([]), @tried.has(@lead), @tried.has(@proposed)
-  claim every mask in @fed_masks { mask.size == @cells.size }
   claim @swept_count < @tried.size, @to_replay.is_empty() or @sweep_limit < @tried.size
   claim every layout in @to_replay { @tried.has(layout) }
   claim @sweep.size > 0 and @sweep[0].is_empty(), @extended <= @passed <= @sweep.size
@@ -119,21 +114,6 @@ pub spec fn Search.has_tried_all(self) -> Bool {
   }
 }
 
-// Says whether one of the trials that it has learned of fed all of these cells.
-pub spec fn Search.has_fed(self, wanted: Set<Cell>) -> Bool {
-  opaque
-  any mask in @fed_masks { covers(mask, @cells, wanted) }
-}
-
-// Says whether these are one or more of the casting's cells.
-pub spec fn is_region(cells: [Cell], wanted: Set<Cell>) -> Bool {
-  not wanted.is_empty() and every cell in wanted { cells.has(cell) }
-}
-
-spec fn covers(mask: [Bool], cells: [Cell], wanted: Set<Cell>) -> Bool {
-  every index, cell in cells { not wanted.has(cell) or mask.get(index) == true }
-}
-
 spec fn is_just(layout: [Size], index: Int) -> Bool { layout.size == 1 and layout[0] == index }
 
 spec fn has_alone(layouts: [Layout], index: Int) -> Bool {
@@ -148,19 +128,17 @@ pub spec fn Search.overlooks_none(self) -> Bool {
 }
 
 // `bare` is the trial with no risers.
-pub fn Search.new(job: Job, casting: Casting, sweep_limit: Size, take bare: Trial) -> Search {
-  claim every wanted: Set<Cell> { not result.has_fed(wanted) }
+pub fn Search.new(job: Job, casting: Casting, sweep_limit: Size, bare: Trial) -> Search {
   claim result.overlooks_none()
 
   score = Score.of(bare)
   var search = Search {
     candidates: candidates(job, casting),
-    missed_top_mm: missed_top(job, casting),
-    best: bare,
     max_risers: job.max_risers,
     cell_mm: job.cell_mm,
     sweep_limit,
     cells: casting.cells.keys(),
+    has_feeding_limits: job.feeding is not none,
     lead_score: score,
     bare_score: score,
     tried: Set.of([Layout()]),
@@ -192,8 +170,6 @@ pub fn Search.propose(edit self) -> List<Riser>? {
     identical(@tried, old @tried)
       and if @has_swept { @has_tried_all() } else { @tried.size > @sweep_limit }
   }
-
-  claim every wanted: Set<Cell> { @has_fed(wanted) == (old self).has_fed(wanted) }
 
   loop {
     invariant identical(@tried, old @tried)
@@ -248,7 +224,6 @@ pub fn Search.count_as_proposed(edit self, risers: [Riser]) {
   }
 
   claim if (old self).overlooks_none() { @overlooks_none() }
-  claim every wanted: Set<Cell> { @has_fed(wanted) == (old self).has_fed(wanted) }
 
   @proposed = risers.map(riser => @candidates.find(riser) else panic("each one is a candidate"))
   @tried.add(@proposed)
@@ -351,33 +326,12 @@ fn try_next(
   none
 }
 
-// Takes the trial of the latest proposal, and returns true if it's the new best.
-pub fn Search.learn(edit self, take trial: Trial) -> Bool {
+// Takes the trial of the latest proposal.
+pub fn Search.learn(edit self, trial: Trial) {
   claim if (old self).overlooks_none() { @overlooks_none() }
-  claim identical(@best, if result { trial } else { old @best })
-  claim every wanted: Set<Cell> {
-    if is_region(@cells, wanted) {
-      @has_fed(wanted) == ((old self).has_fed(wanted) or trial.leaves_out_none(wanted))
-    }
-  }
-
-  cut_off = Set.of(trial.cut_off)
-  @fed_masks.add(@cells.map(cell => not cut_off.has(cell)))
 
   if @will_start_over { @scores[@proposed] = Score.of(trial) }
-  if rank_of(trial) < @lead_score.rank { @follow(Score.of(trial)) }
-  if rank_of(trial) >= rank_of(@best) { return false }
-  @best = trial
-  true
-}
-
-// Says whether any one trial fed the whole hot spot. Its peak alone wouldn't do, since a riser
-// nearby can shift a peak by a cell and leave it cut off.
-pub fn Search.has_reached(self, spot: HotSpot) -> Bool {
-  claim result == @has_fed(spot.cells)
-
-  is_in_spot = @cells.map(cell => spot.cells.has(cell))
-  @fed_masks.any(is_fed => every index, is_in in is_in_spot { is_fed[index] or not is_in })
+  if trial.rank() < @lead_score.rank { @follow(Score.of(trial)) }
 }
 
 // First each riser is dropped, in case a later one has made it needless. With feeding limits,
@@ -394,7 +348,7 @@ fn Search.changes_to_lead(self) -> List<Layout> {
 
   placed = @lead
   var changes = without_each(placed)
-  if @best.supply is not none and @spread_out(placed) is some(layout) { changes.push(layout) }
+  if @has_feeding_limits and @spread_out(placed) is some(layout) { changes.push(layout) }
 
   order = @nearest_first()
   for added in order {

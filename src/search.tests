@@ -20,7 +20,7 @@ fn trial_of(risers: List<Riser>, cut_off: Size) -> Trial {
 }
 
 // Has the search learn that risers at these cells leave so many cut off.
-fn Search.learn_of(edit self, take layout: Layout, cut_off: Size) -> Bool {
+fn Search.learn_of(edit self, take layout: Layout, cut_off: Size) {
   @proposed = layout
   @learn(trial_of(@proposed.map(index => @candidates[index]), cut_off))
 }
@@ -48,15 +48,15 @@ test "nothing is proposed if no riser is allowed" {
 test "a candidate joins the best layout, and a riser in its way is dropped or moved aside" {
   var search = bar_search(2)
   first = search.propose() else panic("there are candidates")
-  expect search.learn(trial_of(first, cut_off: 3))
-  expect not search.learn_of([0], cut_off: 3)
+  search.learn(trial_of(first, cut_off: 3))
+  search.learn_of([0], cut_off: 3)  // A tie doesn't take the lead.
   expect proposals(edit search)
     == [[5], [3, 5], [4, 6], [3, 6], [2, 6], [1, 6], [0, 6]] + alone([4, 3, 2, 1, 0])
 }
 
 test "at the limit, each riser is dropped, and then gives way to each candidate" {
   var search = bar_search(2)
-  expect search.learn_of([0, 6], cut_off: 3)
+  search.learn_of([0, 6], cut_off: 3)
   expect proposals(edit search)
     == [[6], [0], [0, 5], [3, 5], [4, 6], [0, 4], [3, 6], [0, 3], [2, 6], [0, 2], [1, 6], [1, 3]]
       + alone([5, 4, 3, 2, 1])
@@ -109,11 +109,4 @@ test "a sweep takes memory for the layouts that it has tried, and not for all th
   })
 
   expect tried_count == 5001
-}
-
-test "of two layouts that feed as much, the one with fewer risers is better" {
-  var search = bar_search(2)
-  expect search.learn_of([0, 6], cut_off: 3)
-  expect search.learn_of([0], cut_off: 3)
-  expect not search.learn_of([0, 6], cut_off: 3)
 }

@@ -56,6 +56,11 @@ pub fn Trial.fault_count(self) -> Int {
   @cut_off.size + supply.too_far.size + supply.short_count()
 }
 
+// A lower rank is better. It goes by the fewest cells unfed, and then by the fewest risers.
+pub type Rank = (Int, Size)
+
+pub fn Trial.rank(self) -> Rank { (@fault_count(), @risers.size) }
+
 pub spec fn Trial.leaves_out_none(self, cells: Set<Cell>) -> Bool {
   every cell in cells { not @cut_off.has(cell) }
 }
