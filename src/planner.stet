@@ -9,7 +9,8 @@ import ./riser {
   Riser, are_alike, clear_each_other, fits, has_low_riser, is_allowed_layout, is_top_of_part,
   missed_top, reaches_top, sits_on,
 }
-import ./search { Search, names, sweep_has_it }
+import ./search { Search, sweep_has_it }
+import ./space { names }
 import ./thermal { Mesh, Thermal, Times, time_of }
 import ./trial { Trial, feeds, feeds_all, has_true_supply, is_accurate, keeps_limits, keeps_margin }
 
@@ -198,7 +199,7 @@ pub fn plan(
 
   // Even with no sweep, each riser that fits has been simulated by itself, where no other riser
   // could spoil what it feeds.
-  claim if result.outcome is :stuck(no_plan) {
+  claim if result.outcome is :stuck(_) {
     every wanted: List<Riser> {
       if wanted.size == 1 and is_allowed_layout(job, casting, wanted) { was_tried(wanted) }
     }
@@ -238,7 +239,7 @@ pub fn plan(
   while search.propose() is some(risers) {
     invariant every layout in search.tried {
       any Thermal.simulate(_, _, simulated) returned _ {
-        names(layout, search.candidates, simulated)
+        names(layout, search.space.candidates, simulated)
       }
     }
 
@@ -273,14 +274,14 @@ pub fn plan(
   prove every wanted: List<Riser> {
     if search.has_swept and is_allowed_layout(job, casting, wanted) { was_tried(wanted) }
   } by {
-    sweep_has_it(job, casting, search, wanted)
+    sweep_has_it(job, casting, search.space, search.tried, wanted)
   }
 
   no_plan = NoPlan {
     findings,
     simulation_count: search.tried_count(),
     has_swept: search.has_swept,
-    has_candidates: not search.candidates.is_empty(),
+    has_candidates: not search.space.candidates.is_empty(),
     missed_top_mm: missed_top(job, casting),
   }
 

@@ -22,7 +22,7 @@ fn trial_of(risers: List<Riser>, cut_off: Size) -> Trial {
 // Has the search learn that risers at these cells leave so many cut off.
 fn Search.learn_of(edit self, take layout: Layout, cut_off: Size) {
   @proposed = layout
-  @learn(trial_of(@proposed.map(index => @candidates[index]), cut_off))
+  @learn(trial_of(@proposed.map(index => @space.candidates[index]), cut_off))
 }
 
 // Returns the x of each riser, for all that the search proposes from here on.
@@ -77,7 +77,7 @@ test "a sweep proposes each layout that fits exactly once" {
 test "a layout that counts as proposed isn't proposed again, even by a sweep" {
   xs: List<Int> = each([3], [0, 6])
   var usual = bar_search(2, sweep_limit: 99), search = bar_search(2, sweep_limit: 99)
-  search.count_as_proposed(xs.map(x => search.candidates[x]))
+  search.count_as_proposed(xs.map(x => search.space.candidates[x]))
   expect proposals(edit search) == proposals(edit usual).filter(layout => layout != xs)
   expect search.has_swept and search.tried_count() == usual.tried_count()
 }
@@ -85,7 +85,7 @@ test "a layout that counts as proposed isn't proposed again, even by a sweep" {
 // The first layouts of two in a sweep are [0, 2], [0, 3] and [0, 4].
 test "after starting over, the layouts that were tried already count toward the sweep's limit" {
   var search = bar_search(2, sweep_limit: 3)
-  search.count_as_proposed([search.candidates[0], search.candidates[6]])
+  search.count_as_proposed([search.space.candidates[0], search.space.candidates[6]])
   expect proposals(edit search) == alone([6, 5, 4, 3, 2, 1, 0]) + [[0, 2], [0, 3], [0, 4]]
   expect search.tried_count() == 12 and not search.has_swept
 }
