@@ -9,8 +9,9 @@ import ./riser {
   Riser, are_alike, clear_each_other, fits, has_low_riser, is_allowed_layout, is_top_of_part,
   missed_top, reaches_top, sits_on,
 }
-import ./search { Search, sweep_has_it }
+import ./search { Search }
 import ./space { names }
+import ./sweep { sweep_has_it }
 import ./thermal { Mesh, Thermal, Times, time_of }
 import ./trial { Trial, feeds, feeds_all, has_true_supply, is_accurate, keeps_limits, keeps_margin }
 
@@ -252,7 +253,6 @@ pub fn plan(
     invariant is_accurate(casting.cells, findings.best), not findings.best.has_no_fault()
     invariant has_true_supply(job, casting.cells, findings.best)
 
-    invariant search.overlooks_none()
     invariant knows_what_was_fed(job, casting, findings)
     invariant search.tried.size == Thermal.simulate.calls.size
     invariant every Thermal.simulate(_, _, simulated) returned times {
@@ -271,8 +271,9 @@ pub fn plan(
     }
   }
 
+  has_swept = search.has_swept()
   prove every wanted: List<Riser> {
-    if search.has_swept and is_allowed_layout(job, casting, wanted) { was_tried(wanted) }
+    if has_swept and is_allowed_layout(job, casting, wanted) { was_tried(wanted) }
   } by {
     sweep_has_it(job, casting, search.space, search.tried, wanted)
   }
@@ -280,7 +281,7 @@ pub fn plan(
   no_plan = NoPlan {
     findings,
     simulation_count: search.tried_count(),
-    has_swept: search.has_swept,
+    has_swept,
     has_candidates: not search.space.candidates.is_empty(),
     missed_top_mm: missed_top(job, casting),
   }

@@ -1,16 +1,28 @@
 import tasks
 import ./job { RiserSize }
-import ./samples { box, casting_of, drawn, job_of }
+import ./samples { box, casting_of, drawn, job_of, riser_at }
 
-// A bar of cells, on which risers clash if they're on neighboring cells.
-fn bar_search(max_risers: Size, sweep_limit: Size = 0, length: Size = 7) -> Search {
+// A bar of cells, on which risers clash if they're on neighboring cells. `existing` has the x of
+// each existing riser.
+fn bar_search(
+  max_risers: Size,
+  sweep_limit: Size = 0,
+  length: Size = 7,
+  existing: List<Int> = [],
+) -> Search {
   job = Job {
     ..job_of([box([0, 0, 0], [length * 10, 10, 10])]),
     riser_sizes: [RiserSize { diameter_mm: 10, height_mm: 10 }],
     max_risers,
+    existing_risers: existing.map(x => riser_at([x, 0], 10, 10)),
   }
 
-  Search.new(job, casting_of(job), sweep_limit, trial_of([], cut_off: 7))
+  var search = Search.new(job, casting_of(job), sweep_limit, trial_of([], cut_off: 7))
+  if not existing.is_empty() {
+    search.count_as_proposed(existing.map(x => search.space.candidates[x]))
+  }
+
+  search
 }
 
 // The bar's seventh cell is its hot spot.
@@ -71,23 +83,21 @@ test "a sweep proposes each layout that fits exactly once" {
   }
 
   var search = bar_search(max_risers, sweep_limit: expected.size)
-  expect proposals(edit search).sorted() == expected.sorted() and search.has_swept
+  expect proposals(edit search).sorted() == expected.sorted() and search.has_swept()
 }
 
 test "a layout that counts as proposed isn't proposed again, even by a sweep" {
   xs: List<Int> = each([3], [0, 6])
-  var usual = bar_search(2, sweep_limit: 99), search = bar_search(2, sweep_limit: 99)
-  search.count_as_proposed(xs.map(x => search.space.candidates[x]))
+  var usual = bar_search(2, sweep_limit: 99), search = bar_search(2, sweep_limit: 99, existing: xs)
   expect proposals(edit search) == proposals(edit usual).filter(layout => layout != xs)
-  expect search.has_swept and search.tried_count() == usual.tried_count()
+  expect search.has_swept() and search.tried_count() == usual.tried_count()
 }
 
 // The first layouts of two in a sweep are [0, 2], [0, 3] and [0, 4].
 test "after starting over, the layouts that were tried already count toward the sweep's limit" {
-  var search = bar_search(2, sweep_limit: 3)
-  search.count_as_proposed([search.space.candidates[0], search.space.candidates[6]])
+  var search = bar_search(2, sweep_limit: 3, existing: [0, 6])
   expect proposals(edit search) == alone([6, 5, 4, 3, 2, 1, 0]) + [[0, 2], [0, 3], [0, 4]]
-  expect search.tried_count() == 12 and not search.has_swept
+  expect search.tried_count() == 12 and not search.has_swept()
 }
 
 // After the 7 single risers, there are 15 layouts of two, 10 of three and 1 of four.
@@ -96,7 +106,7 @@ test "a sweep goes as far as its limit, with the fewest risers first" {
   var search = bar_search(4, sweep_limit)
   sizes = List.filled(7, 1) + List.filled(15, 2) + List.filled(10, 3) + [4]
   expect proposals(edit search).map(layout => layout.size) == sizes.first_items(7 + sweep_limit)
-  expect search.has_swept == (sweep_limit >= 26)
+  expect search.has_swept() == (sweep_limit >= 26)
 }
 
 // This bar has over ten billion layouts.

@@ -1,5 +1,5 @@
 // Why a sweep leaves out no layout.
-part of search
+part of sweep
 
 // Says whether the list has `start` with each later candidate that can join it, up to `end`.
 spec fn is_extended(space: Space, layouts: [Layout], start: [Size], end: Int) -> Bool {
