@@ -1,9 +1,7 @@
 // The small changes to a layout that the search tries before it sweeps.
 import ./grid { Cell }
-import ./space { Layout, Space }
+import ./space { Layout, Space, is_just }
 import ./spread { spread_over }
-
-pub spec fn is_just(layout: [Size], index: Int) -> Bool { layout.size == 1 and layout[0] == index }
 
 pub spec fn has_alone(layouts: [Layout], index: Int) -> Bool {
   any layout in layouts { is_just(layout, index) }

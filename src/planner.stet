@@ -10,8 +10,7 @@ import ./riser {
   missed_top, reaches_top, sits_on,
 }
 import ./search { Search }
-import ./space { names }
-import ./sweep { sweep_has_it }
+import ./space { is_among_tried, names }
 import ./thermal { Mesh, Thermal, Times, time_of }
 import ./trial { Trial, feeds, feeds_all, has_true_supply, is_accurate, keeps_limits, keeps_margin }
 
@@ -229,6 +228,10 @@ pub fn plan(
 
   // With no risers, any one cell is cut off.
   prove bare.cut_off.has(casting.cells.keys()[0])
+  prove every cells: Set<Cell> {
+    cells.is_empty() or not feeds_all(casting.cells, bare.times, bare.risers, cells)
+  }
+
   var search = Search.new(job, casting, sweep_limit, bare)
   var findings = Findings.new(casting.cells, bare)
   if not existing.is_empty() { search.count_as_proposed(existing) }
@@ -273,9 +276,11 @@ pub fn plan(
 
   has_swept = search.has_swept()
   prove every wanted: List<Riser> {
-    if has_swept and is_allowed_layout(job, casting, wanted) { was_tried(wanted) }
+    if (has_swept or wanted.size == 1) and is_allowed_layout(job, casting, wanted) {
+      was_tried(wanted)
+    }
   } by {
-    sweep_has_it(job, casting, search.space, search.tried, wanted)
+    is_among_tried(job, casting, search.space, search.tried, wanted)
   }
 
   no_plan = NoPlan {

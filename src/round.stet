@@ -1,9 +1,9 @@
 // One round of the search. Its lead is the best layout that it has come to. It goes through the
 // changes to that, and when those run out, it sweeps through the other layouts up to its limit.
-import ./changes { changes_to, has_alone, is_just }
+import ./changes { changes_to, has_alone }
 import ./feeding { hot_spots }
 import ./grid { Cell }
-import ./space { Layout, Space }
+import ./space { Layout, Space, has_each_alone, is_just }
 import ./sweep { Sweep }
 import ./trial { Rank, Trial }
 
@@ -39,12 +39,6 @@ pub spec fn Round.is_in(self, space: Space) -> Bool {
     and (space.max_risers == 0 or every index in 0..space.candidates.size {
       has_alone(@changes, index) or any layout in @seen { is_just(layout, index) }
     })
-}
-
-pub spec fn has_each_alone(space: Space, layouts: Set<Layout>) -> Bool {
-  space.max_risers == 0 or every index in 0..space.candidates.size {
-    any layout in layouts { is_just(layout, index) }
-  }
 }
 
 // A round starts from the layout with no risers, and `bare` is the score of that.

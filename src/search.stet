@@ -6,8 +6,8 @@
 import ./casting { Casting }
 import ./job { Job }
 import ./riser { Riser, clear_each_other }
-import ./round { Round, Score, has_each_alone }
-import ./space { Layout, Space, names }
+import ./round { Round, Score }
+import ./space { Layout, Space, has_each_alone, names }
 import ./sweep { are_all_layouts }
 import ./trial { Trial }
 

@@ -1,8 +1,10 @@
 // The search space: all that the search needs to know of a job, and the layouts that it may try.
+part proofs/space
+
 import ./casting { Casting }
 import ./grid { Cell }
 import ./job { Job }
-import ./riser { Riser, are_clear, candidates }
+import ./riser { Riser, are_clear, candidates, has_all_that_fit, is_allowed_layout }
 
 // Positions in the list of candidates, in rising order.
 pub type Layout = List<Size>
@@ -51,6 +53,14 @@ pub spec fn Space.has(self, layout: [Size]) -> Bool {
 pub spec fn Space.is_covered_by(self, layouts: Set<Layout>) -> Bool {
   every layout: Layout {
     if @has(layout) { layouts.has(layout) }
+  }
+}
+
+pub spec fn is_just(layout: [Size], index: Int) -> Bool { layout.size == 1 and layout[0] == index }
+
+pub spec fn has_each_alone(space: Space, layouts: Set<Layout>) -> Bool {
+  space.max_risers == 0 or every index in 0..space.candidates.size {
+    any layout in layouts { is_just(layout, index) }
   }
 }
 

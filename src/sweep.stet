@@ -1,9 +1,6 @@
 // Goes through all of the search space's layouts, with the fewest risers first.
 part proofs/sweep
 
-import ./casting { Casting }
-import ./job { Job }
-import ./riser { Riser, has_all_that_fit, is_allowed_layout }
 import ./space { Layout, Space }
 
 pub type Sweep {
