@@ -9,10 +9,6 @@ import ./job { Job, RiserSize }
 // others by sand.
 pub data Riser { seat: Cell, size: RiserSize, neck: List<Cell> }
 
-pub spec fn sits_on(allowed: [Cell], riser: Riser) -> Bool {
-  allowed.has(riser.seat) and every cell in riser.neck { allowed.has(cell) }
-}
-
 // Says whether two cells' centers are at least half of `width_mm` apart, seen from above.
 spec fn are_apart(a: Cell, b: Cell, width_mm: Int, cell_mm: Int) -> Bool {
   opaque
@@ -41,7 +37,7 @@ spec fn clears_part(job: Job, casting: Casting, seat: Cell, size: RiserSize) -> 
 }
 
 // Says whether no metal is above the top of such a riser, which stands on its seat's upper face.
-pub spec fn reaches_top(job: Job, casting: Casting, seat: Cell, size: RiserSize) -> Bool {
+spec fn reaches_top(job: Job, casting: Casting, seat: Cell, size: RiserSize) -> Bool {
   every cell in casting.cells {
     (cell.z + 1) * job.cell_mm <= (seat.z + 1) * job.cell_mm + size.height_mm
   }
@@ -52,7 +48,7 @@ pub spec fn is_top_of_part(job: Job, casting: Casting, top_mm: Int) -> Bool {
     and any cell in casting.cells { (cell.z + 1) * job.cell_mm == top_mm }
 }
 
-// Says whether the job allows this riser by itself.
+// Says whether the job allows this riser by itself. If so, it touches only allowed cells.
 pub spec fn fits(job: Job, casting: Casting, riser: Riser) -> Bool {
   casting.allowed.has(riser.seat)
     and job.riser_sizes.has(riser.size)
@@ -145,7 +141,6 @@ fn top_of_riser(job: Job, seat: Cell, size: RiserSize) -> Int {
 
 // Returns every riser that could be placed alone, with those that use less metal first.
 pub fn candidates(job: Job, casting: Casting) -> List<Riser> {
-  claim every riser in result { sits_on(casting.allowed, riser) }
   claim every riser in result { fits(job, casting, riser) }
   claim has_all_that_fit(job, casting, result)
 
