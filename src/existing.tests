@@ -1,9 +1,9 @@
 import ./by_hand
 import ./job { Patch, RiserSize }
-import ./samples { Terrain, box, casting_of, job_of, riser_at }
+import ./samples { Terrain, box, casting_of, existing_at, job_of }
 
 // A bar with a post at x = 0 and a gap at x = 9. Its last column, at x = 12, isn't allowed.
-fn post_job(given: List<(Int, Int, Int)>) -> Job {
+fn gapped_bar_job(given: List<(Int, Int, Int)>) -> Job {
   shapes = [
     box([0, 0, 0], [90, 10, 10]),
     box([0, 0, 0], [10, 10, 40]),
@@ -17,13 +17,15 @@ fn post_job(given: List<(Int, Int, Int)>) -> Job {
       RiserSize { diameter_mm, height_mm }
     }),
     max_risers: 4,
-    existing_risers: given.map(((x, width, height)) => riser_at([x, 0], width, height)),
+    existing_risers: given.map(((x, diameter_mm, height_mm)) => {
+      existing_at([x, 0], RiserSize { diameter_mm, height_mm })
+    }),
   }
 }
 
 // Each riser is given as its x, its width and its height.
 fn complaint(given: List<(Int, Int, Int)>) -> Text {
-  job = post_job(given)
+  job = gapped_bar_job(given)
   _ = existing_layout(job, casting_of(job)) catch BadJob(e) { return e.message }
   "accepted"
 }
@@ -45,7 +47,7 @@ test complaint {
 
 // The sizes 20 by 30 and 10 by 120 have the same volume.
 test "they're put in order of volume, then as the sizes are listed, and then by place" {
-  job = post_job([(0, 20, 40), (3, 10, 120), (11, 20, 30), (7, 20, 30)])
+  job = gapped_bar_job([(0, 20, 40), (3, 10, 120), (11, 20, 30), (7, 20, 30)])
   expect existing_layout(job, casting_of(job)).map(riser => (riser.seat.x, riser.seat.z))
     == [(7, 0), (11, 0), (3, 0), (0, 3)]
 }
@@ -64,9 +66,8 @@ test "a list is accepted just if it's a layout that the job allows" (
   })
 
   for count in 1..=3 {
-    given = picks.first_items(count).map(((column, choice)) => {
-      riser_at([column % 5, column / 5], sizes[choice].diameter_mm, sizes[choice].height_mm)
-    })
+    given = picks.first_items(count)
+      .map(((column, choice)) => { existing_at([column % 5, column / 5], sizes[choice]) })
 
     job = Job {
       ..terrain.job(),

@@ -3,9 +3,12 @@ import json
 import system { FakeDisk, FakeEnv, FakeLog, FakeStdout }
 import ./by_hand
 import ./grid { Cell, Window }
-import ./job { Alloy, ExistingRiser, Feeding, Form, Patch, Position, RiserSize, Shape }
+import ./job { ExistingRiser, Feeding, Form, Patch, Position, RiserSize, Shape }
 import ./riser { Riser }
-import ./samples { Terrain, box, casting_of, job_of, riser_at, whole_grid }
+import ./samples {
+  Terrain, box, casting_of, coarse_job, column, existing_at, job_of, patch, rod, usual_size,
+  whole_grid, with_existing, with_feeding,
+}
 import ./thermal { Mesh, Times }
 
 const link: [u8] = embed "../examples/link.json"
@@ -113,10 +116,7 @@ test "allowing a third riser doesn't lose the plan that has two" {
       box([0, 0, 0], [110, 30, 10]),
     ]),
     allowed: [(0, 1), (4, 6), (8, 10)].map(((from, to)) => Patch { from: [from, 0], to: [to, 2] }),
-    riser_sizes: [24, 40, 50].map(width => RiserSize {
-      diameter_mm: width,
-      height_mm: width * 3 / 2,
-    }),
+    riser_sizes: [24, 40, 50].map(usual_size),
     max_risers: each(2, 3),
     margin_seconds: 20.0,
   }
@@ -256,48 +256,13 @@ test "a low riser isn't mentioned if it wouldn't clear the part anyway" {
     """
 }
 
-// A part of 20 mm cells, on which risers may go on these cells. Each is half again as high as wide.
-fn limited_job(
-  alloy: Alloy,
-  shapes: List<Shape>,
-  seats: List<(Int, Int)>,
-  widths: List<Int>,
-  limits: (Int, F64, F64),
-) -> Job {
-  Job {
-    alloy,
-    cell_mm: 20,
-    shapes,
-    allowed: seats.map(((x, y)) => Patch { from: [x, y], to: [x, y] }),
-    riser_sizes: widths.map(width => RiserSize { diameter_mm: width, height_mm: width * 3 / 2 }),
-    max_risers: seats.size,
-    margin_seconds: 10.0,
-    feeding: Feeding {
-      distance_mm: limits.0,
-      shrinkage_percent: limits.1,
-      usable_percent: limits.2,
-    },
-  }
-}
-
 fn rod_job(distance_mm: Int) -> Job {
-  limited_job(
-    :steel,
-    [box([0, 0, 0], [500, 20, 20])],
-    [(6, 0), (18, 0)],
-    [60],
-    (distance_mm, 3.0, 14.0),
-  )
+  with_feeding(coarse_job([rod(500)], [column(6), column(18)], [60], max_risers: 2), distance_mm)
 }
 
 fn slab_job(widths: List<Int>, distance_mm: Int) -> Job {
-  limited_job(
-    :aluminum,
-    [box([0, 0, 0], [200, 100, 20])],
-    [(4, 2)],
-    widths,
-    (distance_mm, 6.5, 14.0),
-  )
+  job = coarse_job([box([0, 0, 0], [200, 100, 20])], [column(4, 2)], widths)
+  with_feeding(Job { ..job, alloy: :aluminum }, distance_mm, shrinkage_percent: 6.5)
 }
 
 test "a plan may have a cell at just the feeding distance, and none beyond it" {
@@ -371,14 +336,9 @@ test "the best layout may have cells too far and a zone short" {
 }
 
 test "a cell midway between two risers draws on the larger" {
-  job = limited_job(
-    :aluminum,
-    [box([0, 0, 0], [280, 20, 20])],
-    [(4, 0), (8, 0)],
-    [40, 80],
-    (100, 6.0, 10.0),
-  )
-
+  steel = coarse_job([rod(280)], [column(4), column(8)], [40, 80], max_risers: 2)
+  aluminum = Job { ..steel, alloy: :aluminum }
+  job = with_feeding(aluminum, 100, shrinkage_percent: 6.0, usable_percent: 10.0)
   expect run_job(job) == 0
   expect Stdout.out == """
     Plan: every cell is fed, by 2 risers.
@@ -394,14 +354,8 @@ test "a cell midway between two risers draws on the larger" {
 }
 
 test "a distance goes through the metal, and not across a gap" {
-  job = limited_job(
-    :steel,
-    [box([0, 0, 0], [200, 60, 20]), Shape { ..box([0, 20, 0], [180, 40, 20]), cut: true }],
-    [(0, 0)],
-    [60],
-    (200, 3.0, 14.0),
-  )
-
+  shapes = [box([0, 0, 0], [200, 60, 20]), Shape { ..box([0, 20, 0], [180, 40, 20]), cut: true }]
+  job = with_feeding(coarse_job(shapes, [column(0)], [60]), 200)
   expect run_job(job) == 1
   expect Stdout.out == """
     No plan: every allowed layout was tried, in 2 simulations.
@@ -415,14 +369,8 @@ test "a distance goes through the metal, and not across a gap" {
 }
 
 test "a cell that's too far is in no hot spot" {
-  job = limited_job(
-    :steel,
-    [box([0, 0, 0], [300, 20, 20]), box([260, 0, 0], [320, 60, 40])],
-    [(1, 0)],
-    [60],
-    (100, 3.0, 14.0),
-  )
-
+  shapes = [rod(300), box([260, 0, 0], [320, 60, 40])]
+  job = with_feeding(coarse_job(shapes, [column(1)], [60]), 100)
   expect run_job(job) == 1
   expect Stdout.out == """
     No plan: every allowed layout was tried, in 2 simulations.
@@ -444,7 +392,7 @@ test "a riser that can't give more than it shrinks makes a bad job" {
 }
 
 test "counts of cells have commas, and distances don't" {
-  job = limited_job(:steel, [box([0, 0, 0], [24_020, 20, 20])], [(0, 0)], [60], (1, 0.1, 14.0))
+  job = with_feeding(coarse_job([rod(24_020)], [column(0)], [60]), 1, shrinkage_percent: 0.1)
   expect run_job(job) == 1
   expect Stdout.out.ends_with("""
         zone: 1 cell, up to 0 mm away, with metal for 4,421 cells
@@ -454,7 +402,7 @@ test "counts of cells have commas, and distances don't" {
 }
 
 test "a riser with metal to spare still feeds only as far as the distance" {
-  job = limited_job(:steel, [box([0, 0, 0], [3000, 200, 20])], [(2, 4)], [140], (100, 3.0, 14.0))
+  job = with_feeding(coarse_job([box([0, 0, 0], [3000, 200, 20])], [column(2, 4)], [140]), 100)
   expect run_job(job) == 1
   expect Stdout.out == """
     No plan: every allowed layout was tried, in 2 simulations.
@@ -469,41 +417,9 @@ test "a riser with metal to spare still feeds only as far as the distance" {
   expect Log.lines == ["simulation 2: 1449 of 1500 cells cut off, too far or short"]
 }
 
-// A steel part of 20 mm cells with no feeding limits. Risers may go on these runs of its first row.
-// Each existing riser is given as its x and its width, and all are half again as high as wide.
-fn pattern_job(
-  shapes: List<Shape>,
-  runs: List<(Int, Int)>,
-  widths: List<Int>,
-  max_risers: Size,
-  given: List<(Int, Int)>,
-) -> Job {
-  Job {
-    alloy: :steel,
-    cell_mm: 20,
-    shapes,
-    allowed: runs.map(((from, to)) => Patch { from: [from, 0], to: [to, 0] }),
-    riser_sizes: widths.map(width => RiserSize { diameter_mm: width, height_mm: width * 3 / 2 }),
-    max_risers,
-    margin_seconds: 10.0,
-    existing_risers: given.map(((x, width)) => riser_at([x, 0], width, width * 3 / 2)),
-  }
-}
-
-fn rod(length_mm: Int) -> List<Shape> { [box([0, 0, 0], [length_mm, 20, 20])] }
-
-fn with_limits(job: Job, distance_mm: Int) -> Job {
-  Job { ..job, feeding: Feeding { distance_mm, shrinkage_percent: 3.0, usable_percent: 14.0 } }
-}
-
 test "a bar that's 20 mm longer keeps its three risers" {
-  bar = Job {
-    ..pattern_job([box([0, 0, 0], [1020, 40, 40])], [], [80], 3, []),
-    allowed: [Patch { from: [0, 0], to: [50, 1] }],
-    existing_risers: [41, 8, 24].map(x => riser_at([x, 1], 80, 120)),
-  }
-
-  job = with_limits(bar, 180)
+  bar = coarse_job([box([0, 0, 0], [1020, 40, 40])], [patch([0, 0], [50, 1])], [80], max_risers: 3)
+  job = with_existing(with_feeding(bar, 180), [(41, 80), (8, 80), (24, 80)], y: 1)
   expect run_job(job) == 0
   expect Stdout.out == """
     Plan: every cell is fed, by 3 risers.
@@ -523,7 +439,8 @@ test "a bar that's 20 mm longer keeps its three risers" {
 }
 
 test "existing risers are kept even where fewer would do, and the smaller is listed first" {
-  job = pattern_job(rod(200), [(0, 9)], [40, 60], 2, [(2, 60), (7, 40)])
+  bar = coarse_job([rod(200)], [patch([0, 0], [9, 0])], [40, 60], max_risers: 2)
+  job = with_existing(bar, [(2, 60), (7, 40)])
   expect run_job(job) == 0
   expect Stdout.out == """
     Plan: every cell is fed, by 2 risers.
@@ -536,9 +453,14 @@ test "existing risers are kept even where fewer would do, and the smaller is lis
     """
 }
 
+// A rod with a boss at each end.
+fn dumbbell_job(max_risers: Size) -> Job {
+  shapes = [rod(300), box([0, 0, 0], [60, 20, 40]), box([240, 0, 0], [300, 20, 40])]
+  coarse_job(shapes, [column(1), column(13)], [60], max_risers)
+}
+
 test "existing risers that leave a boss cut off are added to" {
-  shapes = rod(300) + [box([0, 0, 0], [60, 20, 40]), box([240, 0, 0], [300, 20, 40])]
-  job = pattern_job(shapes, [(1, 1), (13, 13)], [60], 2, [(1, 60)])
+  job = with_existing(dumbbell_job(max_risers: 2), [(1, 60)])
   expect run_job(job) == 0
   expect Stdout.out == """
     Plan: every cell is fed, by 2 risers.
@@ -552,7 +474,8 @@ test "existing risers that leave a boss cut off are added to" {
 }
 
 test "an existing riser that misses the margin is resized" {
-  job = Job { ..pattern_job(rod(200), [(4, 4)], [30, 60], 1, [(4, 30)]), margin_seconds: 40.0 }
+  bar = Job { ..coarse_job([rod(200)], [column(4)], [30, 60]), margin_seconds: 40.0 }
+  job = with_existing(bar, [(4, 30)])
   expect run_job(job) == 0
   expect Stdout.out == """
     Plan: every cell is fed, by 1 riser.
@@ -564,7 +487,8 @@ test "an existing riser that misses the margin is resized" {
 }
 
 test "an existing riser that leaves a cell too far is moved" {
-  job = with_limits(pattern_job(rod(260), [(3, 3), (6, 6)], [60], 1, [(3, 60)]), 160)
+  bar = with_feeding(coarse_job([rod(260)], [column(3), column(6)], [60]), 160)
+  job = with_existing(bar, [(3, 60)])
   expect run_job(job) == 0
   expect Stdout.out == """
     Plan: every cell is fed, by 1 riser.
@@ -578,7 +502,8 @@ test "an existing riser that leaves a cell too far is moved" {
 }
 
 test "existing risers count as one simulation, and may be the best layout" {
-  job = with_limits(pattern_job(rod(400), [(3, 3), (9, 9)], [60], 1, [(9, 60)]), 120)
+  bar = with_feeding(coarse_job([rod(400)], [column(3), column(9)], [60]), 120)
+  job = with_existing(bar, [(9, 60)])
   expect run_job(job) == 1
   expect Stdout.out == """
     No plan: every allowed layout was tried, in 3 simulations.
@@ -593,8 +518,7 @@ test "existing risers count as one simulation, and may be the best layout" {
 }
 
 test "existing risers stay the best layout if a later one only ties with them" {
-  shapes = rod(300) + [box([0, 0, 0], [60, 20, 40]), box([240, 0, 0], [300, 20, 40])]
-  job = pattern_job(shapes, [(1, 1), (13, 13)], [60], 1, [(13, 60)])
+  job = with_existing(dumbbell_job(max_risers: 1), [(13, 60)])
   expect run_job(Job { ..job, margin_seconds: 0.0 }) == 1
   expect Stdout.out == """
     No plan: every allowed layout was tried, in 3 simulations.
@@ -611,13 +535,13 @@ test "existing risers stay the best layout if a later one only ties with them" {
 }
 
 // No riser keeps this margin.
-fn hopeless_job(given: List<(Int, Int)>) -> Job {
-  runs = [1, 5, 9, 13].map(x => (x, x))
-  Job { ..pattern_job(rod(300), runs, [40], 2, given), margin_seconds: 200.0 }
+fn hopeless_job() -> Job {
+  allowed = [1, 5, 9, 13].map(x => column(x))
+  Job { ..coarse_job([rod(300)], allowed, [40], max_risers: 2), margin_seconds: 200.0 }
 }
 
 test "the bare casting and each riser alone don't count toward --sweep" {
-  expect run_job(hopeless_job([]), ["--sweep", "2"]) == 1
+  expect run_job(hopeless_job(), ["--sweep", "2"]) == 1
   expect Stdout.out == """
     No plan found in 7 simulations. A higher --sweep would try every layout.
     The best layout has 0 risers.
@@ -628,7 +552,7 @@ test "the bare casting and each riser alone don't count toward --sweep" {
 }
 
 test "existing risers don't count toward --sweep either" {
-  expect run_job(hopeless_job([(13, 40), (9, 40)]), ["--sweep", "2"]) == 1
+  expect run_job(with_existing(hopeless_job(), [(13, 40), (9, 40)]), ["--sweep", "2"]) == 1
   expect Stdout.out == """
     No plan found in 8 simulations. A higher --sweep would try every layout.
     The existing risers miss the margin.
@@ -640,13 +564,10 @@ test "existing risers don't count toward --sweep either" {
 }
 
 test "existing risers that lead the search astray don't cost the plan" {
-  job = Job {
-    ..pattern_job([box([0, 0, 0], [340, 40, 20])], [], [100], 3, []),
-    allowed: [2, 3, 5, 7, 9, 11, 14].map(x => Patch { from: [x, 1], to: [x, 1] }),
-    existing_risers: [2, 9].map(x => riser_at([x, 1], 100, 150)),
-  }
-
-  expect run_job(with_limits(job, 80), ["--sweep", "0"]) == 0
+  allowed = [2, 3, 5, 7, 9, 11, 14].map(x => column(x, 1))
+  bar = coarse_job([box([0, 0, 0], [340, 40, 20])], allowed, [100], max_risers: 3)
+  job = with_existing(with_feeding(bar, 80), [(2, 100), (9, 100)], y: 1)
+  expect run_job(job, ["--sweep", "0"]) == 0
   expect Stdout.out == """
     Plan: every cell is fed, by 2 risers.
     The existing risers leave 3 cells unfed.
@@ -662,7 +583,7 @@ test "existing risers that lead the search astray don't cost the plan" {
 }
 
 test "an empty list of existing risers is the same as none" {
-  job = with_limits(pattern_job(rod(260), [(3, 3), (6, 6)], [60], 1, []), 120)
+  job = with_feeding(coarse_job([rod(260)], [column(3), column(6)], [60]), 120)
   expect json.encode(job).contains(`"existing_risers":[]`)
   expect run_job(job) == 0
   expect Stdout.out == """
@@ -676,12 +597,13 @@ test "an empty list of existing risers is the same as none" {
 }
 
 test "the count of cells unfed has commas" {
-  expect run_job(with_limits(pattern_job(rod(24_020), [(0, 0)], [60], 1, [(0, 60)]), 1)) == 1
+  bar = with_feeding(coarse_job([rod(24_020)], [column(0)], [60]), 1)
+  expect run_job(with_existing(bar, [(0, 60)])) == 1
   expect Stdout.out.utf8_lossy().lines()[1] == "The existing risers leave 1,200 cells unfed."
 }
 
 test "an existing riser with a missing field makes a bad job" {
-  job = pattern_job(rod(200), [(4, 4)], [60], 1, [(4, 60)])
+  job = with_existing(coarse_job([rod(200)], [column(4)], [60]), [(4, 60)])
   Fs.files["job.json"] = json.encode(job).trim_suffix(`,"height_mm":90}]}`).bytes + "}]}".bytes
   Env.arguments = ["job.json"]
   expect main() == 2 and Stdout.out == ""
@@ -692,7 +614,8 @@ test "an existing riser with a missing field makes a bad job" {
 test "existing risers that the job doesn't allow make a bad job, and are never simulated" {
   given: List<(Int, Int)> =
     each([(8, 60)], [(4, 80)], [(3, 60), (4, 60)], [(0, 40), (3, 40), (6, 40)])
-  expect run_job(pattern_job(rod(200), [(0, 7)], [40, 60], 2, given)) == 2 and Stdout.out == ""
+  bar = coarse_job([rod(200)], [patch([0, 0], [7, 0])], [40, 60], max_risers: 2)
+  expect run_job(with_existing(bar, given)) == 2 and Stdout.out == ""
   expect Log.lines.size == 1 and Log.lines[0].starts_with("risers: existing_risers")
   expect Thermal.simulate never called
 }
@@ -728,7 +651,7 @@ test "a web that cuts leave between the cells' centers is refused" {
       Shape { ..box([40, 22, 0], [80, 40, 40]), cut: true },
     ]),
     allowed: [Patch { from: [0, 0], to: [9, 3] }],
-    riser_sizes: [40, 60].map(width => RiserSize { diameter_mm: width, height_mm: width * 3 / 2 }),
+    riser_sizes: [40, 60].map(usual_size),
     max_risers: 2,
     margin_seconds: 10.0,
   }
@@ -744,7 +667,7 @@ test "a cup whose wall is too thin to mesh is refused" {
       box([0, 0, 0], [100, 100, 200]),
       Shape { ..box([4, 4, 40], [96, 96, 200]), cut: true },
     ]),
-    riser_sizes: [80, 120].map(width => RiserSize { diameter_mm: width, height_mm: width * 3 / 2 }),
+    riser_sizes: [80, 120].map(usual_size),
     margin_seconds: 10.0,
   }
 
@@ -786,17 +709,6 @@ test "the slivers beside a curved surface are no reason to refuse" {
     """
 }
 
-// A steel part of 20 mm cells, which may have one riser, anywhere from the origin to this column.
-fn coarse_job(shapes: List<Shape>, to: [Position; 2], diameter_mm: Int, height_mm: Int) -> Job {
-  Job {
-    ..job_of(shapes),
-    cell_mm: 20,
-    allowed: [Patch { from: [0, 0], to }],
-    riser_sizes: [RiserSize { diameter_mm, height_mm }],
-    margin_seconds: 10.0,
-  }
-}
-
 test "a web that's meshed too thick gets a warning" {
   shapes = [
     box([0, 0, 0], [80, 80, 40]),
@@ -804,7 +716,7 @@ test "a web that's meshed too thick gets a warning" {
     box([140, 0, 0], [220, 80, 40]),
   ]
 
-  expect run_job(coarse_job(shapes, [3, 3], 100, 150)) == 0
+  expect run_job(coarse_job(shapes, [patch([0, 0], [3, 3])], [100])) == 0
   expect Stdout.out == """
     Plan: every cell is fed, by 1 riser.
       on cell [3, 1, 1]: 100 mm wide and 150 mm high, freezes at 684.4 s, 174.1 s after the last cell it feeds
@@ -817,8 +729,9 @@ test "a web that's meshed too thick gets a warning" {
 }
 
 test "a plate that's meshed too thin gets a warning, after the yield" {
-  job = coarse_job([box([0, 0, 0], [300, 200, 30])], [14, 9], 70, 90)
-  expect run_job(with_limits(job, 400)) == 0
+  plate = coarse_job([box([0, 0, 0], [300, 200, 30])], [patch([0, 0], [14, 9])], [])
+  job = Job { ..plate, riser_sizes: [RiserSize { diameter_mm: 70, height_mm: 90 }] }
+  expect run_job(with_feeding(job, 400)) == 0
   expect Stdout.out == """
     Plan: every cell is fed, by 1 riser.
       on cell [6, 4, 0]: 70 mm wide and 90 mm high, freezes at 365.0 s, 27.3 s after the last cell it feeds
@@ -838,7 +751,7 @@ test "a gap that's filled in gets a warning" {
     box([0, 0, 0], [160, 80, 24]),
   ]
 
-  expect run_job(coarse_job(shapes, [3, 3], 140, 210)) == 0
+  expect run_job(coarse_job(shapes, [patch([0, 0], [3, 3])], [140])) == 0
   expect Stdout.out == """
     Plan: every cell is fed, by 1 riser.
       on cell [3, 1, 3]: 140 mm wide and 210 mm high, freezes at 1291.3 s, 376.2 s after the last cell it feeds
@@ -920,7 +833,10 @@ test "any other fault in the job is named before pieces that touch" {
   ring = bushing_job()
   (job, fault) = each(
     (Job { ..ring, allowed: [Patch { from: [5, 5], to: [6, 6] }] }, "allowed[0] has no metal"),
-    (Job { ..ring, existing_risers: [riser_at([5, 0], 50, 75)] }, "existing_risers[0] has a size"),
+    (
+      Job { ..ring, existing_risers: [existing_at([5, 0], usual_size(50))] },
+      "existing_risers[0] has a size",
+    ),
     (Job { ..ring, shapes: ring.shapes + [box([60, 60, 0], [62, 62, 2])] }, "is too thin to mesh"),
   )
 
@@ -1137,7 +1053,7 @@ test "the report and the exit code follow from the simulations that were run" (
   toy: ToyJob,
   levels: [Level; 7],
   quarters_unswept: Quarters,
-  cells: [Wall; 3],
+  cells: [Offset; 3],
 ) {
   check_toy_run(moved(toy.job(), cells, is_cut_out: false), levels, quarters_unswept)
 }
@@ -1184,15 +1100,17 @@ test "with existing risers too, the report and the exit code follow from the sim
 fn picked_layout(job: Job, pick: u16) -> List<ExistingRiser> {
   layouts = by_hand.all_layouts(job, casting_of(job).cells.keys())
   layouts[layouts.size - 1 - Int(pick) % layouts.size].map(riser => {
-    riser_at([riser.seat.x, riser.seat.y], riser.size.diameter_mm, riser.size.height_mm)
+    existing_at([riser.seat.x, riser.seat.y], riser.size)
   })
 }
+
+type SweepLimit = Int where 0 <= it <= 12
 
 // So whichever of those layouts is a plan, on any model, the existing risers can't cost it.
 test "a job with existing risers only gives up after every layout that's tried without them" (
   toy: ToyJob,
   levels: [Level; 7],
-  sweep: Start,
+  sweep: SweepLimit,
   limits: (Distance, Tenths)?,
   pick: u16,
 ) {
@@ -1211,8 +1129,10 @@ test "a job with existing risers only gives up after every layout that's tried w
   }
 }
 
+type Offset = Int where 0 <= it <= 7
+
 // Moves the part by whole cells. It can also be drawn as what cuts leave of a block at the origin.
-fn moved(job: Job, cells: [Wall; 3], is_cut_out: Bool) -> Job {
+fn moved(job: Job, cells: [Offset; 3], is_cut_out: Bool) -> Job {
   (x, y, z) = (cells[0], cells[1], cells[2])
   shapes = job.shapes.map(shape => {
     (from, to) = (shape.from_mm, shape.to_mm)
@@ -1235,7 +1155,7 @@ fn moved(job: Job, cells: [Wall; 3], is_cut_out: Bool) -> Job {
 
 test "wherever a part is drawn, the model does the same work and gives the same answers" (
   toy: ToyJob,
-  cells: [Wall; 3],
+  cells: [Offset; 3],
   is_cut_out: Bool,
 ) {
   job = Job { ..toy.job(), max_risers: 1 }

@@ -1,8 +1,11 @@
 import ./by_hand
 import ./existing { existing_layout }
 import ./grid { Cell }
-import ./job { Feeding, Patch, RiserSize, Shape }
-import ./samples { box, casting_of, job_of, mesh_of, riser_at, whole_grid }
+import ./job { Position, RiserSize, Shape }
+import ./samples {
+  box, casting_of, coarse_job, job_of, mesh_of, patch, usual_size, whole_grid, with_existing,
+  with_feeding,
+}
 
 fn outcome_of(job: Job, sweep_limit: Size = 0) -> Outcome {
   casting = casting_of(job)
@@ -16,34 +19,26 @@ test "a riser is moved aside to let in one for the next boss" {
     box([90, 0, 0], [110, 30, 30]),
   ]
 
-  riser_sizes =
-    [30, 40, 60].map(width => RiserSize { diameter_mm: width, height_mm: width * 3 / 2 })
+  riser_sizes = [30, 40, 60].map(usual_size)
   job = Job { ..job_of(shapes), riser_sizes, max_risers: 2 }
   :planned(trial) = outcome_of(job) else panic("there's no plan")
   layouts = by_hand.all_layouts(job, casting_of(job).cells.keys())
   expect layouts.any(layout => by_hand.are_same_risers(layout, trial.risers))
 }
 
-// Steel of 20 mm cells, with its whole top allowed, on which a riser feeds 180 mm.
-fn limited_job(to_mm: [Int; 3], diameter_mm: Int, max_risers: Size) -> Job {
-  Job {
-    ..job_of([box([0, 0, 0], [to_mm[0], to_mm[1], to_mm[2]])]),
-    cell_mm: 20,
-    allowed: [Patch { from: [0, 0], to: [to_mm[0] / 20 - 1, to_mm[1] / 20 - 1] }],
-    riser_sizes: [RiserSize { diameter_mm, height_mm: diameter_mm * 3 / 2 }],
-    max_risers,
-    margin_seconds: 10.0,
-    feeding: Feeding { distance_mm: 180, shrinkage_percent: 3.0, usable_percent: 14.0 },
-  }
+// A block with its whole top allowed, on which a riser feeds 180 mm.
+fn block_job(to_mm: [Position; 3], diameter_mm: Int, max_risers: Size) -> Job {
+  top = patch([0, 0], [to_mm[0] / 20 - 1, to_mm[1] / 20 - 1])
+  with_feeding(coarse_job([box([0, 0, 0], to_mm)], [top], [diameter_mm], max_risers), 180)
 }
 
 // Changes of one riser at a time take from 150 to 2,000 simulations and more for these.
 test "risers are spread out in a few simulations, even with none to spare" {
   set_time_limit(120s)
   job = each(
-    limited_job([1000, 40, 40], 80, max_risers: 3),
-    limited_job([40, 2000, 40], 80, max_risers: 6),
-    limited_job([500, 500, 40], 120, max_risers: 4),
+    block_job([1000, 40, 40], 80, max_risers: 3),
+    block_job([40, 2000, 40], 80, max_risers: 6),
+    block_job([500, 500, 40], 120, max_risers: 4),
   )
 
   :planned(trial) = outcome_of(job) else panic("there's no plan")
@@ -51,10 +46,7 @@ test "risers are spread out in a few simulations, even with none to spare" {
 }
 
 fn bar_with_risers(length_mm: Int, xs: List<Int>) -> Job {
-  Job {
-    ..limited_job([length_mm, 40, 40], 80, max_risers: 3),
-    existing_risers: xs.map(x => riser_at([x, 1], 80, 120)),
-  }
+  with_existing(block_job([length_mm, 40, 40], 80, max_risers: 3), xs.map(x => (x, 80)), y: 1)
 }
 
 test "existing risers that make a plan take just one simulation" {

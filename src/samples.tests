@@ -1,15 +1,26 @@
 // Jobs for the tests of several modules.
 import ./casting { Casting }
 import ./grid { Cell, Window }
-import ./job { ExistingRiser, Job, Length, Patch, Position, RiserSize, Shape }
+import ./job { ExistingRiser, Feeding, Job, Length, Patch, Percent, Position, RiserSize, Shape }
 import ./thermal { Mesh, Thermal, Times }
 
 pub fn box(from_mm: [Position; 3], to_mm: [Position; 3]) -> Shape {
   Shape { form: :box, from_mm, to_mm }
 }
 
-pub fn riser_at(at: [Position; 2], diameter_mm: Length, height_mm: Length) -> ExistingRiser {
-  ExistingRiser { at, diameter_mm, height_mm }
+pub fn rod(length_mm: Length) -> Shape { box([0, 0, 0], [length_mm, 20, 20]) }
+
+pub fn patch(from: [Position; 2], to: [Position; 2]) -> Patch { Patch { from, to } }
+
+pub fn column(x: Position, y: Position = 0) -> Patch { patch([x, y], [x, y]) }
+
+// Most of the tests' risers are half again as high as wide.
+pub fn usual_size(diameter_mm: Int) -> RiserSize {
+  RiserSize { diameter_mm, height_mm: diameter_mm * 3 / 2 }
+}
+
+pub fn existing_at(at: [Position; 2], size: RiserSize) -> ExistingRiser {
+  ExistingRiser { at, diameter_mm: size.diameter_mm, height_mm: size.height_mm }
 }
 
 // A steel part on a 10 mm grid, which may have one riser, anywhere on its top.
@@ -26,6 +37,31 @@ pub fn job_of(shapes: List<Shape>) -> Job {
 
   job.allowed.push(Patch { from: [0, 0], to: [job.grid().width - 1, job.grid().depth - 1] })
   job
+}
+
+// A steel part on a 20 mm grid, whose risers have the usual sizes for these widths.
+pub fn coarse_job(
+  shapes: List<Shape>,
+  allowed: List<Patch>,
+  widths: List<Int>,
+  max_risers: Size = 1,
+) -> Job {
+  riser_sizes = widths.map(usual_size)
+  Job { alloy: :steel, cell_mm: 20, shapes, allowed, riser_sizes, max_risers, margin_seconds: 10.0 }
+}
+
+pub fn with_feeding(
+  job: Job,
+  distance_mm: Length,
+  shrinkage_percent: Percent = 3.0,
+  usable_percent: Percent = 14.0,
+) -> Job {
+  Job { ..job, feeding: Feeding { distance_mm, shrinkage_percent, usable_percent } }
+}
+
+// Each existing riser is in the row at `y`, and is given as its x and its width.
+pub fn with_existing(job: Job, given: List<(Int, Int)>, y: Position = 0) -> Job {
+  Job { ..job, existing_risers: given.map(((x, width)) => existing_at([x, y], usual_size(width))) }
 }
 
 type Height = Int where 0 <= it <= 3

@@ -1,6 +1,6 @@
 import tasks
 import ./job { RiserSize }
-import ./samples { box, casting_of, drawn, job_of, riser_at }
+import ./samples { box, casting_of, drawn, existing_at, job_of }
 
 // A bar of cells, on which risers clash if they're on neighboring cells. `existing` has the x of
 // each existing riser.
@@ -10,11 +10,12 @@ fn bar_search(
   length: Size = 7,
   existing: List<Int> = [],
 ) -> Search {
+  size = RiserSize { diameter_mm: 10, height_mm: 10 }
   job = Job {
     ..job_of([box([0, 0, 0], [length * 10, 10, 10])]),
-    riser_sizes: [RiserSize { diameter_mm: 10, height_mm: 10 }],
+    riser_sizes: [size],
     max_risers,
-    existing_risers: existing.map(x => riser_at([x, 0], 10, 10)),
+    existing_risers: existing.map(x => existing_at([x, 0], size)),
   }
 
   var search = Search.new(job, casting_of(job), sweep_limit, trial_of([], cut_off: 7))
