@@ -1,6 +1,6 @@
-// These tests run main, and the first of them use the real thermal model.
+// Worked cases on the search and on bad input, with the real thermal model. There are more in
+// runs/.
 import json
-import system { FakeDisk, FakeEnv, FakeLog, FakeStdout }
 import ./by_hand
 import ./grid { Cell, Window }
 import ./job { ExistingRiser, Feeding, Form, Patch, Position, RiserSize, Shape }
@@ -11,27 +11,7 @@ import ./samples {
 }
 import ./thermal { Mesh, Times }
 
-const link: [u8] = embed "../examples/link.json"
-
-with Env = FakeEnv.new(),
-  Fs, Disk = FakeDisk.new(),
-  Log = FakeLog.new(),
-  Stdout, Console = FakeStdout.new()
-
-// Runs the example with some of its text replaced, and returns the exit code.
-fn run_link(edits: List<(Text, Text)>) -> u8 {
-  var source = copy link
-  for (before, after) in edits { source = source.replace(before, after) }
-  Fs.files["job.json"] = source
-  Env.arguments.push("job.json")
-  main()
-}
-
-fn run_job(job: Job, options: List<Text> = []) -> u8 {
-  Fs.files["job.json"] = json.encode(job).into_bytes()
-  Env.arguments = options + ["job.json"]
-  main()
-}
+with main
 
 test "the example gets a riser on each boss" {
   expect run_link([]) == 0
@@ -162,259 +142,6 @@ test "a riser's margin counts from when its neck freezes for good" {
   expect run_job(Job { ..job, margin_seconds: 800.0 }) == 1
   expect run_job(job) == 0
   expect Stdout.out.contains("freezes at 982.7 s, 669.9 s after the last cell it feeds")
-}
-
-// A block that's 20 mm high, with a post beside it that's 120 mm high. The risers go on the block.
-fn post_job(heights: List<Int>) -> Job {
-  Job {
-    ..job_of([
-      box([0, 0, 0], [60, 20, 20]),
-      box([0, 0, 0], [100, 20, 10]),
-      box([90, 0, 0], [100, 10, 120]),
-    ]),
-    allowed: [Patch { from: [2, 0], to: [2, 0] }],
-    riser_sizes: heights.map(height_mm => RiserSize { diameter_mm: 40, height_mm }),
-    margin_seconds: 10.0,
-  }
-}
-
-test "a riser that's lower than the part gives no plan" {
-  expect run_job(post_job([60])) == 1
-  expect Stdout.out == """
-    No plan: every allowed layout was tried, in 1 simulation.
-    No riser fits on an allowed cell.
-    Risers that don't reach the top of the part, at 120 mm, were left out.
-    The best layout has 0 risers.
-    Hot spots that no allowed riser reached:
-      cell [3, 0, 0] freezes at 43.9 s, with 43 cells cut off
-
-    """
-}
-
-test "a riser that's level with the top of the part is high enough" {
-  expect run_job(post_job([60, 99, 100])) == 0
-  expect Stdout.out == """
-    Plan: every cell is fed, by 1 riser.
-      on cell [2, 0, 1]: 40 mm wide and 100 mm high, freezes at 124.0 s, 70.1 s after the last cell it feeds
-        neck: [2, 0]
-
-    """
-}
-
-test "the top of the part is what the cuts leave" {
-  var job = post_job([60])
-  job.shapes.push(Shape { ..box([90, 0, 80], [100, 10, 120]), cut: true })
-  expect run_job(job) == 0
-  expect Stdout.out == """
-    Plan: every cell is fed, by 1 riser.
-      on cell [2, 0, 1]: 40 mm wide and 60 mm high, freezes at 101.2 s, 47.6 s after the last cell it feeds
-        neck: [2, 0]
-
-    """
-}
-
-// A low boss and a high one, on a thin bar. Risers may go on these cells of its middle row.
-fn two_boss_job(xs: List<Int>) -> Job {
-  Job {
-    ..job_of([
-      box([0, 0, 0], [30, 30, 20]),
-      box([0, 0, 0], [110, 30, 10]),
-      box([80, 0, 0], [110, 30, 70]),
-    ]),
-    allowed: xs.map(x => Patch { from: [x, 1], to: [x, 1] }),
-    riser_sizes: [RiserSize { diameter_mm: 40, height_mm: 45 }],
-    max_risers: 2,
-    margin_seconds: 10.0,
-  }
-}
-
-test "a size that's too low for one boss is still tried on a higher one" {
-  expect run_job(two_boss_job([1, 9])) == 1
-  expect Stdout.out == """
-    No plan: every allowed layout was tried, in 2 simulations.
-    Risers that don't reach the top of the part, at 70 mm, were left out.
-    The best layout has 1 riser.
-      on cell [9, 1, 6]: 40 mm wide and 45 mm high, freezes at 88.2 s, 23.6 s after the last cell it feeds
-        neck: [9, 1]
-    Hot spots that no allowed riser reached:
-      cell [9, 1, 3] freezes at 106.3 s, with 63 cells cut off
-      cell [1, 1, 0] freezes at 50.6 s, with 24 cells cut off
-
-    """
-}
-
-test "a low riser isn't mentioned if it wouldn't clear the part anyway" {
-  expect run_job(two_boss_job([7])) == 1
-  expect Stdout.out == """
-    No plan: every allowed layout was tried, in 1 simulation.
-    No riser fits on an allowed cell.
-    The best layout has 0 risers.
-    Hot spots that no allowed riser reached:
-      cell [9, 1, 3] freezes at 105.4 s, with 72 cells cut off
-      cell [1, 1, 0] freezes at 50.6 s, with 24 cells cut off
-
-    """
-}
-
-fn rod_job(distance_mm: Int) -> Job {
-  with_feeding(coarse_job([rod(500)], [column(6), column(18)], [60], max_risers: 2), distance_mm)
-}
-
-fn slab_job(widths: List<Int>, distance_mm: Int) -> Job {
-  job = coarse_job([box([0, 0, 0], [200, 100, 20])], [column(4, 2)], widths)
-  with_feeding(Job { ..job, alloy: :aluminum }, distance_mm, shrinkage_percent: 6.5)
-}
-
-test "a plan may have a cell at just the feeding distance, and none beyond it" {
-  expect run_job(rod_job(120)) == 0
-    and Stdout.out.starts_with("Plan: every cell is fed, by 2 risers.")
-  expect run_job(rod_job(119)) == 1
-  expect Log.lines.last() == "simulation 3: 3 of 25 cells cut off, too far or short"
-}
-
-test "a riser that's short of metal gives no plan" {
-  expect run_job(slab_job([50, 60], 200)) == 1
-  expect Log.lines.last() == "simulation 3: 14 of 50 cells cut off, too far or short"
-  expect run_job(Job { ..slab_job([50, 60], 200), feeding: none }) == 0
-}
-
-test "a plan gives each riser's zone, and the yield" {
-  expect run_job(rod_job(120)) == 0
-  expect Stdout.out == """
-    Plan: every cell is fed, by 2 risers.
-      on cell [6, 0, 0]: 60 mm wide and 90 mm high, freezes at 222.4 s, 153.1 s after the last cell it feeds
-        neck: [6, 0]
-        zone: 13 cells, up to 120 mm away, with metal for 116 cells
-      on cell [18, 0, 0]: 60 mm wide and 90 mm high, freezes at 222.4 s, 153.1 s after the last cell it feeds
-        neck: [18, 0]
-        zone: 12 cells, up to 120 mm away, with metal for 116 cells
-    Yield: 28%.
-
-    """
-}
-
-test "a report of no plan names the farthest cell" {
-  expect run_job(rod_job(119)) == 1
-  expect Stdout.out == """
-    No plan: every allowed layout was tried, in 4 simulations.
-    The best layout has 2 risers.
-      on cell [6, 0, 0]: 60 mm wide and 90 mm high, freezes at 222.4 s, 153.1 s after the last cell it feeds
-        neck: [6, 0]
-        zone: 11 cells, up to 100 mm away, with metal for 116 cells
-      on cell [18, 0, 0]: 60 mm wide and 90 mm high, freezes at 222.4 s, 153.1 s after the last cell it feeds
-        neck: [18, 0]
-        zone: 11 cells, up to 100 mm away, with metal for 116 cells
-    Too far from a riser: 3 cells. The farthest is cell [0, 0, 0], at 120 mm.
-
-    """
-}
-
-test "a larger riser is taken for its metal" {
-  expect run_job(slab_job([50, 60, 70], 200)) == 0
-  expect Stdout.out == """
-    Plan: every cell is fed, by 1 riser.
-      on cell [4, 2, 0]: 70 mm wide and 105 mm high, freezes at 495.8 s, 247.5 s after the last cell it feeds
-        neck: [4, 2]
-        zone: 50 cells, up to 140 mm away, with metal for 58 cells
-    Yield: 50%.
-
-    """
-}
-
-test "the best layout may have cells too far and a zone short" {
-  expect run_job(slab_job([50, 60], 100)) == 1
-  expect Stdout.out == """
-    No plan: every allowed layout was tried, in 3 simulations.
-    The best layout has 1 riser.
-      on cell [4, 2, 0]: 60 mm wide and 90 mm high, freezes at 390.0 s, 146.0 s after the last cell it feeds
-        neck: [4, 2]
-        zone: 42 cells, up to 100 mm away, with metal for 36 cells
-    Too far from a riser: 8 cells. The farthest is cell [9, 0, 0], at 140 mm.
-    Short of metal: 6 cells.
-
-    """
-}
-
-test "a cell midway between two risers draws on the larger" {
-  steel = coarse_job([rod(280)], [column(4), column(8)], [40, 80], max_risers: 2)
-  aluminum = Job { ..steel, alloy: :aluminum }
-  job = with_feeding(aluminum, 100, shrinkage_percent: 6.0, usable_percent: 10.0)
-  expect run_job(job) == 0
-  expect Stdout.out == """
-    Plan: every cell is fed, by 2 risers.
-      on cell [4, 0, 0]: 40 mm wide and 60 mm high, freezes at 174.3 s, 63.2 s after the last cell it feeds
-        neck: [4, 0]
-        zone: 6 cells, up to 80 mm away, with metal for 6 cells
-      on cell [8, 0, 0]: 80 mm wide and 120 mm high, freezes at 609.8 s, 476.3 s after the last cell it feeds
-        neck: [8, 0]
-        zone: 8 cells, up to 100 mm away, with metal for 50 cells
-    Yield: 14%.
-
-    """
-}
-
-test "a distance goes through the metal, and not across a gap" {
-  shapes = [box([0, 0, 0], [200, 60, 20]), Shape { ..box([0, 20, 0], [180, 40, 20]), cut: true }]
-  job = with_feeding(coarse_job(shapes, [column(0)], [60]), 200)
-  expect run_job(job) == 1
-  expect Stdout.out == """
-    No plan: every allowed layout was tried, in 2 simulations.
-    The best layout has 1 riser.
-      on cell [0, 0, 0]: 60 mm wide and 90 mm high, freezes at 221.0 s, 175.4 s after the last cell it feeds
-        neck: [0, 0]
-        zone: 11 cells, up to 200 mm away, with metal for 116 cells
-    Too far from a riser: 10 cells. The farthest is cell [0, 2, 0], at 400 mm.
-
-    """
-}
-
-test "a cell that's too far is in no hot spot" {
-  shapes = [rod(300), box([260, 0, 0], [320, 60, 40])]
-  job = with_feeding(coarse_job(shapes, [column(1)], [60]), 100)
-  expect run_job(job) == 1
-  expect Stdout.out == """
-    No plan: every allowed layout was tried, in 2 simulations.
-    The best layout has 1 riser.
-      on cell [1, 0, 0]: 60 mm wide and 90 mm high, freezes at 220.9 s, 158.2 s after the last cell it feeds
-        neck: [1, 0]
-        zone: 7 cells, up to 100 mm away, with metal for 116 cells
-    Hot spots that no allowed riser reached:
-      cell [14, 1, 0] freezes at 185.5 s, with 21 cells cut off
-    Too far from a riser: 3 cells. The farthest is cell [9, 0, 0], at 160 mm.
-
-    """
-}
-
-test "a riser that can't give more than it shrinks makes a bad job" {
-  limits = `"feeding": {"distance_mm": 120, "shrinkage_percent": 14, "usable_percent": 14}`
-  expect run_link([(`"max_risers"`, limits + `, "max_risers"`)]) == 2 and Stdout.out == ""
-  expect Log.lines == [`risers: "feeding": usable_percent must be above shrinkage_percent`]
-}
-
-test "counts of cells have commas, and distances don't" {
-  job = with_feeding(coarse_job([rod(24_020)], [column(0)], [60]), 1, shrinkage_percent: 0.1)
-  expect run_job(job) == 1
-  expect Stdout.out.ends_with("""
-        zone: 1 cell, up to 0 mm away, with metal for 4,421 cells
-    Too far from a riser: 1,200 cells. The farthest is cell [1200, 0, 0], at 24000 mm.
-
-    """)
-}
-
-test "a riser with metal to spare still feeds only as far as the distance" {
-  job = with_feeding(coarse_job([box([0, 0, 0], [3000, 200, 20])], [column(2, 4)], [140]), 100)
-  expect run_job(job) == 1
-  expect Stdout.out == """
-    No plan: every allowed layout was tried, in 2 simulations.
-    The best layout has 1 riser.
-      on cell [2, 4, 0]: 140 mm wide and 210 mm high, freezes at 1198.5 s, 977.5 s after the last cell it feeds
-        neck: [2, 4]
-        zone: 51 cells, up to 100 mm away, with metal for 1,481 cells
-    Too far from a riser: 1,449 cells. The farthest is cell [149, 9, 0], at 3040 mm.
-
-    """
-
-  expect Log.lines == ["simulation 2: 1449 of 1500 cells cut off, too far or short"]
 }
 
 test "a bar that's 20 mm longer keeps its three risers" {
