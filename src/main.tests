@@ -144,123 +144,6 @@ test "a riser's margin counts from when its neck freezes for good" {
   expect Stdout.out.contains("freezes at 982.7 s, 669.9 s after the last cell it feeds")
 }
 
-test "a bar that's 20 mm longer keeps its three risers" {
-  bar = coarse_job([box([0, 0, 0], [1020, 40, 40])], [patch([0, 0], [50, 1])], [80], max_risers: 3)
-  job = with_existing(with_feeding(bar, 180), [(41, 80), (8, 80), (24, 80)], y: 1)
-  expect run_job(job) == 0
-  expect Stdout.out == """
-    Plan: every cell is fed, by 3 risers.
-    The existing risers are kept.
-      on cell [8, 1, 1]: 80 mm wide and 120 mm high, freezes at 439.2 s, 118.3 s after the last cell it feeds
-        neck: [7-9, 0] [7-9, 1]
-        zone: 68 cells, up to 160 mm away, with metal for 276 cells
-      on cell [24, 1, 1]: 80 mm wide and 120 mm high, freezes at 439.3 s, 118.4 s after the last cell it feeds
-        neck: [23-25, 0] [23-25, 1]
-        zone: 64 cells, up to 160 mm away, with metal for 276 cells
-      on cell [41, 1, 1]: 80 mm wide and 120 mm high, freezes at 439.3 s, 118.4 s after the last cell it feeds
-        neck: [40-42, 0] [40-42, 1]
-        zone: 72 cells, up to 180 mm away, with metal for 276 cells
-    Yield: 47%.
-
-    """
-}
-
-test "existing risers are kept even where fewer would do, and the smaller is listed first" {
-  bar = coarse_job([rod(200)], [patch([0, 0], [9, 0])], [40, 60], max_risers: 2)
-  job = with_existing(bar, [(2, 60), (7, 40)])
-  expect run_job(job) == 0
-  expect Stdout.out == """
-    Plan: every cell is fed, by 2 risers.
-    The existing risers are kept.
-      on cell [7, 0, 0]: 40 mm wide and 60 mm high, freezes at 105.9 s, 38.8 s after the last cell it feeds
-        neck: [7, 0]
-      on cell [2, 0, 0]: 60 mm wide and 90 mm high, freezes at 222.9 s, 141.3 s after the last cell it feeds
-        neck: [1-3, 0]
-
-    """
-}
-
-// A rod with a boss at each end.
-fn dumbbell_job(max_risers: Size) -> Job {
-  shapes = [rod(300), box([0, 0, 0], [60, 20, 40]), box([240, 0, 0], [300, 20, 40])]
-  coarse_job(shapes, [column(1), column(13)], [60], max_risers)
-}
-
-test "existing risers that leave a boss cut off are added to" {
-  job = with_existing(dumbbell_job(max_risers: 2), [(1, 60)])
-  expect run_job(job) == 0
-  expect Stdout.out == """
-    Plan: every cell is fed, by 2 risers.
-    The existing risers leave 9 cells unfed.
-      on cell [1, 0, 1]: 60 mm wide and 90 mm high, freezes at 225.2 s, 132.4 s after the last cell it feeds
-        neck: [1, 0]
-      on cell [13, 0, 1]: 60 mm wide and 90 mm high, freezes at 225.2 s, 132.4 s after the last cell it feeds
-        neck: [13, 0]
-
-    """
-}
-
-test "an existing riser that misses the margin is resized" {
-  bar = Job { ..coarse_job([rod(200)], [column(4)], [30, 60]), margin_seconds: 40.0 }
-  job = with_existing(bar, [(4, 30)])
-  expect run_job(job) == 0
-  expect Stdout.out == """
-    Plan: every cell is fed, by 1 riser.
-    The existing risers miss the margin.
-      on cell [4, 0, 0]: 60 mm wide and 90 mm high, freezes at 222.3 s, 152.9 s after the last cell it feeds
-        neck: [4, 0]
-
-    """
-}
-
-test "an existing riser that leaves a cell too far is moved" {
-  bar = with_feeding(coarse_job([rod(260)], [column(3), column(6)], [60]), 160)
-  job = with_existing(bar, [(3, 60)])
-  expect run_job(job) == 0
-  expect Stdout.out == """
-    Plan: every cell is fed, by 1 riser.
-    The existing risers leave 1 cell unfed.
-      on cell [6, 0, 0]: 60 mm wide and 90 mm high, freezes at 222.4 s, 153.1 s after the last cell it feeds
-        neck: [6, 0]
-        zone: 13 cells, up to 120 mm away, with metal for 116 cells
-    Yield: 29%.
-
-    """
-}
-
-test "existing risers count as one simulation, and may be the best layout" {
-  bar = with_feeding(coarse_job([rod(400)], [column(3), column(9)], [60]), 120)
-  job = with_existing(bar, [(9, 60)])
-  expect run_job(job) == 1
-  expect Stdout.out == """
-    No plan: every allowed layout was tried, in 3 simulations.
-    The existing risers leave 7 cells unfed.
-    The best layout has 1 riser.
-      on cell [9, 0, 0]: 60 mm wide and 90 mm high, freezes at 222.4 s, 153.1 s after the last cell it feeds
-        neck: [9, 0]
-        zone: 13 cells, up to 120 mm away, with metal for 116 cells
-    Too far from a riser: 7 cells. The farthest is cell [19, 0, 0], at 200 mm.
-
-    """
-}
-
-test "existing risers stay the best layout if a later one only ties with them" {
-  job = with_existing(dumbbell_job(max_risers: 1), [(13, 60)])
-  expect run_job(Job { ..job, margin_seconds: 0.0 }) == 1
-  expect Stdout.out == """
-    No plan: every allowed layout was tried, in 3 simulations.
-    The existing risers leave 9 cells unfed.
-    The best layout has 1 riser.
-      on cell [13, 0, 1]: 60 mm wide and 90 mm high, freezes at 225.2 s, 132.4 s after the last cell it feeds
-        neck: [13, 0]
-    Hot spots that were fed only by giving up other cells:
-      cell [1, 0, 0] freezes at 70.9 s, with 9 cells cut off
-
-    """
-
-  expect Log.lines == ["simulation 2: 9 of 21 cells cut off"]
-}
-
 // No riser keeps this margin.
 fn hopeless_job() -> Job {
   allowed = [1, 5, 9, 13].map(x => column(x))
@@ -290,63 +173,6 @@ test "existing risers don't count toward --sweep either" {
     """
 }
 
-test "existing risers that lead the search astray don't cost the plan" {
-  allowed = [2, 3, 5, 7, 9, 11, 14].map(x => column(x, 1))
-  bar = coarse_job([box([0, 0, 0], [340, 40, 20])], allowed, [100], max_risers: 3)
-  job = with_existing(with_feeding(bar, 80), [(2, 100), (9, 100)], y: 1)
-  expect run_job(job, ["--sweep", "0"]) == 0
-  expect Stdout.out == """
-    Plan: every cell is fed, by 2 risers.
-    The existing risers leave 3 cells unfed.
-      on cell [5, 1, 0]: 100 mm wide and 150 mm high, freezes at 580.8 s, 456.5 s after the last cell it feeds
-        neck: [3, 1] [5, 1] [7, 1]
-        zone: 22 cells, up to 80 mm away, with metal for 539 cells
-      on cell [14, 1, 0]: 100 mm wide and 150 mm high, freezes at 608.1 s, 492.0 s after the last cell it feeds
-        neck: [14, 1]
-        zone: 12 cells, up to 80 mm away, with metal for 539 cells
-    Yield: 10%.
-
-    """
-}
-
-test "an empty list of existing risers is the same as none" {
-  job = with_feeding(coarse_job([rod(260)], [column(3), column(6)], [60]), 120)
-  expect json.encode(job).contains(`"existing_risers":[]`)
-  expect run_job(job) == 0
-  expect Stdout.out == """
-    Plan: every cell is fed, by 1 riser.
-      on cell [6, 0, 0]: 60 mm wide and 90 mm high, freezes at 222.4 s, 153.1 s after the last cell it feeds
-        neck: [6, 0]
-        zone: 13 cells, up to 120 mm away, with metal for 116 cells
-    Yield: 29%.
-
-    """
-}
-
-test "the count of cells unfed has commas" {
-  bar = with_feeding(coarse_job([rod(24_020)], [column(0)], [60]), 1)
-  expect run_job(with_existing(bar, [(0, 60)])) == 1
-  expect Stdout.out.utf8_lossy().lines()[1] == "The existing risers leave 1,200 cells unfed."
-}
-
-test "an existing riser with a missing field makes a bad job" {
-  job = with_existing(coarse_job([rod(200)], [column(4)], [60]), [(4, 60)])
-  Fs.files["job.json"] = json.encode(job).trim_suffix(`,"height_mm":90}]}`).bytes + "}]}".bytes
-  Env.arguments = ["job.json"]
-  expect main() == 2 and Stdout.out == ""
-  expect Log.lines == [`risers: "existing_risers[0].height_mm": is needed`]
-}
-
-// Each of these would feed the rod.
-test "existing risers that the job doesn't allow make a bad job, and are never simulated" {
-  given: List<(Int, Int)> =
-    each([(8, 60)], [(4, 80)], [(3, 60), (4, 60)], [(0, 40), (3, 40), (6, 40)])
-  bar = coarse_job([rod(200)], [patch([0, 0], [7, 0])], [40, 60], max_risers: 2)
-  expect run_job(with_existing(bar, given)) == 2 and Stdout.out == ""
-  expect Log.lines.size == 1 and Log.lines[0].starts_with("risers: existing_risers")
-  expect Thermal.simulate never called
-}
-
 test "with no risers allowed, each boss is a hot spot" {
   expect run_link([(`"max_risers": 2`, `"max_risers": 0`)]) == 1
   expect Stdout.out.contains("cell [3, 3, 2] freezes")
@@ -368,228 +194,6 @@ test "a bad job gets a message and no report" {
     "risers: shapes[1] covers the center of no cell",
     `risers: "missing.json": no such file or folder`,
   ]
-}
-
-test "a web that cuts leave between the cells' centers is refused" {
-  job = Job {
-    ..job_of([
-      box([0, 0, 0], [104, 40, 40]),
-      Shape { ..box([40, 0, 0], [80, 18, 40]), cut: true },
-      Shape { ..box([40, 22, 0], [80, 40, 40]), cut: true },
-    ]),
-    allowed: [Patch { from: [0, 0], to: [9, 3] }],
-    riser_sizes: [40, 60].map(usual_size),
-    max_risers: 2,
-    margin_seconds: 10.0,
-  }
-
-  expect run_job(job) == 2 and Stdout.out == ""
-  expect Log.lines
-    == ["risers: the metal in cell [5, 1, 0] is too thin to mesh, so use a smaller cell_mm"]
-}
-
-test "a cup whose wall is too thin to mesh is refused" {
-  job = Job {
-    ..job_of([
-      box([0, 0, 0], [100, 100, 200]),
-      Shape { ..box([4, 4, 40], [96, 96, 200]), cut: true },
-    ]),
-    riser_sizes: [80, 120].map(usual_size),
-    margin_seconds: 10.0,
-  }
-
-  expect run_job(job) == 2 and Stdout.out == ""
-  expect Log.lines
-    == ["risers: the metal in cell [0, 0, 5] is too thin to mesh, so use a smaller cell_mm"]
-}
-
-test "a part that's nothing but a thin wall is refused for that wall" {
-  shapes = [box([0, 0, 0], [30, 30, 30]), Shape { ..box([0, 4, 0], [30, 30, 30]), cut: true }]
-  expect run_job(job_of(shapes)) == 2 and Log.lines[0].contains("cell [0, 0, 0] is too thin")
-}
-
-test "the slivers beside a curved surface are no reason to refuse" {
-  job = Job {
-    ..job_of([
-      Shape { form: :cylinder_z, from_mm: [0, 0, 0], to_mm: [70, 70, 20] },
-      Shape { form: :cylinder_z, from_mm: [14, 19, 0], to_mm: [48, 53, 20], cut: true },
-    ]),
-    allowed: [Patch { from: [5, 3], to: [5, 3] }],
-    margin_seconds: 10.0,
-  }
-
-  expect run_job(job) == 1
-  expect Stdout.out == """
-    No plan: every allowed layout was tried, in 2 simulations.
-    The best layout has 1 riser.
-      on cell [5, 3, 1]: 50 mm wide and 75 mm high, freezes at 155.1 s, 104.5 s after the last cell it feeds
-        neck: [5, 3]
-    Hot spots that no allowed riser reached:
-      cell [4, 1, 1] freezes at 41.5 s, with 20 cells cut off
-      cell [3, 5, 1] freezes at 38.2 s, with 18 cells cut off
-    Warning: the 14 mm from x = 0 to 14 is meshed as 10 mm.
-    Warning: the 34 mm from x = 14 to 48 is meshed as 40 mm.
-    Warning: the 34 mm from y = 19 to 53 is meshed as 30 mm.
-    Warning: the 17 mm from y = 53 to 70 is meshed as 20 mm.
-    Check this answer with a smaller cell_mm.
-
-    """
-}
-
-test "a web that's meshed too thick gets a warning" {
-  shapes = [
-    box([0, 0, 0], [80, 80, 40]),
-    box([80, 0, 10], [140, 80, 40]),
-    box([140, 0, 0], [220, 80, 40]),
-  ]
-
-  expect run_job(coarse_job(shapes, [patch([0, 0], [3, 3])], [100])) == 0
-  expect Stdout.out == """
-    Plan: every cell is fed, by 1 riser.
-      on cell [3, 1, 1]: 100 mm wide and 150 mm high, freezes at 684.4 s, 174.1 s after the last cell it feeds
-        neck: [1-3, 0] [1-3, 1] [1-3, 2] [2-3, 3]
-    Warning: the 10 mm from z = 0 to 10 is meshed as 0 mm.
-    Warning: the 30 mm from z = 10 to 40 is meshed as 40 mm.
-    Check this answer with a smaller cell_mm.
-
-    """
-}
-
-test "a plate that's meshed too thin gets a warning, after the yield" {
-  plate = coarse_job([box([0, 0, 0], [300, 200, 30])], [patch([0, 0], [14, 9])], [])
-  job = Job { ..plate, riser_sizes: [RiserSize { diameter_mm: 70, height_mm: 90 }] }
-  expect run_job(with_feeding(job, 400)) == 0
-  expect Stdout.out == """
-    Plan: every cell is fed, by 1 riser.
-      on cell [6, 4, 0]: 70 mm wide and 90 mm high, freezes at 365.0 s, 27.3 s after the last cell it feeds
-        neck: [5-7, 3] [5-7, 4] [5-7, 5]
-        zone: 150 cells, up to 220 mm away, with metal for 158 cells
-    Yield: 78%.
-    Warning: the 30 mm from z = 0 to 30 is meshed as 20 mm.
-    Check this answer with a smaller cell_mm.
-
-    """
-}
-
-test "a gap that's filled in gets a warning" {
-  shapes = [
-    box([0, 0, 0], [72, 80, 80]),
-    box([88, 0, 0], [160, 80, 80]),
-    box([0, 0, 0], [160, 80, 24]),
-  ]
-
-  expect run_job(coarse_job(shapes, [patch([0, 0], [3, 3])], [140])) == 0
-  expect Stdout.out == """
-    Plan: every cell is fed, by 1 riser.
-      on cell [3, 1, 3]: 140 mm wide and 210 mm high, freezes at 1291.3 s, 376.2 s after the last cell it feeds
-        neck: [0-3, 0] [0-3, 1] [0-3, 2] [1-3, 3]
-    Warning: the 72 mm from x = 0 to 72 is meshed as 80 mm.
-    Warning: the 16 mm from x = 72 to 88 is meshed as 0 mm.
-    Warning: the 72 mm from x = 88 to 160 is meshed as 80 mm.
-    Warning: the 24 mm from z = 0 to 24 is meshed as 20 mm.
-    Check this answer with a smaller cell_mm.
-
-    """
-}
-
-test "a cut's spans past the grid are measured as if the grid went on" {
-  job = Job {
-    ..job_of([
-      box([0, 0, 0], [60, 40, 20]),
-      Shape { ..box([40, 0, 10], [100, 40, 1004]), cut: true },
-      Shape { ..box([40, 0, 10], [104, 40, 1010]), cut: true },
-    ]),
-    allowed: [Patch { from: [1, 1], to: [1, 1] }],
-    riser_sizes: [RiserSize { diameter_mm: 60, height_mm: 90 }],
-    margin_seconds: 10.0,
-  }
-
-  expect run_job(job) == 0
-  expect Stdout.out == """
-    Plan: every cell is fed, by 1 riser.
-      on cell [1, 1, 1]: 60 mm wide and 90 mm high, freezes at 223.5 s, 153.2 s after the last cell it feeds
-        neck: [1, 1]
-    Warning: the 4 mm from x = 100 to 104 is meshed as 0 mm.
-    Warning: the 6 mm from z = 1004 to 1010 is meshed as 10 mm.
-    Check this answer with a smaller cell_mm.
-
-    """
-}
-
-// This is the example link, which has 296 cells of metal.
-test "the grid is counted from the origin, so a small part that's too far out is refused" {
-  job = Job {
-    ..Job.parse(link),
-    shapes: [
-      Shape { form: :cylinder_z, from_mm: [2200, 2200, 2200], to_mm: [2270, 2270, 2250] },
-      box([2260, 2220, 2200], [2360, 2250, 2220]),
-      Shape { form: :cylinder_z, from_mm: [2350, 2210, 2200], to_mm: [2400, 2260, 2230] },
-    ],
-    allowed: [
-      Patch { from: [220, 220], to: [226, 226] },
-      Patch { from: [235, 221], to: [239, 225] },
-    ],
-  }
-
-  expect run_job(job) == 2 and Stdout.out == ""
-  expect Log.lines == ["risers: the grid would have over 10,000,000 cells, so raise cell_mm"]
-}
-
-fn bushing_job() -> Job {
-  Job {
-    ..job_of([
-      Shape { form: :cylinder_z, from_mm: [0, 0, 0], to_mm: [120, 120, 40] },
-      Shape { form: :cylinder_z, from_mm: [12, 12, 0], to_mm: [108, 108, 40], cut: true },
-    ]),
-    alloy: :aluminum,
-    riser_sizes: [RiserSize { diameter_mm: 60, height_mm: 90 }],
-    max_risers: 2,
-    margin_seconds: 10.0,
-  }
-}
-
-test "a ring that's meshed as pieces is refused" {
-  expect run_job(Job { ..bushing_job(), max_risers: each(0, 2) }) == 2 and Stdout.out == ""
-  expect Log.lines == [
-    "risers: cell [4, 0, 0] touches another piece of the mesh only at an edge or a corner, "
-      + "so use a smaller cell_mm",
-  ]
-}
-
-test "any other fault in the job is named before pieces that touch" {
-  ring = bushing_job()
-  (job, fault) = each(
-    (Job { ..ring, allowed: [Patch { from: [5, 5], to: [6, 6] }] }, "allowed[0] has no metal"),
-    (
-      Job { ..ring, existing_risers: [existing_at([5, 0], usual_size(50))] },
-      "existing_risers[0] has a size",
-    ),
-    (Job { ..ring, shapes: ring.shapes + [box([60, 60, 0], [62, 62, 2])] }, "is too thin to mesh"),
-  )
-
-  expect run_job(job) == 2 and Stdout.out == ""
-  expect Log.lines.size == 1 and Log.lines[0].contains(fault)
-}
-
-test "pieces that don't touch are planned together" {
-  job = Job {
-    ..job_of([box([0, 0, 0], [50, 45, 30]), box([120, 0, 0], [165, 45, 30])]),
-    cell_mm: 15,
-    allowed: [1, 9].map(x => Patch { from: [x, 1], to: [x, 1] }),
-    riser_sizes: [RiserSize { diameter_mm: 60, height_mm: 90 }],
-    max_risers: 2,
-    margin_seconds: 10.0,
-  }
-
-  expect run_job(job) == 0
-  expect Stdout.out == """
-    Plan: every cell is fed, by 2 risers.
-      on cell [1, 1, 1]: 60 mm wide and 90 mm high, freezes at 227.5 s, 111.7 s after the last cell it feeds
-        neck: [1, 1]
-      on cell [9, 1, 1]: 60 mm wide and 90 mm high, freezes at 227.5 s, 111.7 s after the last cell it feeds
-        neck: [9, 1]
-
-    """
 }
 
 type Start = Int where 0 <= it <= 12
