@@ -2,13 +2,9 @@
 # Each of these jobs gets a plan without its existing risers, and the search from them finds none in
 # over a thousand simulations. It still has to get a plan, at the usual --sweep.
 set -eu
+. "$(dirname "$0")/helpers.sh"
 
-expect_plan() {
-  cat > job.json
-  "$PROGRAM" job.json > out 2> err || { echo "$1: expected a plan, but got: $(cat out err)"; exit 1; }
-}
-
-expect_plan 'a bar with feeding limits' <<'END'
+cat > limited_bar.json <<'END'
 {
   "alloy": "steel",
   "cell_mm": 20,
@@ -25,8 +21,9 @@ expect_plan 'a bar with feeding limits' <<'END'
   ]
 }
 END
+expect_exit 0 limited_bar.json
 
-expect_plan 'a bar with three bosses' <<'END'
+cat > three_bosses.json <<'END'
 {
   "alloy": "steel",
   "cell_mm": 20,
@@ -47,3 +44,4 @@ expect_plan 'a bar with three bosses' <<'END'
   ]
 }
 END
+expect_exit 0 three_bosses.json

@@ -1,6 +1,7 @@
 #!/bin/sh
 # A part that's drawn far from the origin has to get its report about as soon as it would there.
 set -eu
+. "$(dirname "$0")/helpers.sh"
 
 cat > job.json <<'END'
 {
@@ -29,18 +30,13 @@ Hot spots that were fed only by giving up other cells:
 END
 
 # It takes a second at the origin. The limit leaves room for a slow and busy machine.
-expect_report() {
-  code=0
-  timeout 30 "$PROGRAM" "$1" > out 2> err || code=$?
-  [ "$code" != 124 ] || { echo "$1: took over 30 s"; exit 1; }
-  [ "$code" = 1 ] || { echo "$1: expected exit code 1, but got $code: $(cat err)"; exit 1; }
-  diff expected out
-}
-
-expect_report job.json
+time_limit=30
+expect_exit 1 job.json
+diff expected out
 
 # The same with cuts that reach back to the origin, and take out nothing.
 under='{"form": "box", "from_mm": [0, 0, 0], "to_mm": [2100, 1970, 1900], "cut": true}'
 beside='{"form": "cylinder_z", "from_mm": [0, 0, 0], "to_mm": [2100, 1900, 1950], "cut": true}'
 sed "s/\[2100, 1960, 1930\]}/&, $under, $beside/" job.json > cut.json
-expect_report cut.json
+expect_exit 1 cut.json
+diff expected out

@@ -1,23 +1,8 @@
 #!/bin/sh
 # Runs the built program, $PROGRAM, with the real model. It starts in an empty folder.
 set -eu
+. "$(dirname "$0")/helpers.sh"
 link="$(dirname "$0")/../examples/link.json"
-
-# Runs the program, saves what it prints in the files out and err, and checks its exit code.
-expect_exit() {
-  expected_code=$1
-  shift
-  code=0
-  "$PROGRAM" "$@" > out 2> err || code=$?
-  if [ "$code" != "$expected_code" ]; then
-    echo "$*: expected exit code $expected_code, but got $code: $(cat err)"
-    exit 1
-  fi
-}
-
-expect_text() {
-  grep -qF -- "$2" "$1" || { echo "expected '$2' in $1, but got: $(cat "$1")"; exit 1; }
-}
 
 for alloy in steel aluminum bronze; do
   sed "s/steel/$alloy/" "$link" > job.json
@@ -31,9 +16,7 @@ expect_text out 'No plan: every allowed layout was tried'
 expect_text out 'cell [17, 3, 1] freezes at'
 
 # A plate needs its risers spread out, and has to get its plan within two minutes.
-started=$(date +%s)
-expect_exit 0 "$(dirname "$0")/../examples/plate.json"
-[ $(($(date +%s) - started)) -lt 120 ] || { echo "the plate took over two minutes"; exit 1; }
+(time_limit=120; expect_exit 0 "$(dirname "$0")/../examples/plate.json")
 expect_text out 'Plan: every cell is fed, by 6 risers.'
 expect_text out 'Yield: 51%.'
 
@@ -42,9 +25,7 @@ expect_text err 'no such file or folder'
 
 # A plan that couldn't be written doesn't count.
 if [ -e /dev/full ]; then
-  code=0
-  "$PROGRAM" "$link" > /dev/full 2> err || code=$?
-  [ "$code" = 2 ] || { echo "a full disk: expected exit code 2, but got $code"; exit 1; }
+  (report_file=/dev/full; expect_exit 2 "$link")
 fi
 
 # The largest grid, with a block in two opposite corners. Only the taller riser fits on the low one.
