@@ -1,6 +1,7 @@
 // What the trials have shown so far, for the progress lines and for a report of no plan.
-import ./feeding { HotSpot }
+import ./feed_paths
 import ./grid { Cell }
+import ./hot_spot
 import ./trial { Trial }
 
 pub type Findings {
@@ -51,7 +52,7 @@ pub fn Findings.add(edit self, take trial: Trial) -> Bool {
 
 // Says whether any one trial fed the whole hot spot. Its peak alone wouldn't do, since a riser
 // nearby can shift a peak by a cell and leave it cut off.
-pub fn Findings.has_reached(self, spot: HotSpot) -> Bool {
+pub fn Findings.has_reached(self, spot: hot_spot.HotSpot) -> Bool {
   claim result == @has_fed(spot.cells)
 
   is_in_spot = @cells.map(cell => spot.cells.has(cell))

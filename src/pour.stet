@@ -2,7 +2,7 @@
 part proofs/pour
 
 import math { pi }
-import ./feeding { Route, has_path, has_path_within, is_feed_path }
+import ./feed_paths { Route, has_path, has_path_within, is_feed_path }
 import ./grid { Cell }
 import ./job { Feeding, Length, RiserSize }
 import ./riser { Riser }

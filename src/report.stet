@@ -1,7 +1,8 @@
 // Writes the outcome for the engineer.
 import ./existing { Verdict }
-import ./feeding { HotSpot, hot_spots }
+import ./feed_paths
 import ./grid { Cell }
+import ./hot_spot
 import ./planner { Answer, NoPlan }
 import ./riser { Riser }
 import ./spans { Span }
@@ -131,7 +132,7 @@ fn no_plan_text(no_plan: NoPlan, verdict: Verdict?) -> Text {
 
   lines.add("The best layout has {count_risers(best)}.\n{list_risers(best)}")
 
-  spots = hot_spots(best.cut_off, best.times)
+  spots = hot_spot.hot_spots(best.cut_off, best.times)
   unreached = spots.filter(spot => not no_plan.findings.has_reached(spot))
   reached = spots.filter(spot => no_plan.findings.has_reached(spot))
   lines.add(list_spots("Hot spots that no allowed riser reached:", unreached, best))
@@ -164,7 +165,7 @@ fn yield_line(trial: Trial) -> Text {
   if trial.supply is some(supply) { "Yield: {supply.yield_percent}%.\n" } else { "" }
 }
 
-fn list_spots(heading: Str, spots: [HotSpot], trial: Trial) -> Text {
+fn list_spots(heading: Str, spots: [hot_spot.HotSpot], trial: Trial) -> Text {
   if spots.is_empty() { return "" }
   var lines = "{heading}\n"
   for spot in spots {

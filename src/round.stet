@@ -1,8 +1,9 @@
 // One round of the search. Its lead is the best layout that it has come to. It goes through the
 // changes to that, and when those run out, it sweeps through the other layouts up to its limit.
 import ./changes { changes_to, has_alone }
-import ./feeding { hot_spots }
+import ./feed_paths
 import ./grid { Cell }
+import ./hot_spot
 import ./space { Layout, Space, has_each_alone, is_just }
 import ./sweep { Sweep }
 import ./trial { Rank, Trial }
@@ -11,7 +12,7 @@ import ./trial { Rank, Trial }
 pub data Score { rank: Rank, targets: List<Cell> }
 
 pub fn Score.of(trial: Trial) -> Score {
-  var targets = hot_spots(trial.cut_off, trial.times).map(spot => spot.peak)
+  var targets = hot_spot.hot_spots(trial.cut_off, trial.times).map(spot => spot.peak)
   if trial.supply is some(supply) {
     if supply.farthest() is some(link) { targets.push(link.cell) }
     for index, zone in supply.zones {

@@ -2,7 +2,7 @@
 part proofs/supply
 
 import math { pi }
-import ./feeding { are_fewest_steps, has_path, has_path_within, is_found_within, steps_from }
+import ./feed_paths { are_fewest_steps, has_path, has_path_within, is_found_within, steps_from }
 import ./grid { Cell }
 import ./job { Feeding, Length, RiserSize }
 import ./pour { Pour, metal_for, wins_tie }

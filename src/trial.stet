@@ -1,5 +1,5 @@
 // Judges one layout of risers by the times that the model gave for it.
-import ./feeding { fed_from, has_path }
+import ./feed_paths { fed_from, has_path }
 import ./grid { Cell }
 import ./job { Job }
 import ./pour { Pour }

@@ -1,5 +1,5 @@
 // Why the steps that are counted outward from a neck are the fewest.
-part of feeding
+part of feed_paths
 
 // Says whether `found` has the cells that are under so many steps away, and `ring` those at just
 // that.

@@ -1,5 +1,5 @@
 // Which cells can draw molten metal from which.
-part proofs/feeding
+part proofs/feed_paths
 
 import ./grid { Cell, are_neighbors }
 import ./thermal { Times, time_of }
@@ -85,7 +85,7 @@ spec fn is_followed(metal: Set<Cell>, times: Times, fed: Set<Cell>, feeder: Cell
   }
 }
 
-proof fn path_of_one(metal: Set<Cell>, times: Times, cell: Cell, ends: [Cell]) {
+pub proof fn path_of_one(metal: Set<Cell>, times: Times, cell: Cell, ends: [Cell]) {
   require metal.has(cell), ends.has(cell)
   claim has_path(metal, times, cell, ends)
 
@@ -206,50 +206,4 @@ fn drawing_from(metal: Set<Cell>, times: Times, feeders: Set<Cell>) -> Set<Cell>
   }
 
   cells
-}
-
-// The cells that freeze toward one peak, and not toward a riser.
-pub data HotSpot { peak: Cell, cells: Set<Cell> }
-
-// Says whether the hot spot has its peak, and no cells but these.
-pub spec fn HotSpot.is_among(self, cells: [Cell]) -> Bool {
-  @cells.has(@peak) and every cell in @cells { cells.has(cell) }
-}
-
-// Divides the cells that are cut off among their peaks, with the last to freeze first. A cell that
-// has a path to several goes with the first of them.
-pub fn hot_spots(cut_off: [Cell], times: Times) -> List<HotSpot> {
-  claim every spot in result { spot.is_among(cut_off) }
-  claim every cell in cut_off {
-    any spot in result { spot.cells.has(cell) }
-  }
-
-  var left = Set.of(cut_off), spots = List<HotSpot>()
-  latest_first = cut_off.sorted_by(cell => -times.at(cell))
-  for done, peak in latest_first {
-    invariant every cell in left { cut_off.has(cell) }
-    invariant every spot in spots { spot.is_among(cut_off) }
-    invariant every cell in cut_off {
-      left.has(cell) or any spot in spots { spot.cells.has(cell) }
-    }
-
-    invariant every cell in latest_first[..done] { not left.has(cell) }
-
-    if not left.has(peak) { continue }
-    proof path_of_one(left, times, peak, [peak])
-    cells = fed_from(left, times, [peak])
-    spec was_left = left
-    for cell in cells {
-      invariant every other: Cell {
-        left.has(other) == (was_left.has(other) and (_rest.has(other) or not cells.has(other)))
-      }
-
-      left.swap_remove(cell)
-    }
-
-    prove cells.has(peak)
-    spots.push(HotSpot { peak, cells })
-  }
-
-  spots
 }
