@@ -25,7 +25,24 @@ pub spec fn has_path(metal: Set<Cell>, times: Times, cell: Cell, ends: [Cell]) -
   }
 }
 
-// Returns the cells that have a feed path to one of the sources.
+pub spec fn has_path_within(
+  metal: Set<Cell>,
+  times: Times,
+  cell: Cell,
+  ends: [Cell],
+  steps: Int,
+) -> Bool {
+  any route: Route {
+    path = route.cells
+    is_feed_path(metal, times, path)
+      and path[0] == cell
+      and ends.has(path[path.size - 1])
+      and path.size - 1 <= steps
+  }
+}
+
+// Returns the cells that have a feed path to one of the sources. `steps_from` finds the same cells,
+// but takes twice as long, and only a job with feeding limits needs its counts.
 pub fn fed_from(metal: Set<Cell>, times: Times, sources: [Cell]) -> Set<Cell> {
   claim every cell: Cell { result.has(cell) == has_path(metal, times, cell, sources) }
 
@@ -62,7 +79,7 @@ pub fn fed_from(metal: Set<Cell>, times: Times, sources: [Cell]) -> Set<Cell> {
       }
 
       if metal.has(cell) and not fed.has(cell) and times.at(cell) <= times.at(feeder) {
-        proof longer_path(metal, times, cell, feeder, sources)
+        proof longer_path(metal, times, cell, sources)
         fed.add(cell)
         waiting.push(cell)
       }
@@ -76,63 +93,6 @@ pub fn fed_from(metal: Set<Cell>, times: Times, sources: [Cell]) -> Set<Cell> {
   }
 
   fed
-}
-
-// Says whether every cell that draws from this feeder has been found.
-spec fn is_followed(metal: Set<Cell>, times: Times, fed: Set<Cell>, feeder: Cell) -> Bool {
-  every cell: Cell {
-    if metal.has(cell) and draws_from(times, cell, feeder) { fed.has(cell) }
-  }
-}
-
-pub proof fn path_of_one(metal: Set<Cell>, times: Times, cell: Cell, ends: [Cell]) {
-  require metal.has(cell), ends.has(cell)
-  claim has_path(metal, times, cell, ends)
-
-  prove is_feed_path(metal, times, Route { cells: [cell] }.cells)
-}
-
-proof fn longer_path(metal: Set<Cell>, times: Times, cell: Cell, feeder: Cell, ends: [Cell]) {
-  require metal.has(cell), draws_from(times, cell, feeder), has_path(metal, times, feeder, ends)
-  claim has_path(metal, times, cell, ends)
-
-  prove every route: Route {
-    path = route.cells
-    if is_feed_path(metal, times, path) and path[0] == feeder {
-      is_feed_path(metal, times, Route { cells: [cell] + path }.cells)
-    }
-  }
-}
-
-proof fn none_is_missed(metal: Set<Cell>, times: Times, fed: Set<Cell>, cell: Cell, ends: [Cell]) {
-  require every end in ends {
-    if metal.has(end) { fed.has(end) }
-  }
-
-  require every feeder in fed { is_followed(metal, times, fed, feeder) }
-  claim if has_path(metal, times, cell, ends) { fed.has(cell) }
-
-  // Going back along a path from its end, each cell draws from one that has been found.
-  prove every route: Route {
-    path = route.cells
-    if is_feed_path(metal, times, path) and fed.has(path[path.size - 1]) { fed.has(path[0]) }
-  }
-}
-
-pub spec fn has_path_within(
-  metal: Set<Cell>,
-  times: Times,
-  cell: Cell,
-  ends: [Cell],
-  steps: Int,
-) -> Bool {
-  any route: Route {
-    path = route.cells
-    is_feed_path(metal, times, path)
-      and path[0] == cell
-      and ends.has(path[path.size - 1])
-      and path.size - 1 <= steps
-  }
 }
 
 // Says whether `found` has just the cells that have a path, each with the fewest steps on one.

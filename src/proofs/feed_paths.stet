@@ -1,5 +1,60 @@
-// Why the steps that are counted outward from a neck are the fewest.
+// Why `fed_from` and `steps_from` find just the cells that have a path, and the steps are the
+// fewest.
 part of feed_paths
+
+pub proof fn path_of_one(metal: Set<Cell>, times: Times, cell: Cell, ends: [Cell]) {
+  require metal.has(cell), ends.has(cell)
+  claim has_path_within(metal, times, cell, ends, 0)
+
+  prove is_feed_path(metal, times, Route { cells: [cell] }.cells)
+}
+
+// A cell has the paths of each feeder that it draws from, with one more step.
+proof fn longer_path(metal: Set<Cell>, times: Times, cell: Cell, ends: [Cell]) {
+  require metal.has(cell)
+  claim every feeder: Cell {
+    if draws_from(times, cell, feeder) and has_path(metal, times, feeder, ends) {
+      has_path(metal, times, cell, ends)
+    }
+  }
+
+  claim every feeder: Cell {
+    every steps: Int {
+      if draws_from(times, cell, feeder) and has_path_within(metal, times, feeder, ends, steps) {
+        has_path_within(metal, times, cell, ends, steps + 1)
+      }
+    }
+  }
+
+  prove every route: Route {
+    path = route.cells
+    if is_feed_path(metal, times, path) and draws_from(times, cell, path[0]) {
+      is_feed_path(metal, times, Route { cells: [cell] + path }.cells)
+    }
+  }
+}
+
+// Says whether every cell that draws from this feeder has been found.
+spec fn is_followed(metal: Set<Cell>, times: Times, fed: Set<Cell>, feeder: Cell) -> Bool {
+  every cell: Cell {
+    if metal.has(cell) and draws_from(times, cell, feeder) { fed.has(cell) }
+  }
+}
+
+proof fn none_is_missed(metal: Set<Cell>, times: Times, fed: Set<Cell>, cell: Cell, ends: [Cell]) {
+  require every end in ends {
+    if metal.has(end) { fed.has(end) }
+  }
+
+  require every feeder in fed { is_followed(metal, times, fed, feeder) }
+  claim if has_path(metal, times, cell, ends) { fed.has(cell) }
+
+  // Going back along a path from its end, each cell draws from one that has been found.
+  prove every route: Route {
+    path = route.cells
+    if is_feed_path(metal, times, path) and fed.has(path[path.size - 1]) { fed.has(path[0]) }
+  }
+}
 
 // Says whether `found` has the cells that are under so many steps away, and `ring` those at just
 // that.
@@ -41,7 +96,7 @@ proof fn first_ring(
   claim is_counted_to(metal, times, ends, found, ring, 0)
 
   prove every cell in ring { has_path_within(metal, times, cell, ends, 0) } by {
-    no_steps(metal, times, cell, ends)
+    path_of_one(metal, times, cell, ends)
   }
 }
 
@@ -70,34 +125,7 @@ proof fn next_ring(
   claim is_counted_to(metal, times, ends, found, next, steps + 1)
 
   prove every cell in next { has_path_within(metal, times, cell, ends, steps + 1) } by {
-    one_more_step(metal, times, cell, ring, ends, steps)
-  }
-}
-
-proof fn no_steps(metal: Set<Cell>, times: Times, cell: Cell, ends: [Cell]) {
-  require metal.has(cell), ends.has(cell)
-  claim has_path_within(metal, times, cell, ends, 0)
-
-  prove is_feed_path(metal, times, Route { cells: [cell] }.cells)
-}
-
-proof fn one_more_step(
-  metal: Set<Cell>,
-  times: Times,
-  cell: Cell,
-  feeders: Set<Cell>,
-  ends: [Cell],
-  steps: Int,
-) {
-  require metal.has(cell), any feeder in feeders { draws_from(times, cell, feeder) }
-  require every feeder in feeders { has_path_within(metal, times, feeder, ends, steps) }
-  claim has_path_within(metal, times, cell, ends, steps + 1)
-
-  prove every route: Route {
-    path = route.cells
-    if is_feed_path(metal, times, path) and draws_from(times, cell, path[0]) {
-      is_feed_path(metal, times, Route { cells: [cell] + path }.cells)
-    }
+    longer_path(metal, times, cell, ends)
   }
 }
 
