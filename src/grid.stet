@@ -3,6 +3,9 @@
 // Cells are counted from 0 along each axis.
 pub data Cell { x: Int, y: Int, z: Int }
 
+// Names the cell in a report or a message.
+pub fn Cell.label(self) -> Text { "cell [{@x}, {@y}, {@z}]" }
+
 // The number of cells along x, y and z.
 pub data Grid { width: Size, depth: Size, height: Size }
 

@@ -8,11 +8,11 @@ import ./casting { Casting, is_casting_of }
 import ./existing { existing_layout }
 import ./job { BadJob, Job }
 import ./lost { first_lost_cell, loses_no_cell }
-import ./pieces { first_touching_cell, has_no_touching_pieces }
+import ./pieces { has_no_touching_pieces, refuse_touching_pieces }
 import ./planner
 import ./report
 import ./spans { wrong_spans }
-import ./thermal { Thermal }
+import ./thermal { Mesh, Thermal }
 
 // Places risers on a casting, so that every region freezes toward one.
 data Options {
@@ -80,8 +80,22 @@ claim never uses Stdout except [io.write_stdout, cli.read, cli.report]
 
 fn run(options: Options) -> u8 {
   job = Job.parse(io.read(options.file.path()))
+  mesh = mesh_whole_part(job)
+  casting = Casting.of(job, mesh.metal(job.grid()))
+  existing = existing_layout(job, casting)
+  refuse_touching_pieces(casting.cells)  // Any other mistake in the job is named before this.
+
+  answer = planner.plan(job, casting, mesh, options.sweep, existing)
+  io.write_stdout(report.text(answer) + report.warnings(wrong_spans(job)))
+  if answer.outcome is :planned(_) { 0 } else { 1 }
+}
+
+// Refuses the job if the mesh would lose a wall or a whole shape.
+fn mesh_whole_part(job: Job) -> Mesh {
+  // This comes first because a shape that the model can't see may be such a wall. The message then
+  // names both.
   too_thin = first_lost_cell(job).map(cell => {
-    "the metal in cell [{cell.x}, {cell.y}, {cell.z}] is too thin to mesh, so use a smaller cell_mm"
+    "the metal in {cell.label()} is too thin to mesh, so use a smaller cell_mm"
   })
 
   mesh = Thermal.mesh(job.shapes, job.grid(), job.cell_mm, job.alloy) catch e {
@@ -92,20 +106,7 @@ fn run(options: Options) -> u8 {
   }
 
   if too_thin is some(message) { fail BadJob { message } }
-  casting = Casting.of(job, mesh.metal(job.grid()))
-  existing = existing_layout(job, casting)
-
-  // This comes last, since any other fault in the job is named first.
-  if first_touching_cell(casting.cells) is some(cell) {
-    fail BadJob {
-      message: "cell [{cell.x}, {cell.y}, {cell.z}] touches another piece of the mesh only at an "
-        + "edge or a corner, so use a smaller cell_mm",
-    }
-  }
-
-  answer = planner.plan(job, casting, mesh, options.sweep, existing)
-  io.write_stdout(report.text(answer) + report.warnings(wrong_spans(job)))
-  if answer.outcome is :planned(_) { 0 } else { 1 }
+  mesh
 }
 
 fn report_error(exit_code: u8, message: Str) -> u8 {

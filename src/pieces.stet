@@ -1,5 +1,6 @@
 // The mesh's pieces. A piece is all the cells of metal that are joined through faces.
 import ./grid { Cell, are_neighbors }
+import ./job { BadJob }
 
 // Two cells are in one piece if the metal can't be divided between them without parting neighbors.
 spec fn are_joined(metal: Set<Cell>, a: Cell, b: Cell) -> Bool {
@@ -36,8 +37,16 @@ pub spec fn has_no_touching_pieces(metal: Set<Cell>) -> Bool {
   every cell in metal { not touches_another_piece(metal, cell) }
 }
 
+pub fn refuse_touching_pieces(metal: Set<Cell>) {
+  cell = first_touching_cell(metal) else return
+  fail BadJob {
+    message: "{cell.label()} touches another piece of the mesh only at an edge or a corner, "
+      + "so use a smaller cell_mm",
+  }
+}
+
 // Returns the cell with the lowest z, then y, then x, of those that touch another piece.
-pub fn first_touching_cell(metal: Set<Cell>) -> Cell? {
+fn first_touching_cell(metal: Set<Cell>) -> Cell? {
   claim if result is some(first) {
     metal.has(first) and touches_another_piece(metal, first) and every cell in metal {
       (first.z, first.y, first.x) <= (cell.z, cell.y, cell.x)

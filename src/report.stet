@@ -153,7 +153,7 @@ fn list_shortfalls(supply: Supply) -> Text {
   var lines = ""
   if supply.farthest() is some(link) {
     lines.add("Too far from a riser: {supply.too_far.size.with_noun("cell")}. ")
-    lines.add("The farthest is {position(link.cell)}, at {link.distance_mm} mm.\n")
+    lines.add("The farthest is {link.cell.label()}, at {link.distance_mm} mm.\n")
   }
 
   short = supply.short_count()
@@ -169,7 +169,7 @@ fn list_spots(heading: Str, spots: [hot_spot.HotSpot], trial: Trial) -> Text {
   if spots.is_empty() { return "" }
   var lines = "{heading}\n"
   for spot in spots {
-    lines.add("  {position(spot.peak)} freezes at {seconds(trial.times.at(spot.peak))}, ")
+    lines.add("  {spot.peak.label()} freezes at {seconds(trial.times.at(spot.peak))}, ")
     lines.add("with {spot.cells.size.with_noun("cell", "cells")} cut off\n")
   }
 
@@ -192,7 +192,7 @@ fn riser_entry(trial: Trial, index: Size) -> Text {
 
   // A path's times never decrease, so nothing that a riser feeds freezes after its neck.
   neck_time = riser.neck.map(cell => trial.times.at(cell)).max() else panic("a neck has its seat")
-  var lines = "  on {position(riser.seat)}: {riser.size.diameter_mm} mm wide and "
+  var lines = "  on {riser.seat.label()}: {riser.size.diameter_mm} mm wide and "
   lines.add("{riser.size.height_mm} mm high, freezes at {seconds(time)}, ")
   lines.add("{seconds(time - neck_time)} after the last cell it feeds\n")
   lines.add("    neck: {neck_rows(riser)}\n")
@@ -220,7 +220,5 @@ fn neck_rows(riser: Riser) -> Text {
 
   runs.join(" ")
 }
-
-fn position(cell: Cell) -> Text { "cell [{cell.x}, {cell.y}, {cell.z}]" }
 
 fn seconds(time: F64) -> Text { "{time.to_fixed(1)} s" }
