@@ -115,6 +115,9 @@ pub fn Patch.covers(self, x: Int, y: Int) -> Bool {
   @from[0] <= x <= @to[0] and @from[1] <= y <= @to[1]
 }
 
+// Returns the volume in cubic millimeters, but for a factor of pi / 4, so that it compares exactly.
+pub fn RiserSize.relative_volume(self) -> Int { @diameter_mm * @diameter_mm * @height_mm }
+
 pub fn ExistingRiser.is_over(self, cell: Cell) -> Bool { cell.x == @at[0] and cell.y == @at[1] }
 
 pub fn ExistingRiser.size(self) -> RiserSize {

@@ -144,7 +144,7 @@ pub fn candidates(job: Job, casting: Casting) -> List<Riser> {
   claim every riser in result { fits(job, casting, riser) }
   claim has_all_that_fit(job, casting, result)
 
-  sizes = Set.of(job.riser_sizes).keys().sorted_by(size => size.diameter_mm.pow(2) * size.height_mm)
+  sizes = Set.of(job.riser_sizes).keys().sorted_by(size => size.relative_volume())
   top_mm = top_of_part(job, casting)
   var risers = List<Riser>()
   for sizes_done, size in sizes {

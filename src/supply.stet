@@ -140,8 +140,7 @@ fn nearest(cell_mm: Length, risers: [Riser], steps: [Map<Cell, Int>], cell: Cell
 
 // A tie goes to the larger volume, and then to the lowest y and x.
 fn tie_order(riser: Riser) -> (Int, Int, Int) {
-  (size, seat) = (riser.size, riser.seat)
-  (-(size.diameter_mm * size.diameter_mm * size.height_mm), seat.y, seat.x)
+  (-riser.size.relative_volume(), riser.seat.y, riser.seat.x)
 }
 
 // Returns how many cells a riser has metal for, once its own shrinkage is made up.
@@ -158,7 +157,7 @@ fn yield_percent(cell_mm: Length, cell_count: Size, risers: [Riser]) -> Int {
 }
 
 fn volume_in_cells(cell_mm: Length, size: RiserSize) -> F64 {
-  pi / 4.0 * F64(size.diameter_mm.pow(2) * size.height_mm) / F64(cell_mm.pow(3))
+  pi / 4.0 * F64(size.relative_volume()) / F64(cell_mm.pow(3))
 }
 
 pub fn Zone.short_count(self) -> Int { max(@links.size - @capacity, 0) }
