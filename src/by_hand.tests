@@ -269,7 +269,7 @@ fn shares_of(job: Job, limits: Feeding, cells: [Cell], run: Run) -> Shares {
 }
 
 // Adds up the cells that are cut off, too far and short. It's none if a riser misses its margin.
-pub fn fault_count(job: Job, cells: [Cell], run: Run) -> Int? {
+pub fn unfed_count(job: Job, cells: [Cell], run: Run) -> Int? {
   missed = try cut_off(job, cells, run.risers, run.times)
   shares = shares_of(job, job.feeding else return missed.size, cells, run)
   missed.size + shares.too_far.size + shares.short
@@ -280,7 +280,7 @@ fn existing_line(job: Job, cells: [Cell], runs: [Run]) -> Text {
   if job.existing_risers.is_empty() { return "" }
   layout = existing_layout(job, cells) else panic("the job is bad")
   run = runs.first_where(run => run.risers == layout) else panic("they weren't tried")
-  unfed = fault_count(job, cells, run) else return "The existing risers miss the margin.\n"
+  unfed = unfed_count(job, cells, run) else return "The existing risers miss the margin.\n"
   if unfed == 0 { return "The existing risers are kept.\n" }
   "The existing risers leave {unfed.with_noun("cell", "cells")} unfed.\n"
 }
@@ -319,7 +319,7 @@ pub fn no_plan_report(job: Job, cells: [Cell], runs: [Run], has_swept: Bool) -> 
 
   judged = runs.filter_map(run => (run, try cut_off(job, cells, run.risers, run.times)))
   ranks = judged.map(
-    ((run, _)) => (fault_count(job, cells, run) else panic("it's judged"), run.risers.size)
+    ((run, _)) => (unfed_count(job, cells, run) else panic("it's judged"), run.risers.size)
   )
   (best, best_cut_off) = judged[ranks.find(ranks.sorted()[0]) else panic("it's there")]
   report.add("The best layout has {best.risers.size.with_noun("riser", "risers")}.\n")

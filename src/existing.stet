@@ -9,7 +9,7 @@ pub type Verdict = kept | missed_margin | unfed(Int)
 
 // There's no trial if a riser missed its margin.
 pub fn Verdict.on(trial: Trial?) -> Verdict {
-  count = trial?.fault_count() else return :missed_margin
+  count = trial?.unfed_count() else return :missed_margin
   if count == 0 { :kept } else { :unfed(count) }
 }
 

@@ -2,8 +2,9 @@
 import json { Json }
 import ./grid { Cell, Grid }
 
-// These limits are far beyond any casting, and beyond what the model can simulate in a day. They
-// turn a slip in the units into a message, where it would otherwise exhaust the memory.
+// These limits turn a slip in the units into a message, where it would otherwise exhaust the
+// memory. The grid starts at the origin and includes the sand, so even a small part is over its
+// limit if it's drawn far enough out.
 pub const max_millimeters = 100_000
 const max_grid_cells = 10_000_000
 

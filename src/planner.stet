@@ -129,7 +129,7 @@ pub fn plan(
 
     var is_better = false
     if simulate(job, casting, mesh, risers) is some(trial) {
-      if trial.fault_count() == 0 { return Answer { outcome: :planned(trial), verdict } }
+      if trial.unfed_count() == 0 { return Answer { outcome: :planned(trial), verdict } }
       search.learn(trial)
       is_better = findings.add(trial)
     }
@@ -160,7 +160,7 @@ pub fn plan(
 }
 
 fn log_progress(job: Job, runs: Size, findings: Findings) {
-  (left, total) = (findings.best.fault_count(), findings.cells.size)
+  (left, total) = (findings.best.unfed_count(), findings.cells.size)
   if job.feeding is none {
     Log.line("simulation {runs}: {left} of {total} cells cut off")
   } else {
@@ -213,7 +213,7 @@ spec fn can_be_best(job: Job, casting: Casting, best: Trial) -> Bool {
   is_allowed_layout(job, casting, best.risers)
     and keeps_margin(casting.cells, best.times, best.risers, job.margin_seconds)
     and was_simulated(best)
-    and not best.has_no_fault()
+    and not best.is_fully_fed()
     and is_accurate(casting.cells, best)
     and has_true_supply(job, casting.cells, best)
 }

@@ -49,7 +49,7 @@ pub spec fn Link.is_true_of(self, pour: Pour) -> Bool {
   pour.is_nearest(@cell, @riser, @distance_mm)
 }
 
-pub spec fn Supply.has_no_fault(self) -> Bool {
+pub spec fn Supply.is_enough(self) -> Bool {
   @too_far.is_empty() and every zone in @zones { zone.links.size <= zone.capacity }
 }
 
@@ -62,7 +62,7 @@ pub fn Supply.of(
 ) -> Supply {
   claim result.is_true_of(Pour { cell_mm, metal, risers, times }, limits)
   claim Pour { cell_mm, metal, risers, times }.keeps(limits)
-    == (result.has_no_fault()
+    == (result.is_enough()
       and every cell in metal { Pour { cell_mm, metal, risers, times }.has_path(cell) })
 
   spec pour = Pour { cell_mm, metal, risers, times }
@@ -92,7 +92,7 @@ pub fn Supply.of(
   }
 
   supply = Supply { zones, too_far, yield_percent: yield_percent(cell_mm, metal.size, risers) }
-  proof no_fault_keeps_limits(pour, limits, links, supply)
+  proof enough_keeps_limits(pour, limits, links, supply)
   supply
 }
 

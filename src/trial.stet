@@ -43,14 +43,14 @@ pub data Trial {
   supply: Supply? = none,  // This is none if the job has no feeding limits.
 }
 
-pub spec fn Trial.has_no_fault(self) -> Bool {
+pub spec fn Trial.is_fully_fed(self) -> Bool {
   opaque
-  @cut_off.is_empty() and if @supply is some(supply) { supply.has_no_fault() }
+  @cut_off.is_empty() and if @supply is some(supply) { supply.is_enough() }
 }
 
-// Adds up the cells that are cut off, too far and short. A plan has none.
-pub fn Trial.fault_count(self) -> Int {
-  claim (result == 0) == @has_no_fault()
+// A cell is unfed if it's cut off, too far or short. A plan has none.
+pub fn Trial.unfed_count(self) -> Int {
+  claim (result == 0) == @is_fully_fed()
 
   supply = @supply else return @cut_off.size
   @cut_off.size + supply.too_far.size + supply.short_count()
@@ -59,7 +59,7 @@ pub fn Trial.fault_count(self) -> Int {
 // A lower rank is better. It goes by the fewest cells unfed, and then by the fewest risers.
 pub type Rank = (Int, Size)
 
-pub fn Trial.rank(self) -> Rank { (@fault_count(), @risers.size) }
+pub fn Trial.rank(self) -> Rank { (@unfed_count(), @risers.size) }
 
 pub spec fn Trial.leaves_out_none(self, cells: Set<Cell>) -> Bool {
   every cell in cells { not @cut_off.has(cell) }
@@ -104,7 +104,7 @@ pub fn Trial.judge(job: Job, metal: Set<Cell>, risers: [Riser], times: Times) ->
 
   claim if result is some(trial) { has_true_supply(job, metal, trial) }
   claim if result is some(trial) {
-    trial.has_no_fault()
+    trial.is_fully_fed()
       == (feeds_all(metal, times, risers, metal) and keeps_limits(job, metal, times, risers))
   }
 

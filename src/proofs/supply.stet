@@ -95,10 +95,10 @@ proof fn counts_zone(pour: Pour, limits: Feeding, cells: [Cell], links: [Link], 
     == cells.count(cell => pour.is_in_zone(limits, cell, index))
 }
 
-proof fn no_fault_keeps_limits(pour: Pour, limits: Feeding, links: [Link], supply: Supply) {
+proof fn enough_keeps_limits(pour: Pour, limits: Feeding, links: [Link], supply: Supply) {
   require are_links_of(pour, pour.metal.keys(), links), supply.is_true_of(pour, limits)
   claim pour.keeps(limits)
-    == (supply.has_no_fault() and every cell in pour.metal { pour.has_path(cell) })
+    == (supply.is_enough() and every cell in pour.metal { pour.has_path(cell) })
 
   prove every link in links {
     pour.is_supplied(limits, link.cell) == not pour.is_too_far(limits, link.cell)

@@ -89,7 +89,7 @@ fn check_toy_run(job: Job, levels: [Level; 7], quarters_unswept: Quarters) {
   expect tried[0] == by_hand.existing_layout(job, cells)
 
   runs = tried.map(risers => by_hand.Run { risers, times: model.times(whole_grid(job), risers) })
-  plans = runs.filter(run => by_hand.fault_count(job, cells, run) == 0)
+  plans = runs.filter(run => by_hand.unfed_count(job, cells, run) == 0)
   if exit_code == 0 {
     expect plans == runs.last_items(1)
     expect Stdout.out == by_hand.plan_report(job, cells, runs)

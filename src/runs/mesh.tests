@@ -191,9 +191,9 @@ test "a ring that's meshed as pieces is refused" {
   ]
 }
 
-test "any other fault in the job is named before pieces that touch" {
+test "any other mistake in the job is named before pieces that touch" {
   ring = bushing_job()
-  (job, fault) = each(
+  (job, mistake) = each(
     (Job { ..ring, allowed: [Patch { from: [5, 5], to: [6, 6] }] }, "allowed[0] has no metal"),
     (
       Job { ..ring, existing_risers: [existing_at([5, 0], usual_size(50))] },
@@ -203,7 +203,7 @@ test "any other fault in the job is named before pieces that touch" {
   )
 
   expect run_job(job) == 2 and Stdout.out == ""
-  expect Log.lines.size == 1 and Log.lines[0].contains(fault)
+  expect Log.lines.size == 1 and Log.lines[0].contains(mistake)
 }
 
 test "pieces that don't touch are planned together" {
