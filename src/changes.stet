@@ -13,7 +13,7 @@ pub spec fn has_alone(layouts: [Layout], index: Int) -> Bool {
 // others gives way in turn. Last, each candidate goes alone, since a riser that misses its margin
 // in company hides what the others feed.
 //
-// The candidates that are nearest to a target come first, and the first change to try is last.
+// The candidates that are nearest to a target come first. The list is reversed, to be popped.
 pub fn changes_to(space: Space, placed: Layout, targets: [Cell]) -> List<Layout> {
   proved require space.allows(placed)
   claim space.allows_all(result)

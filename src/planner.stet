@@ -73,7 +73,7 @@ pub fn plan(
     }
   }
 
-  // With no plan, it didn't give up too soon, and all that the report is given is true.
+  // With no plan, it passed over none and didn't give up too soon, and its findings are true.
   claim if result.outcome is :stuck(no_plan) {
     has_seen_no_plan(job, casting)
       and has_tried_enough(job, casting, sweep_limit, no_plan.has_swept)
@@ -184,8 +184,9 @@ spec fn has_seen_no_plan(job: Job, casting: Casting) -> Bool {
   every Thermal.simulate(_, _, risers) returned times { not is_plan(job, casting, risers, times) }
 }
 
-// After a full sweep, every allowed layout has been simulated. Otherwise there have been more
-// simulations than the limit, with each riser that fits by itself, where no other could spoil it.
+// After a full sweep, every allowed layout has been simulated, and otherwise more than the limit
+// have. Either way, each riser that fits has been simulated by itself, where no other could spoil
+// it.
 spec fn has_tried_enough(job: Job, casting: Casting, sweep_limit: Size, has_swept: Bool) -> Bool {
   (has_swept or Thermal.simulate.calls.size > sweep_limit) and every wanted: List<Riser> {
     if (has_swept or wanted.size == 1) and is_allowed_layout(job, casting, wanted) {
