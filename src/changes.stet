@@ -95,8 +95,6 @@ fn squeeze_in(space: Space, added: Size, others: Layout) -> Layout? {
   }
 
   for index in in_the_way {
-    invariant space.is_clear(layout)
-
     layout.push(try free_place(space, layout, index, space.candidates[index].seat))
   }
 

@@ -53,6 +53,7 @@ pub fn fed_from(metal: Set<Cell>, times: Times, sources: [Cell]) -> Set<Cell> {
   }
 
   while waiting.pop() is some(feeder) {
+    // Each cell found so far has a path, and the sources are among them.
     invariant every cell in fed { has_path(metal, times, cell, sources) }
     invariant every cell in waiting { fed.has(cell) }
     invariant every cell in sources {

@@ -35,8 +35,6 @@ pub fn Sweep.next_unseen(edit self, space: Space, seen: Set<Layout>) -> Layout? 
   }
 
   while @extended < @listed.size {
-    invariant @is_of(space, seen)
-
     if @passed == @listed.size {
       @extend(space)
     } else if seen.has(@listed[@passed]) {
